@@ -1,11 +1,10 @@
 // The four easy hops, and how to make any whole number of decibels out of them.
 
-// A hop adds its decibels, and multiplies the power by about `times / over`.
-pub table Hop | decibels: Int | times: Int | over: Int {
-  down_ten    | -10           | 1          | 10
-  down_three  | -3            | 1          | 2
-  up_three    | 3             | 2          | 1
-  up_ten      | 10            | 10         | 1
+pub table Hop | decibels: Int {
+  down_ten    | -10
+  down_three  | -3
+  up_three    | 3
+  up_ten      | 10
 }
 
 // A gain or a loss in dB. No two readings on a phone are further apart than this.

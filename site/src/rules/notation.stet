@@ -1,0 +1,49 @@
+// How levels, changes and ratios are written.
+import ./hops { Change, Hop }
+import ./ratios { Fraction, taught_ratio }
+
+// A whole number with a proper minus sign.
+pub fn number(value: Int) -> Text {
+  if value < 0 { "−{-value}" } else { "{value}" }
+}
+
+pub fn signed(value: Int) -> Text {
+  if value > 0 { "+{value}" } else { number(value) }
+}
+
+pub fn dbm(level: Int) -> Text { "{number(level)} dBm" }
+
+pub fn db(change: Int) -> Text { "{signed(change)} dB" }
+
+// A size such as 6.25, 40 or 20,000.
+pub fn decimal(size: F64) -> Text {
+  size.to_fixed(if size < 100.0 { 2 } else { 0 }).without_trailing_zeros().with_commas()
+}
+
+// How many times stronger or weaker, without saying which.
+pub fn times(ratio: Fraction) -> Text {
+  decimal(F64(max(ratio.top, ratio.bottom)) / F64(min(ratio.top, ratio.bottom)))
+}
+
+// What to do to the power, as in ×2 or ÷40.
+pub fn factor(ratio: Fraction) -> Text {
+  if ratio.top < ratio.bottom { "÷{times(ratio)}" } else { "×{times(ratio)}" }
+}
+
+pub fn hop_factor(hop: Hop) -> Text { factor(ratios.ratio_of([hop])) }
+
+// What a change means, as in "40 times weaker".
+pub fn meaning(change: Change) -> Text {
+  if change == 0 { return "the same power" }
+  "{times(taught_ratio(change))} times {direction(change)}"
+}
+
+pub fn direction(change: Int) -> Str {
+  if change < 0 { "weaker" } else { "stronger" }
+}
+
+// What a calculator gives for `times`, to three figures.
+pub fn exact_times(change: Change) -> Text {
+  size = change.abs()
+  decimal(10.0.pow(F64(size % 10) / 10.0).round_to(2) * 10.0.powi(size / 10))
+}

@@ -1,0 +1,10 @@
+expect dbm(-96) == "−96 dBm"
+expect [db(-16), db(0), db(3)] == ["−16 dB", "0 dB", "+3 dB"]
+expect Hop.all.map(hop_factor) == ["÷10", "÷2", "×2", "×10"]
+expect factor(taught_ratio(-8)) == "÷6.25"
+expect factor(taught_ratio(0)) == "×1"
+expect meaning(-16) == "40 times weaker"
+expect meaning(20) == "100 times stronger"
+expect meaning(43) == "20,000 times stronger"
+expect meaning(0) == "the same power"
+expect [exact_times(-16), exact_times(7), exact_times(33)] == ["39.8", "5.01", "2,000"]
