@@ -1,0 +1,65 @@
+// Reads an answer in the ways that people write one: "-96 dBm", "minus 16", "×40" or "1/40".
+import ./ratios { Fraction, Top }
+
+pub table Unit | symbol: Str | meaning: Str {
+  dbm          | "dBm"       | "a level"
+  db           | "dB"        | "a change"
+  times        | "times"     | "the power"
+}
+
+// An entry has no unit if none was typed.
+pub data Entry { value: Fraction, unit: Unit? = none }
+
+const billion = 1_000_000_000
+
+const suffixes: List<(Text, Unit)> = [
+  ("dbm", :dbm), ("db", :db), ("decibels", :db), ("times", :times), ("x", :times),
+]
+
+// Returns none for text that isn't a number, or is over a million.
+pub fn parse(typed: Str) -> Entry? {
+  text = tidied(typed)
+  for (suffix, unit) in suffixes {
+    if text.strip_suffix(suffix) is some(rest) { return Entry { value: try value_of(rest), unit } }
+  }
+
+  if text.strip_prefix("x") is some(rest) {
+    return Entry { value: try value_of(rest), unit: :times }
+  }
+
+  if text.starts_with("/") {
+    return Entry { value: try value_of("1{text}"), unit: :times }
+  }
+
+  Entry { value: try value_of(text) }
+}
+
+// A phone's number pad may have no minus key, so the page has a button that does this.
+pub fn with_sign_flipped(typed: Str) -> Text {
+  text = typed.trim()
+  if (text.strip_prefix("-") else text.strip_prefix("−")) is some(rest) { return rest }
+  "−{text.trim_prefix("+")}"
+}
+
+fn tidied(typed: Str) -> Text {
+  var text = typed.lower_ascii().replace(" ", "").replace("×", "x").replace("÷", "/")
+  for dash in ["minus", "−", "–"] { text = text.replace(dash, "-") }
+
+  text
+}
+
+fn value_of(text: Str) -> Fraction? {
+  (above, below) = text.cut('/')
+  quotient = (try decimal(above)) / (try decimal(below else "1"))
+  billionths = try (quotient * F64(billion)).round().to_int()
+  Fraction { top: try Top.of(billionths), bottom: billion }
+}
+
+// A comma groups thousands in "1,000", and is a decimal mark in "2,5" and "0,025".
+fn decimal(text: Str) -> F64? {
+  if not text.bytes.all(byte => byte is '0'..='9' | '.' | ',' | '-' | '+') { return none }
+  parts = text.split(',').list()
+  leading = parts[0].to_int() else 0
+  is_grouped = leading != 0 and parts[1..].all(part => part.cut('.').0.size == 3)
+  text.replace(",", if is_grouped { "" } else { "." }).to_float()
+}

@@ -1,0 +1,37 @@
+fn read(text: Str) -> (F64, Unit?)? {
+  entry = try parse(text)
+  (entry.value.to_float(), entry.unit)
+}
+
+test "a level is read however its minus is written" {
+  expect read(each("-96dBm", " −96 DBM ", "–96 dbm", "minus 96 dBm")) == (-96.0, some(:dbm))
+}
+
+test "a ratio is read however it's marked" {
+  expect read(each("40x", "×40", "x 40", "40 times")) == (40.0, some(:times))
+  expect read(each("÷40", "/40", "1/40 times")) == (0.025, some(:times))
+}
+
+test "a bare number has no unit" {
+  expect read(each("1/40", "0.025", ".025", "0,025")) == (0.025, none)
+  expect read(each("1,000", "1000", "1 000", "+1,000.0")) == (1000.0, none)
+  expect read("2,5") == (2.5, none)
+}
+
+expect read("+16 dB") == (16.0, some(:db))
+expect read("39.810717055349734") == (39.810717055, none)
+
+test "what isn't a number is turned away" {
+  expect parse(
+    each("", "-", "dB", "forty", "1/0", "0/0", "1e3", "nan", "--3", "1.2.3", "10-3", "1000001")
+  ) is none
+}
+
+test "any whole number reads back" (number: i16) {
+  expect read("{number} dB") == (F64(number), some(:db))
+}
+
+test "no text makes it panic" (text: Text) { _ = parse(text) }
+
+expect ["", "96", "-96", "−96", "+3"].map(text => with_sign_flipped(text))
+  == ["−", "−96", "96", "96", "−3"]
