@@ -16,17 +16,36 @@ pub fn Fraction.is_about(self, target: Fraction) -> Bool {
   19 * theirs <= 20 * mine <= 21 * theirs
 }
 
+// A calculator says that double is 3.01 dB, and that should pass for 3.
+pub fn Fraction.is_within_a_tenth_of(self, whole: Int) -> Bool {
+  10 * (i128(@top) - i128(whole) * @bottom).abs() <= @bottom
+}
+
+pub fn Fraction.inverted(self) -> Fraction {
+  require @top >= 1
+
+  Fraction { top: @bottom, bottom: @top }
+}
+
 pub fn Fraction.to_float(self) -> F64 { F64(@top) / F64(@bottom) }
 
 // What the hops do to the power, by the taught approximations.
 pub fn ratio_of(chain: Chain) -> Fraction {
-  ratio_of_counts(net(chain, :up_ten, :down_ten), net(chain, :up_three, :down_three))
+  claim result.top >= 1
+
+  (tens, threes) = counts(chain)
+  ratio_of_counts(tens, threes)
 }
 
 // The ratio that a worked answer arrives at.
 pub fn taught_ratio(change: Change) -> Fraction { ratio_of(hops_for(change)) }
 
 type Count = Int where -max_hops <= it <= max_hops
+
+// How many tens and threes are left once opposite hops have canceled.
+fn counts(chain: Chain) -> (Count, Count) {
+  (net(chain, :up_ten, :down_ten), net(chain, :up_three, :down_three))
+}
 
 fn net(chain: Chain, up: Hop, down: Hop) -> Count {
   chain.count(hop => hop == up) - chain.count(hop => hop == down)
@@ -43,16 +62,15 @@ fn ratio_of_counts(tens: Count, threes: Count) -> Fraction {
 pub proof fn every_route_agrees(chain: Chain, change: Change) {
   require hops.total(chain) == change
   claim ratio_of(chain).is_about(taught_ratio(change))
+  claim taught_ratio(change).is_about(ratio_of(chain))
 
   worked = hops_for(change)
   counts_add_up(chain)
   counts_add_up(worked)
-  counts_agree(
-    net(chain, :up_ten, :down_ten),
-    net(chain, :up_three, :down_three),
-    net(worked, :up_ten, :down_ten),
-    net(worked, :up_three, :down_three),
-  )
+  (tens, threes) = counts(chain)
+  (worked_tens, worked_threes) = counts(worked)
+  counts_agree(tens, threes, worked_tens, worked_threes)
+  counts_agree(worked_tens, worked_threes, tens, threes)
 }
 
 proof fn counts_add_up(chain: [Hop]) {

@@ -1,0 +1,136 @@
+// What the drill can ask, and which answers it accepts.
+import ./hops { Chain, Change, hops_for, total }
+import ./levels { Level }
+import ./ratios { Fraction, ratio_of, taught_ratio }
+import ./typed { Unit }
+
+// The gain or loss of one thing in the signal's path.
+pub type Stage = Int where -40 <= it <= 40
+
+// A number of equal signals, and how much stronger they are together than one is alone.
+pub table Signals | count: Int | gain: Stage {
+  two             | 2          | 3
+  four            | 4          | 6
+  five            | 5          | 7
+  ten             | 10         | 10
+}
+
+pub type Question =
+  | to_ratio(Stage)
+  | to_decibels(Stage)
+  | gap(from: Level, to: Level)
+  | gap_as_ratio(from: Level, to: Level)
+  | after_stage(Level, Stage)
+  | after_ratio(Level, Stage)
+  | two_stages(Stage, Stage)
+  | after_two_stages(Level, Stage, Stage)
+  | together(Level, Signals)
+
+// An answer is either a number with a unit, or a chain of hops.
+pub type Attempt = said(Fraction, Unit) | hopped(Chain)
+
+// The decibels that are asked about.
+pub fn Question.change(self) -> Change {
+  match self {
+    :to_ratio(stage) | :to_decibels(stage) | :after_stage(_, stage) | :after_ratio(_, stage) =>
+      stage
+    :gap(from, to) | :gap_as_ratio(from, to) => from.change_to(to)
+    :two_stages(first, second) | :after_two_stages(_, first, second) => first + second
+    :together(_, signals) => signals.gain
+  }
+}
+
+// The level that the hops set out from, if the question has one.
+pub fn Question.start(self) -> Level? {
+  match self {
+    :to_ratio(_) | :to_decibels(_) | :two_stages(_, _) => none
+    :gap(level, _) | :gap_as_ratio(level, _) | :together(level, _) => level
+    :after_stage(level, _) | :after_ratio(level, _) | :after_two_stages(level, _, _) => level
+  }
+}
+
+// The unit that the answer is in.
+pub fn Question.unit(self) -> Unit {
+  match self {
+    :to_ratio(_) | :gap_as_ratio(_, _) => :times
+    :to_decibels(_) | :gap(_, _) | :two_stages(_, _) => :db
+    :after_stage(_, _) | :after_ratio(_, _) | :after_two_stages(_, _, _) | :together(_, _) => :dbm
+  }
+}
+
+// The answer as a level if one is asked for, and otherwise as a change.
+pub fn Question.answer_in_decibels(self) -> Int {
+  if @unit() == :dbm and @start() is some(level) { level.dbm + @change() } else { @change() }
+}
+
+pub fn Question.worked_hops(self) -> Chain {
+  claim total(result) == @change()
+
+  hops_for(@change())
+}
+
+pub fn Question.accepts(self, attempt: Attempt) -> Bool {
+  match attempt {
+    :hopped(chain) => total(chain) == @change()
+    :said(_, unit) if unit != @unit() => false
+    :said(value, :times) => is_ratio_for(value, @change())
+    :said(value, _) => value.is_within_a_tenth_of(@answer_in_decibels())
+  }
+}
+
+// A drop to a fortieth may be given as 1/40, or as 40 times weaker.
+pub fn is_ratio_for(value: Fraction, change: Change) -> Bool {
+  ratio = taught_ratio(change)
+  value.is_about(ratio) or (change < 0 and value.is_about(ratio.inverted()))
+}
+
+// The worked hops match the numbers that the question itself states.
+pub proof fn worked_hops_add_up(question: Question) {
+  spec hopped = total(question.worked_hops())
+  claim match question {
+    :to_ratio(stage) | :to_decibels(stage) => hopped == stage
+    :after_stage(_, stage) | :after_ratio(_, stage) => hopped == stage
+    :gap(from, to) | :gap_as_ratio(from, to) => from.dbm + hopped == to.dbm
+    :two_stages(first, second) | :after_two_stages(_, first, second) => hopped == first + second
+    :together(_, signals) => hopped == signals.gain
+  }
+}
+
+// Any hops that get there are accepted, and so is the number that they lead to.
+pub proof fn taught_answers_are_accepted(question: Question, chain: Chain, number: Fraction) {
+  require total(chain) == question.change() and number.bottom == 1
+  claim question.accepts(:hopped(chain))
+  claim if question.unit() == :times { question.accepts(:said(ratio_of(chain), :times)) }
+  claim if question.unit() == :times and total(chain) < 0 {
+    question.accepts(:said(ratio_of(chain).inverted(), :times))
+  }
+
+  claim if question.unit() == :db {
+    question.accepts(:said(number, :db)) == (number.top == total(chain))
+  }
+
+  claim if question.unit() == :dbm {
+    question.start() is some(level)
+      and question.accepts(:said(number, :dbm)) == (number.top == level.dbm + total(chain))
+  }
+
+  ratios.every_route_agrees(chain, question.change())
+}
+
+// In the questions that have several levels, the sum of those levels is never a right answer.
+pub proof fn levels_are_never_added(question: Question, sum: Fraction, unit: Unit) {
+  require sum.bottom == 1
+  require match question {
+    :gap(from, to) | :gap_as_ratio(from, to) => sum.top == from.dbm + to.dbm
+    :together(level, signals) => sum.top == level.dbm * signals.count
+    else => false
+  }
+
+  claim not question.accepts(:said(sum, unit))
+}
+
+// It's the powers of equal signals that add: the worked hops multiply the power by their count.
+pub proof fn powers_are_added(level: Level, signals: Signals) {
+  spec ratio = ratio_of(Question.together(level, signals).worked_hops())
+  claim ratio.top == signals.count * ratio.bottom
+}
