@@ -1,0 +1,32 @@
+// The hops and ideas that the drill practices, in the order that it brings them in.
+import ./hops { Change, hops_for }
+
+pub table Skill | title: Str {
+  tens          | "Tens"
+  threes        | "Threes"
+  mixing        | "Tens and threes"
+  signs         | "Up or down"
+  levels        | "Level or ratio"
+  adding        | "Add, don’t multiply"
+  hopping_back  | "Hopping back"
+  powers        | "Signals together"
+}
+
+pub table rule_of(skill: Skill) -> Str {
+  :tens         => "Each 10 dB is ten times the power. So 20 dB is ×100, and −30 dB is ÷1,000."
+  :threes       => "Each 3 dB is about double the power. So 6 dB is ×4, and −9 dB is ÷8."
+  :mixing       => "Take the tens, and then the threes. 16 dB is 10 + 3 + 3, which is ×10 ×2 ×2, or ×40."
+  :signs        => "More negative is weaker. A loss moves a reading away from zero, and a gain moves it closer."
+  :levels       => "A level, in dBm, is a place on the road. A change, in dB, is a distance, and stands for a ratio."
+  :adding       => "When the power is multiplied, decibels are added. Half of −80 dBm is −83 dBm."
+  :hopping_back => "Go too far with a ten, and come back by threes. 7 dB is 10 − 3, which is ×10 ÷2, or ×5."
+  :powers       => "Powers add, but levels don’t. Two equal signals are double the power, so 3 dB above one."
+}
+
+// The kind of hop that a change calls for.
+pub fn skill_for(change: Change) -> Skill {
+  worked = hops_for(change)
+  if worked.all(hop => hop is :up_ten | :down_ten) { return :tens }
+  if worked.all(hop => hop is :up_three | :down_three) { return :threes }
+  if worked.any(hop => (hop.decibels < 0) != (change < 0)) { :hopping_back } else { :mixing }
+}

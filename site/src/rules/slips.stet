@@ -1,0 +1,177 @@
+// Works out which mistake would lead to a wrong answer. Where several would, the most telling one
+// is tried first.
+import ./hops { Chain, total }
+import ./questions { Attempt, Question, is_ratio_for }
+import ./ratios { Fraction, taught_ratio }
+import ./skills { Skill, skill_for }
+import ./typed { Unit }
+
+pub table Slip        | title: Str {
+  wrong_way           | "Sign error: the wrong way"
+  dropped_minus       | "Sign error: a lost minus"
+  part_reversed       | "Sign error: one step reversed"
+  negative_ratio      | "Sign error: a negative ratio"
+  multiplied_level    | "Multiplied a level"
+  multiplied_decibels | "Multiplied decibels"
+  added_factors       | "Added the factors"
+  decibels_as_times   | "Decibels taken for times"
+  tripled             | "3 dB taken for triple"
+  level_for_ratio     | "A level in place of a ratio"
+  ratio_for_level     | "A ratio in place of a level"
+  divided_levels      | "Divided two levels"
+  added_levels        | "Added levels together"
+  miscounted_tens     | "Miscounted the tens"
+  miscounted_threes   | "Miscounted the threes"
+  astray              | "Not quite"
+}
+
+// What to practice after this slip.
+pub fn Slip.remedy(self, question: Question) -> Skill {
+  match self {
+    :wrong_way | :dropped_minus | :part_reversed | :negative_ratio => :signs
+    :multiplied_level | :multiplied_decibels | :added_factors => :adding
+    :level_for_ratio | :ratio_for_level | :divided_levels => :levels
+    :added_levels => if question is :together(_, _) { :powers } else { :levels }
+    :miscounted_tens => :tens
+    :miscounted_threes | :tripled => :threes
+    :decibels_as_times | :astray => skill_for(question.change())
+  }
+}
+
+pub fn slip_in(question: Question, attempt: Attempt) -> Slip? {
+  claim (result is none) == question.accepts(attempt)
+
+  if question.accepts(attempt) { return none }
+  known = match attempt {
+    :hopped(chain) => slip_in_hops(question, chain)
+    :said(value, unit) => slip_in_number(question, value.to_float(), unit)
+  }
+
+  some(known else slip_in_landing(question, landing(question, attempt)))
+}
+
+// The whole change in dB that an answer amounts to, if there is one.
+pub fn landing(question: Question, attempt: Attempt) -> Int? {
+  match attempt {
+    :hopped(chain) => total(chain)
+    :said(_, unit) if unit != question.unit() => none
+    :said(value, :times) => change_for_ratio(value, is_drop: question.change() < 0)
+    :said(value, _) => {
+      if value.top % value.bottom != 0 { return none }
+      value.top / value.bottom - question.answer_in_decibels() + question.change()
+    }
+  }
+}
+
+fn change_for_ratio(value: Fraction, is_drop: Bool) -> Int? {
+  for change in -100..=100 {
+    if is_drop and is_ratio_for(value, change) { return change }
+    if value.is_about(taught_ratio(change)) { return change }
+  }
+
+  none
+}
+
+fn slip_in_hops(question: Question, chain: Chain) -> Slip? {
+  error = total(chain) - question.change()
+  if total(chain) == -question.change() { return :wrong_way }
+  if chain.size == question.worked_hops().size and chain.any(hop => error == 2 * hop.decibels) {
+    return :part_reversed
+  }
+
+  none
+}
+
+fn slip_in_number(question: Question, number: F64, unit: Unit) -> Slip? {
+  match (question.unit(), unit) {
+    (:dbm, :dbm) => slip_in_level(question, number)
+    (:db, :db) => slip_in_change(question, number)
+    (:times, :times) => slip_in_ratio(question, number)
+    (:dbm, _) => :ratio_for_level
+    (_, :dbm) => :level_for_ratio
+    else => :decibels_as_times
+  }
+}
+
+fn slip_in_level(question: Question, dbm: F64) -> Slip? {
+  start = F64((try question.start()).dbm)
+  times = times_in(question)
+  if dbm == -F64(question.answer_in_decibels()) { return :dropped_minus }
+  if dbm == start - F64(question.change()) { return :wrong_way }
+  if question is :together(_, _) and dbm == start * times { return :added_levels }
+  if dbm == F64(question.change()) { return :ratio_for_level }
+  if question is :after_ratio(_, _) | :together(_, _) and (dbm - start).abs() == times {
+    return :decibels_as_times
+  }
+
+  for factor in [times, F64(question.change().abs())] {
+    if factor < 2.0 { continue }
+    if dbm.is_near(start * factor, 0.5) or dbm.is_near(start / factor, 0.5) {
+      return :multiplied_level
+    }
+
+    if dbm == -start * factor { return :multiplied_level }
+  }
+
+  none
+}
+
+fn slip_in_change(question: Question, db: F64) -> Slip? {
+  if db == -F64(question.change()) { return :wrong_way }
+  size = db.abs()
+  match question {
+    :gap(from, to) if size == -F64(from.dbm + to.dbm) => :added_levels
+    :gap(_, to) if db == F64(to.dbm) => :level_for_ratio
+    :two_stages(first, second) if size == F64(first * second).abs() => :multiplied_decibels
+    :to_decibels(_) if size == times_in(question) => :decibels_as_times
+    :to_decibels(_) if size == product_of_hops(question) => :multiplied_decibels
+    else => none
+  }
+}
+
+fn slip_in_ratio(question: Question, ratio: F64) -> Slip? {
+  times = max(ratio.abs(), 1.0 / ratio.abs())
+  if (times / times_in(question)).is_near(1.0, 0.02) {
+    return if ratio < 0.0 { :negative_ratio } else { :wrong_way }
+  }
+
+  if times.is_near(F64(question.change().abs()), 0.01) { return :decibels_as_times }
+  if question is :gap_as_ratio(from, to) {
+    quotient = F64(min(from.dbm, to.dbm)) / F64(max(from.dbm, to.dbm))
+    if times.is_near(quotient, 0.05) { return :divided_levels }
+  }
+
+  // The last two mistakes only have one obvious result if every hop goes the same way.
+  worked = question.worked_hops()
+  if worked.size < 2 or skill_for(question.change()) == :hopping_back { return none }
+  sum_of_factors = worked.sum(hop => if hop.decibels.abs() == 3 { 2 } else { 10 })
+  if times.is_near(F64(sum_of_factors), 0.01) { return :added_factors }
+  if times.is_near(product_of_hops(question), 0.01) { return :tripled }
+  none
+}
+
+fn slip_in_landing(question: Question, landed: Int?) -> Slip {
+  change = landed else return :astray
+  error = change - question.change()
+  if change == -question.change() { return :wrong_way }
+  if question is :two_stages(first, second) | :after_two_stages(_, first, second)
+      and change.abs() == (first - second).abs() {
+    return :part_reversed
+  }
+
+  match error.abs() {
+    10 | 20 => :miscounted_tens
+    3 | 6 | 9 => :miscounted_threes
+    else => :astray
+  }
+}
+
+// How many times stronger or weaker the question's change is.
+fn times_in(question: Question) -> F64 { taught_ratio(question.change().abs()).to_float() }
+
+fn product_of_hops(question: Question) -> F64 {
+  var product = 1.0
+  for hop in question.worked_hops() { product *= F64(hop.decibels.abs()) }
+
+  product
+}

@@ -1,0 +1,74 @@
+import ./examples { level, said }
+
+fn spotted(question: Question, answer: Str) -> Slip? { slip_in(question, said(answer)) }
+
+test "mistakes in how many times weaker -96 is than -80" {
+  question = Question.gap_as_ratio(level(-80), level(-96))
+  expect spotted(question, "40x") is none
+  expect spotted(question, each("16x", "-16x", "1/16x")) == :decibels_as_times
+  expect spotted(question, each("1.2x", "0.83x")) == :divided_levels
+  expect spotted(question, "14x") == :added_factors
+  expect spotted(question, "90x") == :tripled
+  expect spotted(question, "-40x") == :negative_ratio
+  expect spotted(question, "20x") == :miscounted_threes
+  expect spotted(question, "400x") == :miscounted_tens
+  expect spotted(question, "40 dBm") == :level_for_ratio
+  expect spotted(question, each("55x", "0x")) == :astray
+}
+
+test "mistakes in the gap between two readings" {
+  question = Question.gap(level(-80), level(-96))
+  expect spotted(question, "16 dB") == :wrong_way
+  expect spotted(question, "-176 dB") == :added_levels
+  expect spotted(question, each("-16 dBm", "-96 dB")) == :level_for_ratio
+}
+
+test "mistakes in a cable's loss" {
+  question = Question.after_stage(level(-80), -6)
+  expect spotted(question, "-74 dBm") == :wrong_way
+  expect spotted(question, "86 dBm") == :dropped_minus
+  expect spotted(question, each("-320 dBm", "-20 dBm", "-480 dBm", "480 dBm")) == :multiplied_level
+  expect spotted(question, each("-86 dB", "4x", "-6 dBm")) == :ratio_for_level
+  expect spotted(question, "-83 dBm") == :miscounted_threes
+}
+
+test "mistakes in halving a level, and in doubling one" {
+  halved = Question.after_ratio(level(-80), -3)
+  expect spotted(halved, each("-40 dBm", "-160 dBm")) == :multiplied_level
+  expect spotted(halved, "-82 dBm") == :decibels_as_times
+  expect spotted(:together(level(-80), :two), "-160 dBm") == :added_levels
+}
+
+test "mistakes in adding decibels" {
+  expect spotted(:two_stages(-3, -10), each("30 dB", "-30 dB")) == :multiplied_decibels
+  expect spotted(:two_stages(10, -3), "13 dB") == :part_reversed
+  expect spotted(:after_two_stages(level(-90), 10, -3), "-77 dBm") == :part_reversed
+  expect spotted(:to_decibels(13), "30 dB") == :multiplied_decibels
+  expect spotted(:to_decibels(13), "20 dB") == :decibels_as_times
+}
+
+test "mistakes in a chain of hops" {
+  question = Question.to_ratio(-16)
+  expect slip_in(question, :hopped([:up_ten, :up_three, :up_three])) == :wrong_way
+  expect slip_in(question, :hopped([:down_ten, :down_three, :up_three])) == :part_reversed
+  expect slip_in(question, :hopped([:down_ten, :down_three])) == :miscounted_threes
+  expect slip_in(question, :hopped([:down_three, :down_three])) == :miscounted_tens
+}
+
+test "the right size in the wrong direction is always a sign error" {
+  for stage in -40..=40 {
+    if stage == 0 { continue }
+    expect spotted(:to_decibels(stage), "{-stage} dB") == :wrong_way
+    expect spotted(:after_stage(level(-80), stage), "{-80 - stage} dBm") == :wrong_way
+    upside_down = taught_ratio(-stage.abs())
+    expect slip_in(:to_ratio(stage.abs()), :said(upside_down, :times)) == :wrong_way
+  }
+}
+
+test "any answer to any question can be judged" (question: Question, attempt: Attempt) {
+  _ = slip_in(question, attempt)?.remedy(question)
+}
+
+expect Slip.wrong_way.remedy(:to_ratio(7)) == :signs
+expect Slip.astray.remedy(:to_ratio(7)) == :hopping_back
+expect Slip.added_levels.remedy(:together(level(-80), :two)) == :powers
