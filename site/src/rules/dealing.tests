@@ -1,0 +1,29 @@
+import ./skills { skill_for }
+
+fn many(skill: Skill) -> List<Question> {
+  var rng = random.new(1), dealt = List<Question>()
+  for count in 0..400 { dealt.push(deal(edit rng, skill, is_hard: count % 2 == 0)) }
+
+  dealt
+}
+
+test "a hop's questions call for that hop" {
+  skill = each(Skill.tens, Skill.threes, Skill.mixing, Skill.hopping_back)
+  expect many(skill).all(question => skill_for(question.change()) == skill)
+}
+
+test "questions about signs have a signed answer, and go both ways" {
+  dealt = many(:signs)
+  expect dealt.all(question => question.unit() != :times)
+  expect dealt.any(question => question.change() < 0)
+    and dealt.any(question => question.change() > 0)
+}
+
+test "questions about levels and ratios use all three units" {
+  expect Set.of(many(:levels).map(question => question.unit())).size == 3
+}
+
+test "every question has something to work out" (seed: u32, skill: Skill, is_hard: Bool) {
+  var rng = random.new(seed)
+  expect deal(edit rng, skill, is_hard).change() != 0
+}
