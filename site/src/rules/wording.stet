@@ -1,0 +1,101 @@
+// Puts a question and its answer into words.
+import ./notation { db, dbm, direction, meaning }
+import ./questions { Question, Stage }
+
+// What has happened, and what's asked about it.
+pub data Prompt { story: Text, ask: Text }
+
+// `scene` chooses among the things that could cause a gain or a loss.
+pub fn prompt(question: Question, scene: Size) -> Prompt {
+  Prompt { story: story(question, scene), ask: ask(question) }
+}
+
+fn story(question: Question, scene: Size) -> Text {
+  match question {
+    :to_ratio(stage) => "{cause(stage, scene)} {effect(stage)}."
+    :to_decibels(stage) => "{place(scene)}, the signal gets {meaning(stage)}."
+    :gap(from, to) | :gap_as_ratio(from, to) =>
+      "{place(scene)}, the reading goes from {dbm(from.dbm)} to {dbm(to.dbm)}."
+    :after_stage(level, stage) =>
+      "A signal arrives at {dbm(level.dbm)}. {cause(stage, scene)} {effect(stage)}."
+    :after_ratio(level, stage) =>
+      "You read {dbm(level.dbm)}. {place(scene)}, the signal gets {meaning(stage)}."
+    :two_stages(first, second) => in_line(first, second)
+    :after_two_stages(level, first, second) =>
+      "A signal arrives at {dbm(level.dbm)}. {in_line(first, second)}"
+    :together(level, signals) =>
+      "Your scanner hears {signals.name} unrelated signals, each at {dbm(level.dbm)}."
+  }
+}
+
+fn ask(question: Question) -> Text {
+  match question {
+    :to_ratio(_) | :gap_as_ratio(_, _) =>
+      "How many times {direction(question.change())} is the power?"
+    :to_decibels(_) | :gap(_, _) => "What’s the change in decibels, plus or minus?"
+    :two_stages(_, _) => "What’s the overall change, plus or minus?"
+    :after_stage(_, _) | :after_ratio(_, _) | :after_two_stages(_, _, _) =>
+      "What does the meter read after that?"
+    :together(_, _) => "What does it read for their total power?"
+  }
+}
+
+fn in_line(first: Stage, second: Stage) -> Text {
+  leading = if first < 0 { "The cable" } else { "The roof antenna" }
+  following = if second > 0 {
+    "an amplifier"
+  } else if first < 0 {
+    "an attenuator"
+  } else {
+    "the cable"
+  }
+
+  "{leading} {effect(first)}, and then {following} {effect(second)}."
+}
+
+fn effect(stage: Stage) -> Text {
+  if stage < 0 { "loses {-stage} dB" } else { "gains {stage} dB" }
+}
+
+fn cause(stage: Stage, scene: Size) -> Str {
+  causes = if stage < -13 {
+    ["A concrete wall", "An attenuator", "A crushed cable"]
+  } else if stage < 0 {
+    ["The cable from the roof", "A corroded connector", "A long feeder cable"]
+  } else if stage <= 13 {
+    ["The roof antenna", "A preamplifier", "A panel antenna"]
+  } else {
+    ["A repeater", "An amplifier", "A signal booster"]
+  }
+
+  causes[scene % 3]
+}
+
+// A place mustn't give away the sign, so each of these could go either way.
+fn place(scene: Size) -> Str {
+  ["Over the hill", "Around the bend", "Past the bridge", "Through the village", "A mile on"][scene
+    % 5]
+}
+
+// The question in a few symbols, for the log.
+pub fn summary(question: Question) -> Text {
+  match question {
+    :to_ratio(stage) => "{db(stage)} as a ratio"
+    :to_decibels(stage) => "{meaning(stage)}, in dB"
+    :gap(from, to) => "{dbm(from.dbm)} to {dbm(to.dbm)}, in dB"
+    :gap_as_ratio(from, to) => "{dbm(from.dbm)} to {dbm(to.dbm)}, as a ratio"
+    :after_stage(level, stage) => "{dbm(level.dbm)}, then {db(stage)}"
+    :after_ratio(level, stage) => "{dbm(level.dbm)}, then {meaning(stage)}"
+    :two_stages(first, second) => "{db(first)}, then {db(second)}"
+    :after_two_stages(level, first, second) => "{dbm(level.dbm)}, then {db(first)} and {db(second)}"
+    :together(level, signals) => "{signals.count} signals at {dbm(level.dbm)}"
+  }
+}
+
+pub fn answer(question: Question) -> Text {
+  match question.unit() {
+    :times => meaning(question.change())
+    :db => db(question.answer_in_decibels())
+    :dbm => dbm(question.answer_in_decibels())
+  }
+}

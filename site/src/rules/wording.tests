@@ -1,0 +1,66 @@
+import ./examples { level }
+
+fn in_words(question: Question) -> List<Text> {
+  [story(question, 0), ask(question), summary(question), answer(question)]
+}
+
+expect in_words(:to_ratio(13)) == [
+  "The roof antenna gains 13 dB.", "How many times stronger is the power?",
+  "+13 dB as a ratio", "20 times stronger",
+]
+
+expect in_words(:to_decibels(-7)) == [
+  "Over the hill, the signal gets 5 times weaker.",
+  "What’s the change in decibels, plus or minus?",
+  "5 times weaker, in dB",
+  "−7 dB",
+]
+
+expect in_words(:gap(level(-96), level(-80))) == [
+  "Over the hill, the reading goes from −96 dBm to −80 dBm.",
+  "What’s the change in decibels, plus or minus?",
+  "−96 dBm to −80 dBm, in dB",
+  "+16 dB",
+]
+
+expect in_words(:gap_as_ratio(level(-80), level(-96))) == [
+  "Over the hill, the reading goes from −80 dBm to −96 dBm.",
+  "How many times weaker is the power?",
+  "−80 dBm to −96 dBm, as a ratio",
+  "40 times weaker",
+]
+
+expect in_words(:after_stage(level(-80), -6)) == [
+  "A signal arrives at −80 dBm. The cable from the roof loses 6 dB.",
+  "What does the meter read after that?",
+  "−80 dBm, then −6 dB",
+  "−86 dBm",
+]
+
+expect in_words(:after_ratio(level(-80), 6)) == [
+  "You read −80 dBm. Over the hill, the signal gets 4 times stronger.",
+  "What does the meter read after that?",
+  "−80 dBm, then 4 times stronger",
+  "−74 dBm",
+]
+
+expect in_words(:two_stages(-3, -10)) == [
+  "The cable loses 3 dB, and then an attenuator loses 10 dB.",
+  "What’s the overall change, plus or minus?",
+  "−3 dB, then −10 dB",
+  "−13 dB",
+]
+
+expect in_words(:after_two_stages(level(-90), 9, -2)) == [
+  "A signal arrives at −90 dBm. The roof antenna gains 9 dB, and then the cable loses 2 dB.",
+  "What does the meter read after that?",
+  "−90 dBm, then +9 dB and −2 dB",
+  "−83 dBm",
+]
+
+expect in_words(:together(level(-80), :two)) == [
+  "Your scanner hears two unrelated signals, each at −80 dBm.",
+  "What does it read for their total power?",
+  "2 signals at −80 dBm",
+  "−77 dBm",
+]
