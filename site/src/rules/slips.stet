@@ -25,8 +25,8 @@ pub table Slip        | title: Str {
   astray              | "Not quite"
 }
 
-// What to practice after this slip.
-pub fn Slip.remedy(self, question: Question) -> Skill {
+// What to practice after this slip, unless it points at nothing in particular.
+pub fn Slip.remedy(self, question: Question) -> Skill? {
   match self {
     :wrong_way | :dropped_minus | :part_reversed | :negative_ratio => :signs
     :multiplied_level | :multiplied_decibels | :added_factors => :adding
@@ -34,7 +34,8 @@ pub fn Slip.remedy(self, question: Question) -> Skill {
     :added_levels => if question is :together(_, _) { :powers } else { :levels }
     :miscounted_tens => :tens
     :miscounted_threes | :tripled => :threes
-    :decibels_as_times | :astray => skill_for(question.change())
+    :decibels_as_times => skill_for(question.change())
+    :astray => none
   }
 }
 

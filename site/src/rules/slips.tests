@@ -70,5 +70,6 @@ test "any answer to any question can be judged" (question: Question, attempt: At
 }
 
 expect Slip.wrong_way.remedy(:to_ratio(7)) == :signs
-expect Slip.astray.remedy(:to_ratio(7)) == :hopping_back
+expect Slip.decibels_as_times.remedy(:to_ratio(7)) == :hopping_back
+expect Slip.astray.remedy(:to_ratio(7)) is none
 expect Slip.added_levels.remedy(:together(level(-80), :two)) == :powers

@@ -1,0 +1,126 @@
+// A drive is a dozen stops, with a question at each. A slip starts a detour, which practices the
+// skill that failed, and then comes back to the question that was missed.
+import json { Json }
+import random
+import ./coverage { Coverage }
+import ./dealing { deal }
+import ./levels { Level }
+import ./questions { Attempt, Question }
+import ./skills { Skill }
+import ./slips { Slip, slip_in }
+
+pub const stops_per_drive = 12
+pub const detour_length = 2
+
+// Why a question is being asked.
+pub type Reason = main_road | practice | second_look
+
+pub data Card { question: Question, skill: Skill, scene: u8 = 0, reason: Reason = :main_road }
+
+// A card that's been answered. It has no attempt if the driver asked to be shown.
+pub data Stop { card: Card, attempt: Attempt? }
+
+// It ends once `left` more answers are right.
+pub data Detour { skill: Skill, left: u8 }
+
+// The page opens on the drop that it's there to explain.
+const first_card = Card {
+  question: :gap_as_ratio(Level { dbm: -80 }, Level { dbm: -96 }),
+  skill: :mixing,
+}
+
+pub type Phase = asking(Card) | reviewing(Stop) | finished
+
+pub data Drive is Json {
+  phase: Phase = :asking(first_card),
+  stops: List<Stop> = [],
+  detour: Detour? = none,
+  missed: Card? = none,
+  coverage: Coverage = Coverage {},
+}
+
+pub fn Stop.is_right(self) -> Bool {
+  @attempt is some(attempt) and @card.question.accepts(attempt)
+}
+
+pub fn Stop.slip(self) -> Slip? { slip_in(@card.question, try @attempt) }
+
+// What to practice if this stop wasn't right.
+pub fn Stop.remedy(self) -> Skill { @slip()?.remedy(@card.question) else @card.skill }
+
+// Does nothing unless the stop's card is the one being asked, so no answer counts twice.
+pub fn Drive.record(edit self, stop: Stop, used_hops: Bool) {
+  spec was_asked = old @phase == Phase.asking(stop.card)
+  claim if not was_asked { identical(self, old self) }
+  claim if was_asked and not stop.is_right() {
+    @detour is some(detour) and detour.skill == stop.remedy()
+  }
+
+  if @phase != Phase.asking(stop.card) { return }
+  @phase = :reviewing(stop)
+  @stops.push(stop)
+  if stop.is_right() {
+    @coverage.gain(stop.card.skill, used_hops)
+    @detour = shortened(@detour)
+  } else {
+    @coverage.lose(stop.remedy())
+    @detour = Detour { skill: stop.remedy(), left: detour_length }
+    if @missed is none { @missed = stop.card }
+  }
+}
+
+fn shortened(current: Detour?) -> Detour? {
+  detour = try current
+  if detour.left <= 1 { none } else { Detour { ..detour, left: detour.left - 1 } }
+}
+
+// Leaves an answered stop for the next one, or the end of a drive for a new drive.
+pub fn Drive.go_on(edit self, seed: u32) {
+  claim if old @phase is not :asking(_)
+      and @phase is :asking(card)
+      and old @detour is some(detour) {
+    card.skill == detour.skill
+  }
+
+  match @phase {
+    :asking(_) => {}
+    :reviewing(_) if @stops.size >= stops_per_drive => @phase = :finished
+    :reviewing(_) => @ask_next(seed)
+    :finished => {
+      @stops.clear()
+      @ask_next(seed)
+    }
+  }
+}
+
+fn Drive.ask_next(edit self, seed: u32) {
+  var rng = random.new(seed)
+  card = if @detour is some(detour) {
+    @fresh_card(edit rng, detour.skill, :practice)
+  } else if @missed.take() is some(missed) {
+    Card { ..missed, reason: :second_look }
+  } else {
+    skill = @choose_skill(edit rng)
+    @fresh_card(edit rng, skill, :main_road)
+  }
+
+  @phase = :asking(card)
+}
+
+fn Drive.choose_skill(self, edit rng: random.Rng) -> Skill {
+  latest = @stops.last()?.card.skill
+  weights = Skill.all.map(skill => if skill == latest { 0.0 } else { F64(@coverage.weight(skill)) })
+  Skill.all[rng.weighted(weights) else panic("the first four skills always have weight")]
+}
+
+// Tries not to repeat a question within a drive, though a long detour can use up a skill's supply.
+fn Drive.fresh_card(self, edit rng: random.Rng, skill: Skill, reason: Reason) -> Card {
+  is_hard = @coverage.bars(skill) >= 2
+  var question = deal(edit rng, skill, is_hard)
+  for _ in 0..20 {
+    if not @stops.any(stop => stop.card.question == question) { break }
+    question = deal(edit rng, skill, is_hard)
+  }
+
+  Card { question, skill, scene: u8(rng.below(240)), reason }
+}

@@ -1,0 +1,68 @@
+import ./examples { said }
+
+fn Drive.card(self) -> Card {
+  :asking(card) = @phase else panic("nothing is being asked")
+  card
+}
+
+fn Drive.answer(edit self, attempt: Attempt?, used_hops: Bool = false) {
+  @record(Stop { card: @card(), attempt }, used_hops)
+  @go_on(u32(@stops.size + 100 * @coverage.total()))
+}
+
+fn Drive.answer_rightly(edit self, used_hops: Bool = false) {
+  @answer(:hopped(@card().question.worked_hops()), used_hops)
+}
+
+test "a slip is practiced twice, and then the missed question comes back" {
+  var drive = Drive {}
+  drive.answer(said("1.2x"))
+  for _ in 0..2 {
+    expect (drive.card().skill, drive.card().reason) == (:levels, :practice)
+    drive.answer_rightly()
+  }
+
+  expect drive.card() == Card { ..first_card, reason: :second_look }
+  drive.answer_rightly()
+  expect drive.card().reason == :main_road
+}
+
+test "a miss on a detour starts it again, costs a bar, and keeps the first missed question" {
+  var drive = Drive {}
+  drive.answer(said("400x"))
+  drive.answer_rightly()
+  expect drive.coverage.bars(:tens) == 1
+  drive.answer(none)
+  expect drive.detour == Detour { skill: :tens, left: 2 }
+  expect drive.coverage.bars(:tens) == 0
+  expect drive.missed == first_card
+}
+
+test "a drive ends after twelve stops, and a detour goes on into the next" {
+  var drive = Drive {}
+  for _ in 0..11 { drive.answer_rightly() }
+
+  drive.answer(none)
+  expect drive.phase == :finished
+  expect Set.of(drive.stops.map(stop => stop.card.question)).size == 12
+  drive.go_on(0)
+  expect drive.stops.is_empty() and drive.card().reason == :practice
+}
+
+test "right answers fill every bar, but hops stop at three" {
+  (used_hops, bars) = each((true, 3), (false, 5))
+  var drive = Drive {}
+  for seed in 0..200 {
+    if drive.phase is :asking(card) {
+      drive.record(Stop { card, attempt: :hopped(card.question.worked_hops()) }, used_hops)
+    }
+
+    drive.go_on(u32(seed))
+  }
+
+  expect Skill.all.all(skill => drive.coverage.bars(skill) == bars)
+}
+
+test "a drive is saved whole" (drive: Drive) {
+  expect json.try_decode<Drive>(json.encode(drive)) == drive
+}
