@@ -48,6 +48,23 @@ pub fn Stop.slip(self) -> Slip? { slip_in(@card.question, try @attempt) }
 // What to practice if this stop wasn't right.
 pub fn Stop.remedy(self) -> Skill { @slip()?.remedy(@card.question) else @card.skill }
 
+// The card that's on the sign.
+pub fn Drive.card(self) -> Card? {
+  match @phase {
+    :asking(card) => card
+    :reviewing(stop) => stop.card
+    :finished => none
+  }
+}
+
+pub fn Drive.answered(self) -> Stop? {
+  if @phase is :reviewing(stop) { stop } else { none }
+}
+
+pub fn Drive.stop_number(self) -> Int {
+  if @phase is :asking(_) { @stops.size + 1 } else { @stops.size }
+}
+
 // Does nothing unless the stop's card is the one being asked, so no answer counts twice.
 pub fn Drive.record(edit self, stop: Stop, used_hops: Bool) {
   spec was_asked = old @phase == Phase.asking(stop.card)

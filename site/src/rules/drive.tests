@@ -1,30 +1,30 @@
 import ./examples { said }
 
-fn Drive.card(self) -> Card {
+fn Drive.asked(self) -> Card {
   :asking(card) = @phase else panic("nothing is being asked")
   card
 }
 
 fn Drive.answer(edit self, attempt: Attempt?, used_hops: Bool = false) {
-  @record(Stop { card: @card(), attempt }, used_hops)
+  @record(Stop { card: @asked(), attempt }, used_hops)
   @go_on(u32(@stops.size + 100 * @coverage.total()))
 }
 
 fn Drive.answer_rightly(edit self, used_hops: Bool = false) {
-  @answer(:hopped(@card().question.worked_hops()), used_hops)
+  @answer(:hopped(@asked().question.worked_hops()), used_hops)
 }
 
 test "a slip is practiced twice, and then the missed question comes back" {
   var drive = Drive {}
   drive.answer(said("1.2x"))
   for _ in 0..2 {
-    expect (drive.card().skill, drive.card().reason) == (:levels, :practice)
+    expect (drive.asked().skill, drive.asked().reason) == (:levels, :practice)
     drive.answer_rightly()
   }
 
-  expect drive.card() == Card { ..first_card, reason: :second_look }
+  expect drive.asked() == Card { ..first_card, reason: :second_look }
   drive.answer_rightly()
-  expect drive.card().reason == :main_road
+  expect drive.asked().reason == :main_road
 }
 
 test "a miss on a detour starts it again, costs a bar, and keeps the first missed question" {
@@ -46,7 +46,7 @@ test "a drive ends after twelve stops, and a detour goes on into the next" {
   expect drive.phase == :finished
   expect Set.of(drive.stops.map(stop => stop.card.question)).size == 12
   drive.go_on(0)
-  expect drive.stops.is_empty() and drive.card().reason == :practice
+  expect drive.stops.is_empty() and drive.asked().reason == :practice
 }
 
 test "right answers fill every bar, but hops stop at three" {

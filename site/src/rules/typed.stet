@@ -4,7 +4,7 @@ import ./ratios { Fraction, Top }
 pub table Unit | symbol: Str | meaning: Str {
   dbm          | "dBm"       | "a level"
   db           | "dB"        | "a change"
-  times        | "times"     | "the power"
+  times        | "times"     | "a factor"
 }
 
 // An entry has no unit if none was typed.
@@ -32,6 +32,29 @@ pub fn parse(typed: Str) -> Entry? {
   }
 
   Entry { value: try value_of(text) }
+}
+
+// Why an entry can't be marked yet. None of these counts against the driver.
+pub table Unfinished | nudge: Str {
+  blank              | "Type a number first."
+  unreadable         | "That isn’t a number I can use. Try one like −96, 2.5 or 1/40."
+  no_unit            | "Is that a level or a change? Press dBm or dB."
+  two_units          | "You typed one unit and pressed another."
+  needs_times        | "Now turn the decibels into a number of times."
+  needs_decibels     | "Now turn the number of times into decibels."
+}
+
+// Settles an entry's unit. "How many times?" names its own, but telling dBm from dB is part of the
+// drill, so neither of those is assumed.
+pub fn complete(typed: Str, pressed: Unit?, wanted: Unit) -> (Fraction, Unit) {
+  if typed.is_blank() { fail Unfinished.blank }
+  entry = parse(typed) else fail Unfinished.unreadable
+  implied = if wanted == :times { some(wanted) } else { none }
+  unit = entry.unit else pressed else implied else fail Unfinished.no_unit
+  if pressed is not none and pressed != unit { fail Unfinished.two_units }
+  if wanted == :times and unit == :db { fail Unfinished.needs_times }
+  if wanted == :db and unit == :times { fail Unfinished.needs_decibels }
+  (entry.value, unit)
 }
 
 // A phone's number pad may have no minus key, so the page has a button that does this.

@@ -35,3 +35,9 @@ test "no text makes it panic" (text: Text) { _ = parse(text) }
 
 expect ["", "96", "-96", "−96", "+3"].map(text => with_sign_flipped(text))
   == ["−", "−96", "96", "96", "−3"]
+
+expect complete("40", none, :times).1 == :times
+expect complete("-96", :db, :dbm).1 == :db
+expect complete("-96", none, :dbm) fails Unfinished.no_unit
+expect complete("-96 dBm", :db, :dbm) fails Unfinished.two_units
+expect complete("40x", none, :db) fails Unfinished.needs_decibels

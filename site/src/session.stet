@@ -1,0 +1,16 @@
+// The drive in progress, which the browser keeps and every tab shares.
+import storage
+import ./rules/drive { Drive, Stop }
+
+live saved = storage.slot("drive", Drive {})
+
+pub live current = @saved.value
+
+pub fn record(stop: Stop, used_hops: Bool) { @saved.change(it => it.record(stop, used_hops)) }
+
+pub fn go_on() {
+  seed = new_seed()
+  @saved.change(it => it.go_on(seed))
+}
+
+fn new_seed() -> u32 { u32(Random.below(1 << 32)) }

@@ -1,0 +1,39 @@
+.scene {
+  position: relative;
+  isolation: isolate;
+  padding-top: 1.5rem;
+  background: linear-gradient(var(--sky), var(--horizon) 75%);
+}
+
+.hills { position: absolute; z-index: -1; inset: auto 0 0; width: 100%; height: 14rem }
+.far { fill: var(--far-hill) }
+.near { fill: var(--near-hill) }
+
+.sign {
+  box-sizing: border-box;
+  width: min(40rem, 100% - 2rem);
+  min-height: 8.5rem;
+  margin: 0 auto;
+  padding: 1rem 1.5rem;
+  display: grid;
+  gap: 0.4rem;
+  align-content: center;
+  text-align: center;
+  text-wrap: balance;
+  color: white;
+  background: var(--sign);
+  border: 3px solid white;
+  border-radius: 14px;
+  box-shadow: 0 0 0 4px var(--sign), 0 12px 24px #0003;
+}
+
+.story { margin: 0; font-size: 1.2rem; line-height: 1.35 }
+.story b { color: var(--sign-yellow); white-space: nowrap }
+h2 { margin: 0; font-size: 1.5rem; line-height: 1.2; color: inherit }
+
+@media (max-width: 40rem) {
+  .scene { padding-top: 1rem }
+  .sign { min-height: 7rem; padding: 0.7rem 0.8rem }
+  .story { font-size: 1.05rem }
+  h2 { font-size: 1.15rem }
+}

@@ -1,0 +1,34 @@
+// What the drill makes of an answer.
+import icons { Icon }
+import ../rules/drive { Stop }
+import ../rules/wording
+
+pub view Verdict(stop: Stop, on.next) {
+  <div class="padded halves">
+    <div class="verdict" class.right={stop.is_right()} class.slipped={stop.slip() is not none}>
+      <div id="finding">
+        <h3>
+          if stop.is_right() {
+            <Icon name={icons.circle_check}/>"Right"
+          } else if stop.slip() is some(slip) {
+            <Icon name={icons.triangle_alert}/>{slip.title}
+          } else {
+            <Icon name={icons.signpost}/>"Here’s the way"
+          }
+        </h3>
+        <p class="answer">"It’s " <b>{wording.answer(stop.card.question)}</b> "."</p>
+      </div>
+      // Enter may still be held from the answer, and that mustn't skip the verdict.
+      <button
+        class="primary"
+        autofocus
+        aria-describedby="finding"
+        on.keydown={if event.repeat { event.prevent_default() }}
+        on.click={on.next()}
+      >
+        "Drive on"
+        <Icon name={icons.arrow_right}/>
+      </button>
+    </div>
+  </div>
+}
