@@ -22,3 +22,7 @@ pub fn enter(tab: BrowserTab, text: Str) {
 }
 
 pub fn verdict(tab: BrowserTab) -> List<Text> { tab.texts(css(".verdict h3")) }
+
+pub fn hop(tab: BrowserTab, hops: [Str]) {
+  for decibels in hops { tab.click("Hop {decibels} dB") }
+}

@@ -4,6 +4,7 @@ import json { Json }
 import random
 import ./coverage { Coverage }
 import ./dealing { deal }
+import ./hops { Chain, total }
 import ./levels { Level }
 import ./questions { Attempt, Question }
 import ./skills { Skill }
@@ -45,6 +46,23 @@ pub fn Stop.is_right(self) -> Bool {
 
 pub fn Stop.slip(self) -> Slip? { slip_in(@card.question, try @attempt) }
 
+// The driver's own hops if they got there, and otherwise the worked ones.
+pub fn Stop.right_hops(self) -> Chain {
+  claim total(result) == @card.question.change()
+
+  if @attempt is some(:hopped(chain)) and @is_right() {
+    chain
+  } else {
+    @card.question.worked_hops()
+  }
+}
+
+// The change that a wrong answer amounts to, if that's near enough to draw beside the right one.
+pub fn Stop.wrong_landing(self) -> Int? {
+  change = try slips.landing(@card.question, try @attempt)
+  if 0 < (change - @card.question.change()).abs() <= 60 { change } else { none }
+}
+
 // What to practice if this stop wasn't right.
 pub fn Stop.remedy(self) -> Skill { @slip()?.remedy(@card.question) else @card.skill }
 
@@ -60,6 +78,8 @@ pub fn Drive.card(self) -> Card? {
 pub fn Drive.answered(self) -> Stop? {
   if @phase is :reviewing(stop) { stop } else { none }
 }
+
+pub fn Drive.was_last_hopped(self) -> Bool { @stops.last()?.attempt is some(:hopped(_)) }
 
 pub fn Drive.stop_number(self) -> Int {
   if @phase is :asking(_) { @stops.size + 1 } else { @stops.size }

@@ -49,6 +49,9 @@ pub fn Question.start(self) -> Level? {
   }
 }
 
+// Whether the question itself says where the hops have to end.
+pub fn Question.gives_finish(self) -> Bool { self is :gap(_, _) | :gap_as_ratio(_, _) }
+
 // The unit that the answer is in.
 pub fn Question.unit(self) -> Unit {
   match self {

@@ -2,8 +2,9 @@
 import ../rules/questions { Attempt }
 import ../rules/typed { Unit, with_sign_flipped }
 
-// `on.answer` sends none if the driver asks to be shown.
-pub view AnswerForm(wanted: Unit, on.answer: Attempt?) {
+// `on.answer` sends none if the driver asks to be shown. Taking the focus brings up a phone's
+// keyboard, which is in the way of someone who prefers hops.
+pub view AnswerForm(wanted: Unit, takes_focus: Bool, on.answer: Attempt?) {
   var text = ""
   var nudge = ""
 
@@ -31,7 +32,7 @@ pub view AnswerForm(wanted: Unit, on.answer: Attempt?) {
         inputmode="decimal"
         autocomplete="off"
         placeholder="A number, then its unit"
-        autofocus
+        autofocus={takes_focus}
         value={edit @text}
         on.input={@nudge = ""}
       />

@@ -1,9 +1,12 @@
 // The drill: a question on a road sign, and below it the answer or the verdict.
 import ../rules/drive { Card, Stop }
+import ../rules/hops { Chain }
 import ../rules/questions { Attempt }
 import ../rules/wording
 import ../session
 import ./answer_form { AnswerForm }
+import ./hop_pad { HopPad }
+import ./road { Road }
 import ./scene { Scene, Sign }
 import ./verdict { Verdict }
 
@@ -20,18 +23,44 @@ pub view Drill() {
 }
 
 view Roadside(card: Card, answered: Stop?) {
-  fn answer(attempt: Attempt?) { session.record(Stop { card, attempt }, used_hops: false) }
+  var chain: Chain = []
+  var used_hops = false
+
+  fn answer(attempt: Attempt?) { session.record(Stop { card, attempt }, @used_hops) }
 
   <div class="panel">
+    question = card.question
     <Scene>
-      prompt = wording.prompt(card.question, card.scene)
+      prompt = wording.prompt(question, card.scene)
       <Sign story={prompt.story} headline={prompt.ask}/>
+      <Road
+        from={question.start()}
+        chain={answered?.right_hops() else @chain}
+        finish={
+          if answered is not none or question.gives_finish() {
+            some(Int(question.change()))
+          } else {
+            none
+          }
+        }
+        cone={answered?.wrong_landing()}
+      />
     </Scene>
     if answered is some(stop) {
       <Verdict stop={stop} on.next={session.go_on()}/>
     } else {
       <div class="padded halves">
-        <AnswerForm wanted={card.question.unit()} on.answer={answer(value)}/>
+        <AnswerForm
+          wanted={question.unit()}
+          takes_focus={not session.current.was_last_hopped()}
+          on.answer={answer(value)}
+        />
+        <HopPad
+          from={question.start()}
+          chain={edit @chain}
+          on.hop={@used_hops = true}
+          on.answer={answer(:hopped(@chain))}
+        />
       </div>
     }
   </div>
