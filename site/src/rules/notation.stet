@@ -32,6 +32,15 @@ pub fn factor(ratio: Fraction) -> Text {
 
 pub fn hop_factor(hop: Hop) -> Text { factor(ratios.ratio_of([hop])) }
 
+// The hops' decibels as a sum, as in "−10 − 3 − 3".
+pub fn sum_of(chain: [Hop]) -> Text {
+  first = chain.first() else return "0"
+  rest = chain[1..].map(hop => " {if hop.decibels < 0 { "−" } else { "+" }} {hop.decibels.abs()}")
+  number(first.decibels) + rest.join("")
+}
+
+pub fn product_of(chain: [Hop]) -> Text { chain.map(hop_factor).join(" ") }
+
 // What a change means, as in "40 times weaker".
 pub fn meaning(change: Change) -> Text {
   if change == 0 { return "the same power" }

@@ -1,7 +1,9 @@
 // What the drill makes of an answer.
 import icons { Icon }
+import ../rules/advice
 import ../rules/drive { Stop }
 import ../rules/wording
+import ./working { Working }
 
 pub view Verdict(stop: Stop, on.next) {
   <div class="padded halves">
@@ -17,6 +19,11 @@ pub view Verdict(stop: Stop, on.next) {
           }
         </h3>
         <p class="answer">"It’s " <b>{wording.answer(stop.card.question)}</b> "."</p>
+        if stop.slip() is some(slip) and stop.attempt is some(attempt) {
+          <p class="advice">
+            "You gave {advice.quote(attempt)}. {advice.explain(slip, stop.card.question)}"
+          </p>
+        }
       </div>
       // Enter may still be held from the answer, and that mustn't skip the verdict.
       <button
@@ -30,5 +37,6 @@ pub view Verdict(stop: Stop, on.next) {
         <Icon name={icons.arrow_right}/>
       </button>
     </div>
+    <Working from={stop.card.question.start()} change={stop.card.question.change()}/>
   </div>
 }

@@ -1,0 +1,49 @@
+// Explains a slip with the numbers of the question that it was made on.
+import ./hops { total }
+import ./notation { db, dbm, direction, factor, meaning, product_of, sum_of }
+import ./questions { Attempt, Question }
+import ./ratios { taught_ratio }
+import ./slips { Slip }
+
+pub fn explain(slip: Slip, question: Question) -> Text {
+  change = question.change()
+  worked = question.worked_hops()
+  match slip {
+    :wrong_way if question.unit() == :times => "The signal gets {direction(change)}, so the power is {factor(taught_ratio(change))}, and not {factor(taught_ratio(-change))}."
+    :wrong_way if change < 0 =>
+      "The signal gets weaker, so the change is minus, and a reading moves further below zero."
+    :wrong_way =>
+      "The signal gets stronger, so the change is plus, and a reading moves up toward zero."
+    :dropped_minus =>
+      "A received signal is far below 1 milliwatt, which is 0 dBm, so its level keeps its minus."
+    :part_reversed => "One step went the wrong way. A gain is plus and a loss is minus, and here they come to {db(change)}."
+    :negative_ratio => "A minus belongs to decibels. Power never goes below nothing, so a number of times is always positive."
+    :multiplied_level => "It’s the power that gets {meaning(change)}, and not the number on the meter. That just moves by {db(change)}."
+    :multiplied_decibels =>
+      "Ratios multiply, but their decibels add. Here they add up to {db(change)}."
+    :added_factors => "The hops’ decibels add, but their factors multiply: {product_of(worked)}."
+    :decibels_as_times =>
+      "A number of decibels isn’t a number of times. {db(change)} is {meaning(change)}."
+    :tripled => "A hop of 3 dB doubles or halves the power. It doesn’t triple it."
+    :level_for_ratio => "A level, in dBm, says how strong one signal is. This asks how two powers compare, which is a ratio, in dB or times."
+    :ratio_for_level => "A ratio only says how far the signal moved. The meter shows where it ends up, which is a level, in dBm."
+    :divided_levels => "Readings aren’t powers, so one over the other isn’t their ratio. Subtract them to get {db(change)}, and hop from there."
+    :added_levels if question is :together(_, signals) => "Adding levels doesn’t add their powers. Together these have {signals.name} times the power of one, which is just {db(change)}."
+    :added_levels => "The sum of two levels means nothing. Take the first from the second, to get the distance between them."
+    :miscounted_tens => "That’s out by a ten or two. It takes {sum_of(worked)} dB."
+    :miscounted_threes => "That has too many threes, or too few. It takes {sum_of(worked)} dB."
+    :astray =>
+      "That doesn’t match any of the usual slips. Follow the hops, and see where you turned off."
+  }
+}
+
+// An answer, as it's read back to the driver.
+pub fn quote(attempt: Attempt) -> Text {
+  match attempt {
+    :hopped(chain) => "{db(total(chain))} in hops"
+    :said(value, unit) => {
+      number = value.to_float().to_fixed(9).without_trailing_zeros().with_commas()
+      "{number.replace("-", "−")} {unit.symbol}"
+    }
+  }
+}

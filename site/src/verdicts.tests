@@ -1,0 +1,47 @@
+// Page tests of what's shown after an answer.
+import test_tabs { css, open_tab }
+import ./driving { enter, open_question, verdict }
+import ./rules/examples { level }
+import ./rules/questions { Question }
+
+with test_tabs
+
+test "the drop from -80 to -96 is worked out hop by hop" {
+  tab = open_tab("/")
+  tab.click("Show me")
+  expect tab.texts(css(".answer")) == ["It’s 40 times weaker."]
+  expect tab.texts(css(".landing")) == ["−80 dBm", "−90 dBm", "−93 dBm", "−96 dBm"]
+  expect tab.texts(css(".ratio")) == ["×1", "÷10", "÷20", "÷40"]
+  expect tab.texts(css(".sums")) == ["−10 − 3 − 3 = −16 dB, and ÷10 ÷2 ÷2 = ÷40."]
+  expect tab.attribute(css("li:last-child .power"), "style") == "width: 2.5%;"
+  expect tab.has_text(css(".working"), "A calculator gives 39.8 times.")
+}
+
+test "a multiplied level is named and explained" {
+  tab = open_question(:after_ratio(level(-80), -3))
+  enter(tab, "-160 dBm")
+  expect verdict(tab) == ["Multiplied a level"]
+  expect tab.texts(css(".answer")) == ["It’s −83 dBm."]
+  expect tab.has_text(css(".advice"), "You gave −160 dBm. It’s the power that gets 2 times weaker")
+}
+
+test "the hops on the screen add up to the change, for each kind of question" {
+  cases: List<(Question, Int)> = [
+    (:to_ratio(24), 24),
+    (:to_decibels(-1), -1),
+    (:gap(level(-103), level(-87)), 16),
+    (:gap_as_ratio(level(-71), level(-89)), -18),
+    (:after_stage(level(-80), -7), -7),
+    (:after_ratio(level(-80), 9), 9),
+    (:two_stages(8, -13), -5),
+    (:after_two_stages(level(-90), 10, -2), 8),
+    (:together(level(-80), :five), 7),
+  ]
+  (question, change) = cases[each(0..cases.size)]
+  tab = open_question(question)
+  tab.click("Show me")
+  for hops in [".working .hop", ".arc b"] {
+    shown = tab.texts(css(hops)).map(text => text.trim_suffix(" dB").replace("−", "-"))
+    expect shown.sum(text => text.to_int() else panic("not a hop")) == change
+  }
+}
