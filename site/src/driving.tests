@@ -26,3 +26,43 @@ pub fn verdict(tab: BrowserTab) -> List<Text> { tab.texts(css(".verdict h3")) }
 pub fn hop(tab: BrowserTab, hops: [Str]) {
   for decibels in hops { tab.click("Hop {decibels} dB") }
 }
+
+// Answers as a tester with a calculator would, from nothing but the words on the sign.
+pub fn answer_from_the_sign(tab: BrowserTab) {
+  words = tab.texts(css(".story"))[0].replace("−", "-").replace(",", "").replace(".", "")
+  (levels, change) = figures_in(words.words().list())
+  ask = tab.texts(css(".sign h2"))[0]
+  if ask.contains("times") {
+    toward = if ask.contains("weaker") { -change } else { change }
+    enter(tab, 10.0.pow(toward / 10.0).to_fixed(2))
+  } else if ask.contains("change") {
+    enter(tab, "{change.to_fixed(2)} dB")
+  } else {
+    enter(tab, "{(levels[0] + change).to_fixed(2)} dBm")
+  }
+}
+
+// The levels that a story gives, and the change in dB that it describes.
+fn figures_in(words: [Str]) -> (List<F64>, F64) {
+  var levels = List<F64>(), change = 0.0
+  for at, word in words {
+    number = word.to_float() else spelled(word) else continue
+    size = if words[at + 1] is "times" | "unrelated" { 10.0 * number.log10() } else { number }
+    if words[at + 1] == "dBm" {
+      levels.push(number)
+    } else {
+      change += if words[at - 1] == "loses" or words.get(at + 2) == "weaker" { -size } else { size }
+    }
+  }
+
+  if levels.size == 2 { change = levels[1] - levels[0] }
+  (levels, change)
+}
+
+table spelled(word: Str) -> F64? {
+  "two"  => 2.0
+  "four" => 4.0
+  "five" => 5.0
+  "ten"  => 10.0
+  else   => none
+}

@@ -81,6 +81,8 @@ pub fn Drive.answered(self) -> Stop? {
 
 pub fn Drive.was_last_hopped(self) -> Bool { @stops.last()?.attempt is some(:hopped(_)) }
 
+pub fn Drive.right_count(self) -> Int { @stops.count(stop => stop.is_right()) }
+
 pub fn Drive.stop_number(self) -> Int {
   if @phase is :asking(_) { @stops.size + 1 } else { @stops.size }
 }

@@ -46,7 +46,14 @@ pub view AnswerForm(wanted: Unit, takes_focus: Bool, on.answer: Attempt?) {
     </div>
     <div class="below">
       <p class="nudge" role="status">{@nudge}</p>
-      <button type="button" class="ghost small" on.click={on.answer(none)}>"Show me"</button>
+      // The second half of a double click on "Drive on" can land here.
+      <button
+        type="button"
+        class="ghost small"
+        on.click={if event.click_count < 2 { on.answer(none) }}
+      >
+        "Show me"
+      </button>
     </div>
   </form>
 }

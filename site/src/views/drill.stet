@@ -1,5 +1,5 @@
 // The drill: a question on a road sign, and below it the answer or the verdict.
-import ../rules/drive { Card, Stop }
+import ../rules/drive { Card, Drive, Stop, stops_per_drive }
 import ../rules/hops { Chain }
 import ../rules/questions { Attempt }
 import ../rules/wording
@@ -7,6 +7,7 @@ import ../session
 import ./answer_form { AnswerForm }
 import ./hop_pad { HopPad }
 import ./road { Road }
+import ./route { DetourNotice, Route }
 import ./scene { Scene, Sign }
 import ./verdict { Verdict }
 
@@ -30,6 +31,8 @@ view Roadside(card: Card, answered: Stop?) {
 
   <div class="panel">
     question = card.question
+    <Route trip={session.current}/>
+    <DetourNotice card={card}/>
     <Scene>
       prompt = wording.prompt(question, card.scene)
       <Sign story={prompt.story} headline={prompt.ask}/>
@@ -47,7 +50,7 @@ view Roadside(card: Card, answered: Stop?) {
       />
     </Scene>
     if answered is some(stop) {
-      <Verdict stop={stop} on.next={session.go_on()}/>
+      <Verdict stop={stop} onward={onward_label(session.current, stop)} on.next={session.go_on()}/>
     } else {
       <div class="padded halves">
         <AnswerForm
@@ -64,4 +67,9 @@ view Roadside(card: Card, answered: Stop?) {
       </div>
     }
   </div>
+}
+
+fn onward_label(trip: Drive, stop: Stop) -> Text {
+  if trip.stops.size >= stops_per_drive { return "See the log" }
+  if stop.is_right() { "Drive on" } else { "Take a detour: {stop.remedy().title}" }
 }

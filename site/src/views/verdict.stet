@@ -5,7 +5,7 @@ import ../rules/drive { Stop }
 import ../rules/wording
 import ./working { Working }
 
-pub view Verdict(stop: Stop, on.next) {
+pub view Verdict(stop: Stop, onward: Str, on.next) {
   <div class="padded halves">
     <div class="verdict" class.right={stop.is_right()} class.slipped={stop.slip() is not none}>
       <div id="finding">
@@ -25,15 +25,15 @@ pub view Verdict(stop: Stop, on.next) {
           </p>
         }
       </div>
-      // Enter may still be held from the answer, and that mustn't skip the verdict.
+      // Neither a held Enter nor a double click on the answer may skip the verdict.
       <button
         class="primary"
         autofocus
         aria-describedby="finding"
         on.keydown={if event.repeat { event.prevent_default() }}
-        on.click={on.next()}
+        on.click={if event.click_count < 2 { on.next() }}
       >
-        "Drive on"
+        {onward}
         <Icon name={icons.arrow_right}/>
       </button>
     </div>
