@@ -40,3 +40,32 @@ test "a double click answers once, and stays on the verdict" {
   tab.double_click(each("dBm, a level", "times, a factor"))
   expect verdict(tab).size == 1 and tab.is_visible("Stop 1 of 12")
 }
+
+test "a whole drive ends in its log" {
+  tab = open_tab("/")
+  enter(tab, "400")
+  tab.press("enter")
+  for _ in 0..2 {
+    for _ in 0..2 {
+      answer_from_the_sign(tab)
+      tab.press("enter")
+    }
+
+    enter(tab, "1.2")
+    tab.press("enter")
+  }
+
+  for _ in 0..5 {
+    answer_from_the_sign(tab)
+    tab.press("enter")
+  }
+
+  expect tab.texts(css(".sign h2")) == ["9 of 12 right"]
+  expect tab.texts(css("tbody td"))[..4]
+    == ["−80 dBm to −96 dBm, as a ratio", "40 times weaker", "400 times", "Miscounted the tens"]
+  expect tab.texts(css(".badge.danger"))
+    == ["Miscounted the tens", "Divided two levels", "Divided two levels"]
+  expect tab.texts(css(".lesson b")) == ["To remember: Level or ratio."]
+  tab.click("Start another drive")
+  expect tab.texts(css(".position, .score")) == ["Stop 1 of 12", "0 right"]
+}

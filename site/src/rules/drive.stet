@@ -83,6 +83,11 @@ pub fn Drive.was_last_hopped(self) -> Bool { @stops.last()?.attempt is some(:hop
 
 pub fn Drive.right_count(self) -> Int { @stops.count(stop => stop.is_right()) }
 
+pub fn Drive.most_missed(self) -> Skill? {
+  remedies = @stops.filter(stop => not stop.is_right()).map(stop => stop.remedy())
+  remedies.max_by(skill => remedies.count(other => other == skill))
+}
+
 pub fn Drive.stop_number(self) -> Int {
   if @phase is :asking(_) { @stops.size + 1 } else { @stops.size }
 }

@@ -5,6 +5,7 @@ import ../rules/questions { Attempt }
 import ../rules/wording
 import ../session
 import ./answer_form { AnswerForm }
+import ./drive_log { DriveLog }
 import ./hop_pad { HopPad }
 import ./road { Road }
 import ./route { DetourNotice, Route }
@@ -19,7 +20,7 @@ pub view Drill() {
       answered={session.current.answered()}
     />
   } else {
-    <button class="primary" on.click={session.go_on()}>"Start another drive"</button>
+    <DriveLog trip={session.current} on.next={session.go_on()}/>
   }
 }
 
@@ -50,7 +51,11 @@ view Roadside(card: Card, answered: Stop?) {
       />
     </Scene>
     if answered is some(stop) {
-      <Verdict stop={stop} onward={onward_label(session.current, stop)} on.next={session.go_on()}/>
+      <Verdict
+        stop={stop}
+        next_label={onward_label(session.current, stop)}
+        on.next={session.go_on()}
+      />
     } else {
       <div class="padded halves">
         <AnswerForm

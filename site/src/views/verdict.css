@@ -6,8 +6,3 @@ h3 { display: flex; gap: 0.5rem; align-items: center; margin: 0; font-size: 1.25
 p { margin: 0; font-size: 1rem }
 .answer { font-size: 1.1rem }
 .answer b { white-space: nowrap }
-button { height: 2.9rem; padding-inline: 1.25rem; font-size: 1rem }
-
-@media (max-width: 40rem) {
-  button { width: 100% }
-}

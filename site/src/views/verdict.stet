@@ -3,9 +3,10 @@ import icons { Icon }
 import ../rules/advice
 import ../rules/drive { Stop }
 import ../rules/wording
+import ./onward { Onward }
 import ./working { Working }
 
-pub view Verdict(stop: Stop, onward: Str, on.next) {
+pub view Verdict(stop: Stop, next_label: Str, on.next) {
   <div class="padded halves">
     <div class="verdict" class.right={stop.is_right()} class.slipped={stop.slip() is not none}>
       <div id="finding">
@@ -25,17 +26,7 @@ pub view Verdict(stop: Stop, onward: Str, on.next) {
           </p>
         }
       </div>
-      // Neither a held Enter nor a double click on the answer may skip the verdict.
-      <button
-        class="primary"
-        autofocus
-        aria-describedby="finding"
-        on.keydown={if event.repeat { event.prevent_default() }}
-        on.click={if event.click_count < 2 { on.next() }}
-      >
-        {onward}
-        <Icon name={icons.arrow_right}/>
-      </button>
+      <Onward label={next_label} described_by="finding" on.press={on.next()}/>
     </div>
     <Working from={stop.card.question.start()} change={stop.card.question.change()}/>
   </div>
