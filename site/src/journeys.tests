@@ -1,6 +1,8 @@
 // Page tests that go from stop to stop.
 import test_tabs { css, open_tab }
-import ./driving { answer_from_the_sign, enter, open_question, verdict }
+import ./driving { answer_from_the_sign, enter, hop, open_drive, open_question, verdict }
+import ./rules/coverage { Coverage }
+import ./rules/drive { Drive }
 import ./rules/examples { level }
 
 with test_tabs
@@ -68,4 +70,46 @@ test "a whole drive ends in its log" {
   expect tab.texts(css(".lesson b")) == ["To remember: Level or ratio."]
   tab.click("Start another drive")
   expect tab.texts(css(".position, .score")) == ["Stop 1 of 12", "0 right"]
+}
+
+test "a chosen skill is practiced three times, and its bars outlast a reload" {
+  tab = open_tab("/")
+  tab.click("Practice Signals together, 0 of 5 bars")
+  expect tab.is_focused("Answer directly")
+  for _ in 0..3 {
+    expect tab.has_text(css(".story"), "unrelated signals")
+    answer_from_the_sign(tab)
+    tab.press("enter")
+  }
+
+  tab.reload()
+  expect tab.count(css(".notice")) == 0
+  expect tab.is_visible("Practice Signals together, 3 of 5 bars")
+  expect tab.count(css(".lit")) == 3 and tab.texts(css(".percent")) == ["7%"]
+}
+
+test "an answer that's copied from the hops doesn't earn a fourth bar" {
+  (uses_hops, bars) = each((true, 3), (false, 4))
+  var earned = Coverage {}
+  earned.earned[:mixing] = 3
+  tab = open_drive(Drive { coverage: earned })
+  if uses_hops { hop(tab, ["−10", "−3", "−3"]) }
+  enter(tab, "40")
+  expect tab.is_visible("Practice Tens and threes, {bars} of 5 bars")
+}
+
+test "someone who goes by the sign and a calculator is always right, and fills every bar" {
+  set_time_limit(120s)
+  tab = open_tab("/")
+  for _ in 0..8 {
+    for _ in 0..12 {
+      answer_from_the_sign(tab)
+      expect verdict(tab) == ["Right"]
+      tab.press("enter")
+    }
+
+    tab.click("Start another drive")
+  }
+
+  expect tab.texts(css(".percent")) == ["100%"]
 }

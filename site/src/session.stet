@@ -1,6 +1,7 @@
 // The drive in progress, which the browser keeps and every tab shares.
 import storage
 import ./rules/drive { Drive, Stop }
+import ./rules/skills { Skill }
 
 live saved = storage.slot("drive", Drive {})
 
@@ -11,6 +12,11 @@ pub fn record(stop: Stop, used_hops: Bool) { @saved.change(it => it.record(stop,
 pub fn go_on() {
   seed = new_seed()
   @saved.change(it => it.go_on(seed))
+}
+
+pub fn practice(skill: Skill) {
+  seed = new_seed()
+  @saved.change(it => it.practice(skill, seed))
 }
 
 fn new_seed() -> u32 { u32(Random.below(1 << 32)) }

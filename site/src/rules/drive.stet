@@ -11,7 +11,8 @@ import ./skills { Skill }
 import ./slips { Slip, slip_in }
 
 pub const stops_per_drive = 12
-pub const detour_length = 2
+const detour_length = 2
+const chosen_detour_length = 3
 
 // Why a question is being asked.
 pub type Reason = main_road | practice | second_look
@@ -129,15 +130,19 @@ pub fn Drive.go_on(edit self, seed: u32) {
   match @phase {
     :asking(_) => {}
     :reviewing(_) if @stops.size >= stops_per_drive => @phase = :finished
-    :reviewing(_) => @ask_next(seed)
-    :finished => {
-      @stops.clear()
-      @ask_next(seed)
-    }
+    :reviewing(_) | :finished => @ask_next(seed)
   }
 }
 
+// Turns off at once to practice a skill. A missed question still comes back afterward.
+pub fn Drive.practice(edit self, skill: Skill, seed: u32) {
+  if @phase is :asking(card) and card.reason == :second_look { @missed = card }
+  @detour = Detour { skill, left: chosen_detour_length }
+  @ask_next(seed)
+}
+
 fn Drive.ask_next(edit self, seed: u32) {
+  if @stops.size >= stops_per_drive { @stops.clear() }
   var rng = random.new(seed)
   card = if @detour is some(detour) {
     @fresh_card(edit rng, detour.skill, :practice)

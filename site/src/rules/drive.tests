@@ -66,3 +66,11 @@ test "right answers fill every bar, but hops stop at three" {
 test "a drive is saved whole" (drive: Drive) {
   expect json.try_decode<Drive>(json.encode(drive)) == drive
 }
+
+test "choosing a skill doesn't lose the question that had come back" {
+  var drive = Drive { phase: :asking(Card { ..first_card, reason: :second_look }) }
+  drive.practice(:tens, 0)
+  for _ in 0..3 { drive.answer_rightly() }
+
+  expect drive.asked() == Card { ..first_card, reason: :second_look }
+}

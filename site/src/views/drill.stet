@@ -2,9 +2,11 @@
 import ../rules/drive { Card, Drive, Stop, stops_per_drive }
 import ../rules/hops { Chain }
 import ../rules/questions { Attempt }
+import ../rules/skills { Skill }
 import ../rules/wording
 import ../session
 import ./answer_form { AnswerForm }
+import ./coverage_panel { CoveragePanel }
 import ./drive_log { DriveLog }
 import ./hop_pad { HopPad }
 import ./road { Road }
@@ -13,15 +15,28 @@ import ./scene { Scene, Sign }
 import ./verdict { Verdict }
 
 pub view Drill() {
-  if session.current.card() is some(card) {
-    <Roadside
-      key="{session.current.stop_number()} {wording.summary(card.question)}"
-      card={card}
-      answered={session.current.answered()}
-    />
-  } else {
-    <DriveLog trip={session.current} on.next={session.go_on()}/>
+  // On a phone the skills are far below the question, and the focus brings that back into view.
+  fn practice(skill: Skill) {
+    session.practice(skill)
+    Window.focus("answer")
   }
+
+  <div class="drill">
+    if session.current.card() is some(card) {
+      <Roadside
+        key="{session.current.stop_number()} {wording.summary(card.question)}"
+        card={card}
+        answered={session.current.answered()}
+      />
+    } else {
+      <DriveLog trip={session.current} on.next={session.go_on()}/>
+    }
+    <CoveragePanel
+      earned={session.current.coverage}
+      practicing={session.current.detour?.skill}
+      on.choose={practice(value)}
+    />
+  </div>
 }
 
 view Roadside(card: Card, answered: Stop?) {
