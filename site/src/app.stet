@@ -1,14 +1,38 @@
 import icons { Icon }
 import site
+import widgets/tabs
+import ./views/compare { Compare }
 import ./views/drill { Drill }
 
 const config = site.Config { base: "./" }
+
+table Screen | title: Str {
+  drill      | "Drill"
+  compare    | "Compare readings"
+}
+
+var screen = Screen.drill
 
 view Page() {
   <div class="page">
     <header class="masthead">
       <h1><Icon name={icons.radio_tower}/>"Decibels at the Roadside"</h1>
+      <tabs.Tabs
+        id="screens"
+        aria-label="Screens"
+        items={Screen.all}
+        selected={@screen}
+        on.select={@screen = value}
+      >
+        view label(tab) { {tab.title} }
+      </tabs.Tabs>
     </header>
-    <main><Drill/></main>
+    <main>
+      <tabs.Panel id="screens">
+        // The drill is only hidden, so that a half-made answer outlasts a look at another screen.
+        <div hidden={@screen != :drill}><Drill/></div>
+        if @screen == :compare { <Compare/> }
+      </tabs.Panel>
+    </main>
   </div>
 }

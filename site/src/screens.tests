@@ -1,0 +1,37 @@
+// Page tests of the screens beside the drill, and of the page as a whole.
+import test_tabs { css, open_tab }
+import ./driving { hop }
+
+with test_tabs
+
+test "any two readings are compared" {
+  tab = open_tab("/")
+  tab.click("Compare readings")
+  expect tab.is_visible("That’s about 40 times weaker.")
+  tab.type("First reading", "-104")
+  tab.click("Second reading down 1 dB")
+  expect tab.is_visible("From −104 dBm to −97 dBm is +7 dB.")
+  expect tab.is_visible("That’s about 5 times stronger.")
+  expect tab.texts(css(".landing")) == ["−104 dBm", "−94 dBm", "−97 dBm"]
+  expect tab.attribute(css("li:first-child .power"), "style") == "width: 10%;"
+}
+
+test "readings may be equal, or as far apart as they go" {
+  tab = open_tab("/")
+  tab.click("Compare readings")
+  tab.type("Second reading", "-80")
+  expect tab.is_visible("That’s the same power.")
+  tab.type("First reading", "-40")
+  tab.type("Second reading", "-140")
+  expect tab.is_visible("That’s 10,000,000,000 times weaker.")
+  expect tab.is_disabled("First reading up 1 dB") and tab.is_disabled("Second reading down 1 dB")
+}
+
+test "a half-made answer outlasts a look at another screen" {
+  tab = open_tab("/")
+  tab.type("Answer directly", "4")
+  hop(tab, ["−10"])
+  tab.click("Compare readings")
+  tab.click("Drill")
+  expect tab.value("Answer directly") == "4" and tab.texts(css(".arc b")) == ["−10"]
+}
