@@ -2,6 +2,7 @@ import icons { Icon }
 import site
 import widgets/tabs
 import ./views/compare { Compare }
+import ./views/crib_sheet { CribSheet }
 import ./views/drill { Drill }
 
 const config = site.Config { base: "./" }
@@ -9,6 +10,7 @@ const config = site.Config { base: "./" }
 table Screen | title: Str {
   drill      | "Drill"
   compare    | "Compare readings"
+  crib_sheet | "Crib sheet"
 }
 
 var screen = Screen.drill
@@ -32,6 +34,7 @@ view Page() {
         // The drill is only hidden, so that a half-made answer outlasts a look at another screen.
         <div hidden={@screen != :drill}><Drill/></div>
         if @screen == :compare { <Compare/> }
+        if @screen == :crib_sheet { <CribSheet/> }
       </tabs.Panel>
     </main>
   </div>

@@ -35,3 +35,13 @@ test "a half-made answer outlasts a look at another screen" {
   tab.click("Drill")
   expect tab.value("Answer directly") == "4" and tab.texts(css(".arc b")) == ["−10"]
 }
+
+test "the crib sheet gives the hops and the power for each change" {
+  tab = open_tab("/")
+  tab.click("Crib sheet")
+  rows = tab.texts(css("tbody td")).chunks(4).map(cells => cells.join(" | "))
+  expect rows.size == 14
+  expect rows[0] == "+1 dB | 10 − 3 − 3 − 3 | ×1.25 | 1.26"
+  expect rows[4] == "+5 dB | −10 + 3 + 3 + 3 + 3 + 3 | ×3.2 | 3.16"
+  expect rows[11] == "+16 dB | 10 + 3 + 3 | ×40 | 39.8"
+}
