@@ -19,6 +19,7 @@ view Page() {
   <div class="page">
     <header class="masthead">
       <h1><Icon name={icons.radio_tower}/>"Decibels at the Roadside"</h1>
+      <p class="muted wide-only">"Three decibels is about double, and ten is tenfold."</p>
       <tabs.Tabs
         id="screens"
         aria-label="Screens"

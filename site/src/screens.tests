@@ -45,3 +45,14 @@ test "the crib sheet gives the hops and the power for each change" {
   expect rows[4] == "+5 dB | −10 + 3 + 3 + 3 + 3 + 3 | ×3.2 | 3.16"
   expect rows[11] == "+16 dB | 10 + 3 + 3 | ×40 | 39.8"
 }
+
+test "every screen fits a small phone, with the field close under the question" {
+  set_time_limit(120s)
+  tab = open_tab("/")
+  tab.resize(340, 700)
+  expect tab.bounding_box("times, a factor").y - tab.bounding_box(css(".sign")).y < 280.0
+  for step in ["Hop +10 dB", "Show me", "Compare readings", "Crib sheet"] {
+    tab.click(step)
+    expect not tab.overflows_horizontally(css("html"))
+  }
+}

@@ -21,13 +21,16 @@ pub fn Stretch.place(self, mark: Int) -> F64 { @width(mark - @low) }
 
 pub fn Stretch.width(self, decibels: Int) -> F64 { 100.0 * F64(decibels) / F64(@high - @low) }
 
+// Whether two labels this far apart would touch on a phone.
+pub fn Stretch.is_tight(self, decibels: Int) -> Bool { @width(decibels.abs()) <= 10.0 }
+
 // The round numbers to label, leaving out those that would run into a tagged mark or an edge.
 pub fn Stretch.posts(self, tagged: [Int]) -> List<Int> {
   length = @high - @low
   spacing = if length <= 40 { 5 } else { 10 * length.ceil_div(80) }
   var found = List<Int>()
   for mark in @low..=@high {
-    is_clear = tagged.all(other => @width((mark - other).abs()) > 10.0)
+    is_clear = tagged.all(other => not @is_tight(mark - other))
     if mark % spacing == 0 and is_clear and 4.0 < @place(mark) < 96.0 { found.push(mark) }
   }
 

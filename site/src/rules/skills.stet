@@ -17,8 +17,8 @@ pub table rule_of(skill: Skill) -> Str {
   :threes       => "Each 3 dB is about double the power. So 6 dB is ×4, and −9 dB is ÷8."
   :mixing       => "Take the tens, and then the threes. 16 dB is 10 + 3 + 3, which is ×10 ×2 ×2, or ×40."
   :signs        => "More negative is weaker. A loss moves a reading away from zero, and a gain moves it closer."
-  :levels       => "A level, in dBm, is a place on the road. A change, in dB, is a distance, and stands for a ratio."
-  :adding       => "When the power is multiplied, decibels are added. Half of −80 dBm is −83 dBm."
+  :levels       => "A level, in dBm, is one signal’s power: a place on the road. A change, in dB, is the ratio of two powers: a distance."
+  :adding       => "When the power is multiplied, decibels are added. Half the power of −80 dBm is −83 dBm."
   :hopping_back => "Go too far with a ten, and come back by threes. 7 dB is 10 − 3, which is ×10 ÷2, or ×5."
   :powers       => "Powers add, but levels don’t. Two equal signals are double the power, so 3 dB above one."
 }

@@ -64,6 +64,24 @@ view Roadside(card: Card, answered: Stop?) {
         }
         cone={answered?.wrong_landing()}
       />
+      if answered is none {
+        prefers_typing = not session.current.was_last_hopped()
+        <div class="padded direct" class.preferred={prefers_typing}>
+          <AnswerForm
+            wanted={question.unit()}
+            takes_focus={prefers_typing}
+            on.answer={answer(value)}
+          />
+        </div>
+        <div class="padded by-hops">
+          <HopPad
+            from={question.start()}
+            chain={edit @chain}
+            on.hop={@used_hops = true}
+            on.answer={answer(:hopped(@chain))}
+          />
+        </div>
+      }
     </Scene>
     if answered is some(stop) {
       <Verdict
@@ -71,20 +89,6 @@ view Roadside(card: Card, answered: Stop?) {
         next_label={onward_label(session.current, stop)}
         on.next={session.go_on()}
       />
-    } else {
-      <div class="padded halves">
-        <AnswerForm
-          wanted={question.unit()}
-          takes_focus={not session.current.was_last_hopped()}
-          on.answer={answer(value)}
-        />
-        <HopPad
-          from={question.start()}
-          chain={edit @chain}
-          on.hop={@used_hops = true}
-          on.answer={answer(:hopped(@chain))}
-        />
-      </div>
     }
   </div>
 }

@@ -5,6 +5,7 @@ import ../rules/advice
 import ../rules/drive { Drive, Stop }
 import ../rules/skills { rule_of }
 import ../rules/wording
+import ./landscape { Landscape }
 import ./onward { Onward }
 import ./scene { Scene, Sign }
 
@@ -17,14 +18,14 @@ pub view DriveLog(trip: Drive, on.next) {
     data_table.column("question", "Question", sortable: false),
     data_table.column("answer", "Answer", sortable: false),
     data_table.column("given", "You gave", sortable: false),
-    data_table.column("finding", "Finding"),
+    data_table.column("finding", "Finding", sortable: false),
   ]
   live table = data_table.table(@lines, line => "{line.number}", @columns)
 
   <div class="panel">
     <Scene>
       <Sign story="End of the drive" headline="{trip.right_count()} of {trip.stops.size} right"/>
-      <div class="meadow"></div>
+      <div class="meadow"><Landscape/></div>
     </Scene>
     <div class="padded parting">
       <p class="lesson" id="lesson">

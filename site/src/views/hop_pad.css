@@ -5,8 +5,3 @@
 .finish button { height: 3.25rem; font-size: 1rem }
 .tally { margin: 0; font-size: 0.95rem }
 .tally b { white-space: nowrap }
-
-/* On a phone, the keys go just under the road that they move the van along. */
-@media (max-width: 46rem) {
-  .pad { order: -1 }
-}

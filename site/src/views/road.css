@@ -1,4 +1,4 @@
-.road { overflow: hidden; font-variant-numeric: tabular-nums }
+.road { width: 100%; font-variant-numeric: tabular-nums }
 .air, .lane, .verge { position: relative }
 .placed { position: absolute; translate: -50% 0; transition: left 0.45s ease }
 
@@ -66,7 +66,10 @@
 
 .verge { height: 34px; color: #c3cad2; background-color: #22272d; background-image: linear-gradient(90deg, #fff7 1px, transparent 0); background-repeat: repeat-x; transition: background-size 0.45s ease }
 .verge span { top: 8px; padding: 0 5px; font-size: 0.85rem; line-height: 21px; border-radius: 5px }
-.tag { font-weight: 700; color: #14171a; background: #e9ecef }
+
+/* A tag steps aside when the van's own would cover it. */
+.tag { left: max(var(--mark), var(--van) + 2.7rem); font-weight: 700; color: #14171a; background: #e9ecef }
+.tag.behind { left: min(var(--mark), var(--van) - 2.7rem) }
 .tag.here { background: var(--sign-yellow) }
 .tag.wrong { background: #ff9d73 }
 

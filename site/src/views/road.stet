@@ -3,6 +3,7 @@ import ../rules/hops { Hop, total }
 import ../rules/levels { Level }
 import ../rules/notation { hop_factor, signed }
 import ../rules/road_plan { Arc, Stretch, stretch_around }
+import ./landscape { Landscape }
 
 // With no finish to aim for, this much shows each way, so that the view gives nothing away.
 const open_road = 13
@@ -19,6 +20,7 @@ pub view Road(from: Level?, chain: [Hop], finish: Int? = none, cone: Int? = none
     @start,
     @tagged + @arcs.map(arc => arc.to()) + [@start - @reach, @start + @reach],
   )
+  live is_start_crowded = cone is some(change) and change != 0 and @stretch.is_tight(change)
   live unit = if from is none { "dB" } else { "dBm" }
 
   <div
@@ -29,6 +31,7 @@ pub view Road(from: Level?, chain: [Hop], finish: Int? = none, cone: Int? = none
     <div class="air">
       for index, arc in @arcs key index { <HopArc arc={arc} stretch={@stretch}/> }
     </div>
+    <Landscape/>
     <div class="lane">
       <span class="way weaker">"← weaker"</span>
       <span class="way stronger">"stronger →"</span>
@@ -48,11 +51,13 @@ pub view Road(from: Level?, chain: [Hop], finish: Int? = none, cone: Int? = none
       for mark in @stretch.posts(@tagged) {
         <span class="placed post" style.left="{@stretch.place(mark)}%">{label(mark, from)}</span>
       }
-      for mark in Set.of(@tagged) if mark != @here {
+      for mark in Set.of(@tagged) if mark != @here and not (mark == @start and @is_start_crowded) {
         <span
           class="placed tag"
           class.wrong={cone == mark - @start}
-          style.left="{@stretch.place(mark)}%"
+          class.behind={mark < @here}
+          style.--mark="{@stretch.place(mark)}%"
+          style.--van="{@stretch.place(@here)}%"
         >
           {label(mark, from)}
         </span>

@@ -1,15 +1,15 @@
 .scene {
   position: relative;
   isolation: isolate;
+  overflow: clip;
+  display: flex;
+  flex-wrap: wrap;
   padding-top: 1.5rem;
-  background: linear-gradient(var(--sky), var(--horizon) 75%);
+  background: linear-gradient(var(--sky), var(--horizon) 17rem);
 }
 
-.hills { position: absolute; z-index: -1; inset: auto 0 0; width: 100%; height: 14rem }
-.far { fill: var(--far-hill) }
-.near { fill: var(--near-hill) }
-
 .sign {
+  position: relative;
   box-sizing: border-box;
   width: min(40rem, 100% - 2rem);
   min-height: 8.5rem;
@@ -27,13 +27,17 @@
   box-shadow: 0 0 0 4px var(--sign), 0 12px 24px #0003;
 }
 
+/* These are the sign's two posts. */
+.sign::before { content: ""; position: absolute; z-index: -1; inset: 100% 22% auto; height: 120px; border-inline: 7px solid var(--steel); opacity: 0.45 }
+
 .story { margin: 0; font-size: 1.2rem; line-height: 1.35 }
 .story b { color: var(--sign-yellow); white-space: nowrap }
 h2 { margin: 0; font-size: 1.5rem; line-height: 1.2; color: inherit }
 
-@media (max-width: 40rem) {
+@media (max-width: 46rem) {
   .scene { padding-top: 1rem }
-  .sign { min-height: 7rem; padding: 0.7rem 0.8rem }
+  .sign::before { display: none }
+  .sign { order: -2; min-height: 7rem; padding: 0.7rem 0.8rem }
   .story { font-size: 1.05rem }
   h2 { font-size: 1.15rem }
 }

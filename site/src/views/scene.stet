@@ -1,13 +1,7 @@
-// The landscape, and the road sign that stands in it.
+// The sky, and the road sign that stands against it.
 
 pub view Scene(children: view()) {
-  <div class="scene">
-    <svg class="hills" viewBox="0 0 800 200" preserveAspectRatio="none" aria-hidden="true">
-      <path class="far" d="M0 70 Q110 0 240 55 T500 45 T800 20 V200 H0Z"/>
-      <path class="near" d="M0 95 Q150 140 330 100 T620 90 T800 75 V200 H0Z"/>
-    </svg>
-    children()
-  </div>
+  <div class="scene">children()</div>
 }
 
 pub view Sign(story: Str, headline: Str) {

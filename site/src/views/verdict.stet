@@ -23,6 +23,7 @@ pub view Verdict(stop: Stop, next_label: Str, on.next) {
         if stop.slip() is some(slip) and stop.attempt is some(attempt) {
           <p class="advice">
             "You gave {advice.quote(attempt)}. {advice.explain(slip, stop.card.question)}"
+            if stop.wrong_landing() is not none { " The cone marks where you landed." }
           </p>
         }
       </div>
