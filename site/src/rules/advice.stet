@@ -40,7 +40,8 @@ pub fn explain(slip: Slip, question: Question) -> Text {
 // An answer, as it's read back to the driver.
 pub fn quote(attempt: Attempt) -> Text {
   match attempt {
-    :hopped(chain) => "{db(total(chain))} in hops"
+    :hopped(chain) if chain.size == 1 => "a hop of {db(total(chain))}"
+    :hopped(chain) => "{sum_of(chain)} = {db(total(chain))}"
     :said(value, unit) => {
       number = value.to_float().to_fixed(9).without_trailing_zeros().with_commas()
       "{number.replace("-", "−")} {unit.symbol}"

@@ -2,7 +2,8 @@ import ./examples { level, said }
 
 expect quote(said("-1200.50 dBm")) == "−1,200.5 dBm"
 expect quote(said("1/40x")) == "0.025 times"
-expect quote(:hopped([:up_ten, :down_three])) == "+7 dB in hops"
+expect quote(:hopped([:up_ten, :down_three])) == "10 − 3 = +7 dB"
+expect quote(:hopped([:up_ten])) == "a hop of +10 dB"
 expect explain(:added_factors, :to_ratio(16)).ends_with("multiply: ×10 ×2 ×2.")
 expect explain(:miscounted_threes, :to_ratio(-7)).ends_with("It takes −10 + 3 dB.")
 expect explain(:wrong_way, :to_ratio(-7)).ends_with("weaker, so the power is ÷5, and not ×5.")

@@ -1,6 +1,7 @@
 // Works out which mistake would lead to a wrong answer. Where several would, the most telling one
 // is tried first.
 import ./hops { Chain, total }
+import ./levels { Level }
 import ./questions { Attempt, Question, is_ratio_for }
 import ./ratios { Fraction, taught_ratio }
 import ./skills { Skill, skill_for }
@@ -123,8 +124,9 @@ fn slip_in_change(question: Question, db: F64) -> Slip? {
   match question {
     :gap(from, to) if size == -F64(from.dbm + to.dbm) => :added_levels
     :gap(_, to) if db == F64(to.dbm) => :level_for_ratio
+    :gap(from, to) if size != 1.0 and is_quotient(size, from, to) => :divided_levels
     :two_stages(first, second) if size == F64(first * second).abs() => :multiplied_decibels
-    :to_decibels(_) if size == times_in(question) => :decibels_as_times
+    :to_decibels(_) | :gap(_, _) if size == times_in(question) => :decibels_as_times
     :to_decibels(_) if size == product_of_hops(question) => :multiplied_decibels
     else => none
   }
@@ -138,8 +140,8 @@ fn slip_in_ratio(question: Question, ratio: F64) -> Slip? {
 
   if times.is_near(F64(question.change().abs()), 0.01) { return :decibels_as_times }
   if question is :gap_as_ratio(from, to) {
-    quotient = F64(min(from.dbm, to.dbm)) / F64(max(from.dbm, to.dbm))
-    if times.is_near(quotient, 0.05) { return :divided_levels }
+    if ratio == F64(to.dbm) { return :level_for_ratio }
+    if is_quotient(times, from, to) { return :divided_levels }
   }
 
   // The last two mistakes only have one obvious result if every hop goes the same way.
@@ -165,6 +167,11 @@ fn slip_in_landing(question: Question, landed: Int?) -> Slip {
     3 | 6 | 9 => :miscounted_threes
     else => :astray
   }
+}
+
+// Whether a number is about what comes of dividing one reading by the other.
+fn is_quotient(number: F64, from: Level, to: Level) -> Bool {
+  number.is_near(F64(min(from.dbm, to.dbm)) / F64(max(from.dbm, to.dbm)), 0.05)
 }
 
 // How many times stronger or weaker the question's change is.

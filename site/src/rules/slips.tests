@@ -12,13 +12,15 @@ test "mistakes in how many times weaker -96 is than -80" {
   expect spotted(question, "-40x") == :negative_ratio
   expect spotted(question, "20x") == :miscounted_threes
   expect spotted(question, "400x") == :miscounted_tens
-  expect spotted(question, "40 dBm") == :level_for_ratio
+  expect spotted(question, each("40 dBm", "-96x")) == :level_for_ratio
   expect spotted(question, each("55x", "0x")) == :astray
 }
 
 test "mistakes in the gap between two readings" {
   question = Question.gap(level(-80), level(-96))
   expect spotted(question, "16 dB") == :wrong_way
+  expect spotted(question, "-1.2 dB") == :divided_levels
+  expect spotted(question, "-40 dB") == :decibels_as_times
   expect spotted(question, "-176 dB") == :added_levels
   expect spotted(question, each("-16 dBm", "-96 dB")) == :level_for_ratio
 }
