@@ -56,3 +56,8 @@ test "every screen fits a small phone, with the field close under the question" 
     expect not tab.overflows_horizontally(css("html"))
   }
 }
+
+test "nothing that's done at random breaks the page" {
+  set_time_limit(120s)
+  open_tab("/").run_random_steps(300)
+}

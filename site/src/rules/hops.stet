@@ -36,6 +36,7 @@ fn threes_for(size: Int) -> Int {
 // The shortest chain for a change, with its tens first.
 pub fn hops_for(change: Change) -> Chain {
   claim total(result) == change
+  claim never panics
 
   threes = if change < 0 { -threes_for(-change) } else { threes_for(change) }
   tens = (change - 3 * threes) / 10

@@ -120,6 +120,17 @@ pub proof fn taught_answers_are_accepted(question: Question, chain: Chain, numbe
   ratios.every_route_agrees(chain, question.change())
 }
 
+// Hops that end anywhere else are refused, and so is a level for a ratio or a ratio for a level.
+pub proof fn other_answers_are_refused(
+  question: Question,
+  chain: Chain,
+  number: Fraction,
+  unit: Unit,
+) {
+  claim if total(chain) != question.change() { not question.accepts(:hopped(chain)) }
+  claim if unit != question.unit() { not question.accepts(:said(number, unit)) }
+}
+
 // In the questions that have several levels, the sum of those levels is never a right answer.
 pub proof fn levels_are_never_added(question: Question, sum: Fraction, unit: Unit) {
   require sum.bottom == 1

@@ -1,4 +1,5 @@
 import ./examples { level, said }
+import ./notation
 
 test "a drop from -80 to -96 is forty times weaker" {
   question = Question.gap_as_ratio(level(-80), level(-96))
@@ -31,4 +32,9 @@ test "a calculator's answer is accepted too" {
     decibels = 10.0 * taught_ratio(stage).to_float().log10()
     expect Question.to_decibels(stage).accepts(said("{decibels.to_fixed(2)} dB"))
   }
+}
+
+test "the ratio that the page shows for any hops is accepted when it's typed back" (chain: Chain) {
+  stage = Stage.of(total(chain)) else return
+  expect Question.to_ratio(stage).accepts(said(notation.factor(ratio_of(chain))))
 }
