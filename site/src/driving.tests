@@ -29,8 +29,8 @@ pub fn hop(tab: BrowserTab, hops: [Str]) {
 
 // Answers as a tester with a calculator would, from nothing but the words on the sign.
 pub fn answer_from_the_sign(tab: BrowserTab) {
-  words = tab.texts(css(".story"))[0].replace("−", "-").replace(",", "").replace(".", "")
-  (levels, change) = figures_in(words.words().list())
+  story = tab.texts(css(".story"))[0].replace("−", "-").replace(",", "").replace(". ", " ")
+  (levels, change) = figures_in(story.trim_suffix(".").words().list())
   ask = tab.texts(css(".sign h2"))[0]
   if ask.contains("times") {
     toward = if ask.contains("weaker") { -change } else { change }

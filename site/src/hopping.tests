@@ -8,6 +8,7 @@ with test_tabs
 test "hops are drawn, tallied, undone and given as the answer" {
   tab = open_tab("/")
   expect tab.is_disabled("Answer with these hops") and tab.is_disabled("Undo a hop")
+  expect tab.texts(css(".pad small")) == ["power ÷10", "power ÷2", "power ×2", "power ×10"]
   hop(tab, ["−3", "−10", "+3"])
   tab.click("Undo a hop")
   expect tab.texts(css(".tally")) == ["So far −13 dB, power ÷20, at −93 dBm"]
@@ -27,6 +28,7 @@ test "hops that go the wrong way leave a cone, and the worked ones take their pl
   tab.click("Answer with these hops")
   expect verdict(tab) == ["Sign error: the wrong way"]
   expect tab.texts(css(".arc b")) == ["−10", "+3"]
+  expect tab.texts(css(".arc.leftward b")) == ["−10"]
   expect tab.texts(css(".tag.wrong")) == ["−73"] and tab.texts(css(".tag.here")) == ["−87"]
   expect tab.count(css(".finish-line")) == 1
 }
@@ -47,6 +49,7 @@ test "arcs, the van and the cone are drawn where their numbers say" {
   enter(tab, "-3 dB")
   expect tab.attribute(css(".arc:first-child"), "style") == "left: 50%; width: 12.5%; height: 30px;"
   expect tab.attribute(css(".start-line"), "style") == "left: 62.5%;"
+  expect tab.attribute(css(".tag.wrong"), "style") == "--mark: 50%; --van: 37.5%;"
   expect tab.attribute(css(".cone"), "style") == "left: 50%;"
   expect tab.attribute(css(each(".van", ".finish-line")), "style") == "left: 37.5%;"
 }

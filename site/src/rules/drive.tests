@@ -74,3 +74,9 @@ test "choosing a skill doesn't lose the question that had come back" {
 
   expect drive.asked() == Card { ..first_card, reason: :second_look }
 }
+
+test "a slip costs a bar of the skill that failed, and not of the one that was asked" {
+  var drive = Drive { coverage: Coverage { earned: Map.of(Skill.all, skill => (skill, 2)) } }
+  drive.answer(said("1.2x"))
+  expect Skill.all.filter(skill => drive.coverage.bars(skill) < 2) == [:levels]
+}
