@@ -19,6 +19,8 @@ test "hops are drawn, tallied, undone and given as the answer" {
   expect tab.texts(css(".arc b")) == ["−3", "−10", "−3"]
   tab.click("Drive on")
   expect tab.count(css(".arc")) == 0 and not tab.is_focused("Answer directly")
+  tab.press("tab")
+  expect tab.is_focused("Hop −10 dB")
 }
 
 test "hops that go the wrong way leave a cone, and the worked ones take their place" {

@@ -77,6 +77,7 @@ view Roadside(card: Card, answered: Stop?) {
           <HopPad
             from={question.start()}
             chain={edit @chain}
+            takes_focus={not prefers_typing}
             on.hop={@used_hops = true}
             on.answer={answer(:hopped(@chain))}
           />

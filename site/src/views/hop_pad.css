@@ -1,4 +1,4 @@
-.pad { display: grid; gap: 0.6rem }
+.pad { display: grid; gap: 0.6rem; outline: none }
 .keys b { color: var(--three) }
 .keys .ten b { color: var(--ten) }
 .finish { display: grid; grid-template-columns: 3.25rem minmax(0, 1fr); gap: 0.5rem }

@@ -5,13 +5,13 @@ import ../rules/levels { Level }
 import ../rules/notation { db, dbm, factor, hop_factor }
 import ../rules/ratios { ratio_of }
 
-pub view HopPad(from: Level?, edit chain: Chain, on.hop, on.answer) {
+pub view HopPad(from: Level?, edit chain: Chain, takes_focus: Bool, on.hop, on.answer) {
   fn add(hop: Hop) {
     @chain = Chain.of(@chain + [hop]) else return
     on.hop()
   }
 
-  <div class="pad" role="group" aria-labelledby="hops-title">
+  <div class="pad" role="group" aria-labelledby="hops-title" tabindex="-1" autofocus={takes_focus}>
     <p class="eyebrow" id="hops-title">"Lay out hops"</p>
     <div class="keys">
       for hop in Hop.all {

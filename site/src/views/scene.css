@@ -11,7 +11,7 @@
 .sign {
   position: relative;
   box-sizing: border-box;
-  width: min(40rem, 100% - 2rem);
+  width: min(40rem, 100% - 13rem);
   min-height: 8.5rem;
   margin: 0 auto;
   padding: 1rem 1.5rem;
@@ -37,7 +37,7 @@ h2 { margin: 0; font-size: 1.5rem; line-height: 1.2; color: inherit }
 @media (max-width: 46rem) {
   .scene { padding-top: 1rem }
   .sign::before { display: none }
-  .sign { order: -2; min-height: 7rem; padding: 0.7rem 0.8rem }
+  .sign { order: -2; width: calc(100% - 2rem); min-height: 7rem; padding: 0.7rem 0.8rem }
   .story { font-size: 1.05rem }
   h2 { font-size: 1.15rem }
 }
