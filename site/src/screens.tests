@@ -41,9 +41,9 @@ test "the crib sheet gives the hops and the power for each change" {
   tab.click("Crib sheet")
   rows = tab.texts(css("tbody td")).chunks(4).map(cells => cells.join(" | "))
   expect rows.size == 14
-  expect rows[0] == "+1 dB | 10 − 3 − 3 − 3 | ×1.25 | 1.26"
-  expect rows[4] == "+5 dB | −10 + 3 + 3 + 3 + 3 + 3 | ×3.2 | 3.16"
-  expect rows[11] == "+16 dB | 10 + 3 + 3 | ×40 | 39.8"
+  expect rows[0] == "+1 dB | 10 − 3 − 3 − 3 | ×1.25 | 1.259"
+  expect rows[4] == "+5 dB | −10 + 3 + 3 + 3 + 3 + 3 | ×3.2 | 3.162"
+  expect rows[11] == "+16 dB | 10 + 3 + 3 | ×40 | 39.81"
 }
 
 test "every screen fits a small phone, with the field close under the question" {

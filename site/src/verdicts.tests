@@ -14,7 +14,7 @@ test "the drop from -80 to -96 is worked out hop by hop" {
   expect tab.texts(css(".ratio")) == ["×1", "÷10", "÷20", "÷40"]
   expect tab.texts(css(".sums")) == ["−10 − 3 − 3 = −16 dB, and ÷10 ÷2 ÷2 = ÷40."]
   expect tab.attribute(css("li:last-child .power"), "style") == "width: 2.5%;"
-  expect tab.has_text(css(".working"), "A calculator gives 39.8 times.")
+  expect tab.has_text(css(".working"), "A calculator gives 39.81 times.")
 }
 
 test "a multiplied level is named and explained" {

@@ -16,8 +16,8 @@ pub fn dbm(level: Int) -> Text { "{number(level)} dBm" }
 pub fn db(change: Int) -> Text { "{signed(change)} dB" }
 
 // A size such as 6.25, 40 or 20,000.
-pub fn decimal(size: F64) -> Text {
-  size.to_fixed(if size < 100.0 { 2 } else { 0 }).without_trailing_zeros().with_commas()
+fn decimal(size: F64) -> Text {
+  size.to_fixed(if size < 1000.0 { 3 } else { 0 }).without_trailing_zeros().with_commas()
 }
 
 // How many times stronger or weaker, without saying which.
@@ -51,8 +51,9 @@ pub fn direction(change: Int) -> Str {
   if change < 0 { "weaker" } else { "stronger" }
 }
 
-// What a calculator gives for `times`, to three figures.
+// What a calculator gives for `times`, to four figures, which is enough to show that 3 dB isn't
+// quite double.
 pub fn exact_times(change: Change) -> Text {
   size = change.abs()
-  decimal(10.0.pow(F64(size % 10) / 10.0).round_to(2) * 10.0.powi(size / 10))
+  decimal(10.0.pow(F64(size % 10) / 10.0).round_to(3) * 10.0.powi(size / 10))
 }

@@ -7,4 +7,4 @@ expect meaning(-16) == "40 times weaker"
 expect meaning(20) == "100 times stronger"
 expect meaning(43) == "20,000 times stronger"
 expect meaning(0) == "the same power"
-expect [exact_times(-16), exact_times(7), exact_times(33)] == ["39.8", "5.01", "2,000"]
+expect [exact_times(-16), exact_times(7), exact_times(33)] == ["39.81", "5.012", "1,995"]

@@ -16,7 +16,7 @@ pub view CribSheet() {
     data_table.column("change", "Change", sortable: false),
     data_table.column("route", "Hops", sortable: false),
     data_table.column("power", "Power", sortable: false, numeric: true),
-    data_table.column("exact", "Exact", sortable: false, numeric: true),
+    data_table.column("exact", "Actual", sortable: false, numeric: true),
   ]
   live table = data_table.table(changes.map(rung_for), rung => rung.change, @columns)
 
