@@ -1,7 +1,7 @@
 // What the drill can ask, and which answers it accepts.
 import ./hops { Chain, Change, hops_for, total }
 import ./levels { Level }
-import ./ratios { Fraction, ratio_of, taught_ratio }
+import ./ratios { Fraction, is_within, ratio_of, taught_ratio, true_ratio }
 import ./typed { Unit }
 
 // The gain or loss of one thing in the signal's path.
@@ -129,6 +129,53 @@ pub proof fn other_answers_are_refused(
 ) {
   claim if total(chain) != question.change() { not question.accepts(:hopped(chain)) }
   claim if unit != question.unit() { not question.accepts(:said(number, unit)) }
+}
+
+// A number of times is accepted within 5% of the worked ratio, or of its inverse for a drop. Any
+// other is refused.
+pub proof fn other_ratios_are_refused(question: Question, value: Fraction) {
+  require question.unit() == :times
+
+  spec worked = ratio_of(question.worked_hops())
+  claim question.accepts(:said(value, :times))
+    == (is_within(value, 5, worked)
+      or (question.change() < 0 and is_within(value, 5, worked.inverted())))
+}
+
+// The worked ratio could itself be wrong, so this goes by the true one. A number of times that's
+// over 8% from it is refused, and one within 2% is accepted.
+pub proof fn ratios_are_marked_truly(question: Question, value: Fraction) {
+  spec change = question.change()
+  spec is_accepted = question.accepts(:said(value, :times))
+  claim if not is_true_within(value, 8, change) { not is_accepted }
+  claim if question.unit() == :times and is_true_within(value, 2, change) { is_accepted }
+
+  ratios.worked_ratio_is_true(change)
+  ratios.errors_add_up(value, taught_ratio(change), true_ratio(change))
+  ratios.errors_add_up(value, taught_ratio(change).inverted(), true_ratio(-change))
+}
+
+spec fn is_true_within(value: Fraction, percent: Int, change: Change) -> Bool {
+  is_within(value, percent, true_ratio(change))
+    or (change < 0 and is_within(value, percent, true_ratio(-change)))
+}
+
+// A level or a change, whole or not, is accepted within 0.1 dB of where the worked hops end. Any
+// other is refused.
+pub proof fn other_decibels_are_refused(question: Question, value: Fraction) {
+  spec hopped = total(question.worked_hops())
+  claim if question.unit() == :db {
+    question.accepts(:said(value, :db)) == is_within_a_tenth(value, hopped)
+  }
+
+  claim if question.unit() == :dbm {
+    question.start() is some(level)
+      and question.accepts(:said(value, :dbm)) == is_within_a_tenth(value, level.dbm + hopped)
+  }
+}
+
+spec fn is_within_a_tenth(value: Fraction, whole: Int) -> Bool {
+  (10 * whole - 1) * value.bottom <= 10 * value.top <= (10 * whole + 1) * value.bottom
 }
 
 // In the questions that have several levels, the sum of those levels is never a right answer.

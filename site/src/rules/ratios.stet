@@ -91,3 +91,48 @@ proof fn counts_agree(tens: Count, threes: Count, other_tens: Count, other_three
     cases threes
   }
 }
+
+// The true ratios for 0 to 9 dB, in thousandths.
+const thousandths = [1000, 1259, 1585, 1995, 2512, 3162, 3981, 5012, 6310, 7943]
+
+// A calculator's ratio, to four figures. It owes nothing to the hops, and only claims use it.
+pub fn true_ratio(change: Change) -> Fraction {
+  size = thousandths[change.abs() % 10] * 10.pow(change.abs() / 10)
+  if change < 0 {
+    Fraction { top: 1000, bottom: size }
+  } else {
+    Fraction { top: size, bottom: 1000 }
+  }
+}
+
+pub spec fn is_within(value: Fraction, percent: Int, target: Fraction) -> Bool {
+  (given, wanted) = (value.top * target.bottom, target.top * value.bottom)
+  (100 - percent) * wanted <= 100 * given <= (100 + percent) * wanted
+}
+
+pub proof fn worked_ratio_is_true(change: Change) {
+  claim is_within(taught_ratio(change), 2, true_ratio(change))
+  claim is_within(taught_ratio(change).inverted(), 2, true_ratio(-change))
+
+  worked = hops_for(change)
+  counts_add_up(worked)
+  (tens, threes) = counts(worked)
+  counts_are_true(tens, threes, change)
+}
+
+proof fn counts_are_true(tens: Count, threes: Count, change: Change) {
+  require 10 * tens + 3 * threes == change and threes.abs() <= 6
+
+  spec ratio = ratio_of_counts(tens, threes)
+  claim is_within(ratio, 2, true_ratio(change))
+      and is_within(ratio.inverted(), 2, true_ratio(-change)) by {
+    cases tens
+    cases threes
+  }
+}
+
+pub proof fn errors_add_up(value: Fraction, worked: Fraction, truth: Fraction) {
+  require is_within(worked, 2, truth) and truth.top >= 1
+  claim if value.is_about(worked) { is_within(value, 8, truth) }
+  claim if is_within(value, 2, truth) { value.is_about(worked) }
+}

@@ -25,3 +25,10 @@ test "about forty is from 38 to 42" {
 
   expect near == [380, 420]
 }
+
+test "the table gives a calculator's ratio for every change, to four figures" {
+  for change in -100..=100 {
+    exact = 10.0.pow(F64(change) / 10.0)
+    expect (true_ratio(change).to_float() / exact).is_near(1.0, 0.0002)
+  }
+}
