@@ -40,8 +40,21 @@ pub fn Question.change(self) -> Change {
   }
 }
 
+// Every level that the question states, with one for each signal. The claims about adding levels go
+// by this, so don't give it an `else`: a new kind of question has to say what its levels are.
+pub fn Question.levels(self) -> List<Level> {
+  match self {
+    :to_ratio(_) | :to_decibels(_) | :two_stages(_, _) => []
+    :after_stage(level, _) | :after_ratio(level, _) | :after_two_stages(level, _, _) => [level]
+    :gap(from, to) | :gap_as_ratio(from, to) => [from, to]
+    :together(level, signals) => List.filled(signals.count, level)
+  }
+}
+
 // The level that the hops set out from, if the question has one.
 pub fn Question.start(self) -> Level? {
+  claim result == @levels().first()
+
   match self {
     :to_ratio(_) | :to_decibels(_) | :two_stages(_, _) => none
     :gap(level, _) | :gap_as_ratio(level, _) | :together(level, _) => level
@@ -178,20 +191,33 @@ spec fn is_within_a_tenth(value: Fraction, whole: Int) -> Bool {
   (10 * whole - 1) * value.bottom <= 10 * value.top <= (10 * whole + 1) * value.bottom
 }
 
-// In the questions that have several levels, the sum of those levels is never a right answer.
+// In any question that has several levels, the sum of them all is never a right answer, and nor is
+// the sum of any two.
 pub proof fn levels_are_never_added(question: Question, sum: Fraction, unit: Unit) {
-  require sum.bottom == 1
-  require match question {
-    :gap(from, to) | :gap_as_ratio(from, to) => sum.top == from.dbm + to.dbm
-    :together(level, signals) => sum.top == level.dbm * signals.count
-    else => false
+  spec stated = question.levels()
+  spec is_refused = not question.accepts(:said(sum, unit))
+  claim if stated.size >= 2 and is_within_a_tenth(sum, stated.sum(level => level.dbm)) {
+    is_refused
   }
 
-  claim not question.accepts(:said(sum, unit))
+  claim every later in 0..stated.size {
+    every earlier in 0..later {
+      if is_within_a_tenth(sum, stated[earlier].dbm + stated[later].dbm) { is_refused }
+    }
+  }
 }
 
-// It's the powers of equal signals that add: the worked hops multiply the power by their count.
-pub proof fn powers_are_added(level: Level, signals: Signals) {
-  spec ratio = ratio_of(Question.together(level, signals).worked_hops())
-  claim ratio.top == signals.count * ratio.bottom
+// A question does one of two things with several levels. If it asks for a level, they're equal
+// signals whose powers add, so the worked hops multiply the power by their count. Otherwise there
+// are two, and the hops go from one to the other. A kind that does anything else needs a rule here.
+pub proof fn powers_are_added_or_compared(question: Question) {
+  require question.levels().size >= 2
+
+  spec stated = question.levels()
+  spec ratio = ratio_of(question.worked_hops())
+  claim if question.unit() == :dbm {
+    ratio.top == stated.size * ratio.bottom and every level in stated { level == stated[0] }
+  } else {
+    stated.size == 2 and stated[0].dbm + total(question.worked_hops()) == stated[1].dbm
+  }
 }

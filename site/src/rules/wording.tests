@@ -64,3 +64,24 @@ expect in_words(:together(level(-80), :two)) == [
   "2 signals at −80 dBm",
   "−77 dBm",
 ]
+
+// The levels that a reader finds in a story, where "four signals, each at" gives four of them.
+fn levels_read_from(text: Str) -> List<Int> {
+  plain = text.replace("−", "-")
+  words = plain.words().list()
+  var found = List<Int>(), copies = 1
+  for at, word in words {
+    if questions.Signals.from_name(word) is some(signals) { copies = signals.count }
+    if word.starts_with("dBm") {
+      found.grow_by(copies, words[at - 1].to_int() else panic("not a level"))
+    }
+  }
+
+  found
+}
+
+// Questions are generated from their type, so a new kind is tried without being named here.
+test "the levels on a sign are the ones that the claims go by" (question: Question, scene: u8) {
+  sign = prompt(question, scene)
+  expect levels_read_from("{sign.story} {sign.ask}") == question.levels().map(one => Int(one.dbm))
+}
