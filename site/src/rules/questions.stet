@@ -187,7 +187,7 @@ pub proof fn other_decibels_are_refused(question: Question, value: Fraction) {
   }
 }
 
-spec fn is_within_a_tenth(value: Fraction, whole: Int) -> Bool {
+pub spec fn is_within_a_tenth(value: Fraction, whole: Int) -> Bool {
   (10 * whole - 1) * value.bottom <= 10 * value.top <= (10 * whole + 1) * value.bottom
 }
 

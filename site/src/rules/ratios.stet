@@ -27,6 +27,8 @@ pub fn Fraction.inverted(self) -> Fraction {
   Fraction { top: @bottom, bottom: @top }
 }
 
+pub fn Fraction.negated(self) -> Fraction { Fraction { ..self, top: -@top } }
+
 pub fn Fraction.to_float(self) -> F64 { F64(@top) / F64(@bottom) }
 
 // What the hops do to the power, by the taught approximations.

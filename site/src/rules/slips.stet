@@ -44,11 +44,7 @@ pub fn slip_in(question: Question, attempt: Attempt) -> Slip? {
   claim (result is none) == question.accepts(attempt)
 
   if question.accepts(attempt) { return none }
-  known = match attempt {
-    :hopped(chain) => slip_in_hops(question, chain)
-    :said(value, unit) => slip_in_number(question, value.to_float(), unit)
-  }
-
+  known = sign_error_in(question, attempt) else slip_in_number(question, attempt)
   some(known else slip_in_landing(question, landing(question, attempt)))
 }
 
@@ -74,17 +70,53 @@ fn change_for_ratio(value: Fraction, is_drop: Bool) -> Int? {
   none
 }
 
-fn slip_in_hops(question: Question, chain: Chain) -> Slip? {
-  error = total(chain) - question.change()
-  if total(chain) == -question.change() { return :wrong_way }
-  if chain.size == question.worked_hops().size and chain.any(hop => error == 2 * hop.decibels) {
+// Whether hops or decibels would have been accepted, had the question's change been this one.
+fn comes_to(question: Question, attempt: Attempt, change: Int) -> Bool {
+  match attempt {
+    :hopped(chain) => total(chain) == change
+    :said(_, unit) if unit == :times or unit != question.unit() => false
+    :said(value, _) =>
+      value.is_within_a_tenth_of(question.answer_in_decibels() - question.change() + change)
+  }
+}
+
+fn comes_to_either_way(question: Question, attempt: Attempt, change: Int) -> Bool {
+  comes_to(question, attempt, change) or comes_to(question, attempt, -change)
+}
+
+fn sign_error_in(question: Question, attempt: Attempt) -> Slip? {
+  if attempt is :said(value, :dbm) and question.accepts(:said(value.negated(), :dbm)) {
+    return :dropped_minus
+  }
+
+  if attempt is :said(value, :times) { return sign_error_in_ratio(question, value) }
+  if comes_to(question, attempt, -question.change()) { return :wrong_way }
+  if attempt is :hopped(chain) and has_a_hop_reversed(question, chain) { return :part_reversed }
+  if question is :two_stages(first, second) | :after_two_stages(_, first, second)
+      and comes_to_either_way(question, attempt, first - second) {
     return :part_reversed
   }
 
   none
 }
 
-fn slip_in_number(question: Question, number: F64, unit: Unit) -> Slip? {
+fn sign_error_in_ratio(question: Question, ratio: Fraction) -> Slip? {
+  if ratio.top == 0 { return none }
+  size = if ratio.top < 0 { ratio.negated() } else { ratio }
+  is_right_size =
+    question.accepts(:said(size, :times)) or question.accepts(:said(size.inverted(), :times))
+  if not is_right_size { return none }
+  if ratio.top < 0 { :negative_ratio } else { :wrong_way }
+}
+
+fn has_a_hop_reversed(question: Question, chain: Chain) -> Bool {
+  error = total(chain) - question.change()
+  chain.size == question.worked_hops().size and chain.any(hop => error == 2 * hop.decibels)
+}
+
+fn slip_in_number(question: Question, attempt: Attempt) -> Slip? {
+  :said(value, unit) = attempt else return none
+  number = value.to_float()
   match (question.unit(), unit) {
     (:dbm, :dbm) => slip_in_level(question, number)
     (:db, :db) => slip_in_change(question, number)
@@ -98,8 +130,6 @@ fn slip_in_number(question: Question, number: F64, unit: Unit) -> Slip? {
 fn slip_in_level(question: Question, dbm: F64) -> Slip? {
   start = F64((try question.start()).dbm)
   times = times_in(question)
-  if dbm == -F64(question.answer_in_decibels()) { return :dropped_minus }
-  if dbm == start - F64(question.change()) { return :wrong_way }
   if question is :together(_, _) and dbm == start * times { return :added_levels }
   if dbm == F64(question.change()) { return :ratio_for_level }
   if question is :after_ratio(_, _) | :together(_, _) and (dbm - start).abs() == times {
@@ -119,7 +149,6 @@ fn slip_in_level(question: Question, dbm: F64) -> Slip? {
 }
 
 fn slip_in_change(question: Question, db: F64) -> Slip? {
-  if db == -F64(question.change()) { return :wrong_way }
   size = db.abs()
   match question {
     :gap(from, to) if size == -F64(from.dbm + to.dbm) => :added_levels
@@ -134,10 +163,6 @@ fn slip_in_change(question: Question, db: F64) -> Slip? {
 
 fn slip_in_ratio(question: Question, ratio: F64) -> Slip? {
   times = max(ratio.abs(), 1.0 / ratio.abs())
-  if (times / times_in(question)).is_near(1.0, 0.02) {
-    return if ratio < 0.0 { :negative_ratio } else { :wrong_way }
-  }
-
   if times.is_near(F64(question.change().abs()), 0.01) { return :decibels_as_times }
   if question is :gap_as_ratio(from, to) {
     if ratio == F64(to.dbm) { return :level_for_ratio }
@@ -157,11 +182,6 @@ fn slip_in_landing(question: Question, landed: Int?) -> Slip {
   change = landed else return :astray
   error = change - question.change()
   if change == -question.change() { return :wrong_way }
-  if question is :two_stages(first, second) | :after_two_stages(_, first, second)
-      and change.abs() == (first - second).abs() {
-    return :part_reversed
-  }
-
   match error.abs() {
     10 | 20 => :miscounted_tens
     3 | 6 | 9 => :miscounted_threes

@@ -67,6 +67,24 @@ test "the right size in the wrong direction is always a sign error" {
   }
 }
 
+test "a sign error is spotted in any number that would otherwise have passed" {
+  expect spotted(:to_decibels(3), "-3.01 dB") == :wrong_way
+  expect spotted(:together(level(-80), :two), "76.99 dBm") == :dropped_minus
+  expect spotted(:after_ratio(level(-80), 3), "-83.01 dBm") == :wrong_way
+  expect spotted(:to_ratio(-16), each("-38x", "-42x", "-1/40x")) == :negative_ratio
+  expect spotted(:to_ratio(16), each("1/38.1x", "1/41.9x")) == :wrong_way
+}
+
+test "a reversed stage that happens to halve the level is still a sign error" {
+  expect spotted(:after_two_stages(level(-56), 15, -13), "-28 dBm") == :part_reversed
+}
+
+test "the slips that lead to practice on signs are the ones titled as sign errors" {
+  for slip in Slip.all {
+    expect slip.title.starts_with("Sign error") == (slip.remedy(:to_ratio(3)) == :signs)
+  }
+}
+
 test "any answer to any question can be judged" (question: Question, attempt: Attempt) {
   _ = slip_in(question, attempt)?.remedy(question)
 }
