@@ -25,6 +25,14 @@ test "a multiplied level is named and explained" {
   expect tab.has_text(css(".advice"), "You gave −160 dBm. It’s the power that gets 2 times weaker")
 }
 
+test "multiplied stages are named and explained, and lead to practice on adding" {
+  tab = open_question(:after_two_stages(level(-90), 10, -3))
+  enter(tab, "-120 dBm")
+  expect verdict(tab) == ["Multiplied decibels"]
+  expect tab.has_text(css(".advice"), "their decibels add. Here they add up to +7 dB.")
+  expect tab.is_visible("Take a detour: Add, don’t multiply")
+}
+
 test "the hops on the screen add up to the change, for each kind of question" {
   cases: List<(Question, Int)> = [
     (:to_ratio(24), 24),

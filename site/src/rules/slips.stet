@@ -1,11 +1,13 @@
 // Works out which mistake would lead to a wrong answer. Where several would, the most telling one
 // is tried first.
-import ./hops { Chain, total }
+import ./hops { Chain, Hop, total }
 import ./levels { Level }
-import ./questions { Attempt, Question, is_ratio_for }
+import ./questions { Attempt, Question, Stage, is_ratio_for, is_within_a_tenth }
 import ./ratios { Fraction, taught_ratio }
 import ./skills { Skill, skill_for }
 import ./typed { Unit }
+
+part spotting
 
 pub table Slip        | title: Str {
   wrong_way           | "Sign error: the wrong way"
@@ -44,7 +46,10 @@ pub fn slip_in(question: Question, attempt: Attempt) -> Slip? {
   claim (result is none) == question.accepts(attempt)
 
   if question.accepts(attempt) { return none }
-  known = sign_error_in(question, attempt) else slip_in_number(question, attempt)
+  known = sign_error_in(question, attempt)
+    else mix_up_in(question, attempt)
+    else product_in(question, attempt)
+    else slip_in_number(question, attempt)
   some(known else slip_in_landing(question, landing(question, attempt)))
 }
 
@@ -114,16 +119,39 @@ fn has_a_hop_reversed(question: Question, chain: Chain) -> Bool {
   chain.size == question.worked_hops().size and chain.any(hop => error == 2 * hop.decibels)
 }
 
-fn slip_in_number(question: Question, attempt: Attempt) -> Slip? {
+// An answer of the wrong sort: a level, a change or a number of times in place of another.
+fn mix_up_in(question: Question, attempt: Attempt) -> Slip? {
   :said(value, unit) = attempt else return none
-  number = value.to_float()
   match (question.unit(), unit) {
-    (:dbm, :dbm) => slip_in_level(question, number)
-    (:db, :db) => slip_in_change(question, number)
-    (:times, :times) => slip_in_ratio(question, number)
+    (:dbm, :dbm) if value.is_within_a_tenth_of(question.change()) => :ratio_for_level
+    (:dbm, :dbm) | (:db, :db) | (:times, :times) => none
     (:dbm, _) => :ratio_for_level
     (_, :dbm) => :level_for_ratio
     else => :decibels_as_times
+  }
+}
+
+fn product_in(question: Question, attempt: Attempt) -> Slip? {
+  product = match question {
+    :two_stages(first, second) | :after_two_stages(_, first, second) => first * second
+    :to_decibels(_) | :after_ratio(_, _) | :together(_, _) => {
+      // Hops that are laid out get added by the page. And the product of tens alone is just the
+      // number of times, which is another slip.
+      if attempt is :hopped(_) or question.change() % 10 == 0 { return none }
+      product_of_hops(question.worked_hops())
+    }
+    :to_ratio(_) | :gap(_, _) | :gap_as_ratio(_, _) | :after_stage(_, _) => return none
+  }
+
+  if comes_to_either_way(question, attempt, product) { :multiplied_decibels } else { none }
+}
+
+fn slip_in_number(question: Question, attempt: Attempt) -> Slip? {
+  :said(value, unit) = attempt else return none
+  match unit {
+    :dbm => slip_in_level(question, value.to_float())
+    :db => slip_in_change(question, value.to_float())
+    :times => slip_in_ratio(question, value.to_float())
   }
 }
 
@@ -131,7 +159,6 @@ fn slip_in_level(question: Question, dbm: F64) -> Slip? {
   start = F64((try question.start()).dbm)
   times = times_in(question)
   if question is :together(_, _) and dbm == start * times { return :added_levels }
-  if dbm == F64(question.change()) { return :ratio_for_level }
   if question is :after_ratio(_, _) | :together(_, _) and (dbm - start).abs() == times {
     return :decibels_as_times
   }
@@ -154,9 +181,7 @@ fn slip_in_change(question: Question, db: F64) -> Slip? {
     :gap(from, to) if size == -F64(from.dbm + to.dbm) => :added_levels
     :gap(_, to) if db == F64(to.dbm) => :level_for_ratio
     :gap(from, to) if size != 1.0 and is_quotient(size, from, to) => :divided_levels
-    :two_stages(first, second) if size == F64(first * second).abs() => :multiplied_decibels
     :to_decibels(_) | :gap(_, _) if size == times_in(question) => :decibels_as_times
-    :to_decibels(_) if size == product_of_hops(question) => :multiplied_decibels
     else => none
   }
 }
@@ -174,7 +199,7 @@ fn slip_in_ratio(question: Question, ratio: F64) -> Slip? {
   if worked.size < 2 or skill_for(question.change()) == :hopping_back { return none }
   sum_of_factors = worked.sum(hop => if hop.decibels.abs() == 3 { 2 } else { 10 })
   if times.is_near(F64(sum_of_factors), 0.01) { return :added_factors }
-  if times.is_near(product_of_hops(question), 0.01) { return :tripled }
+  if times.is_near(F64(product_of_hops(question.worked_hops())), 0.01) { return :tripled }
   none
 }
 
@@ -197,9 +222,23 @@ fn is_quotient(number: F64, from: Level, to: Level) -> Bool {
 // How many times stronger or weaker the question's change is.
 fn times_in(question: Question) -> F64 { taught_ratio(question.change().abs()).to_float() }
 
-fn product_of_hops(question: Question) -> F64 {
-  var product = 1.0
-  for hop in question.worked_hops() { product *= F64(hop.decibels.abs()) }
+fn product_of_hops(chain: Chain) -> Int {
+  claim result == multiplied_out(chain)
+
+  var product = 1
+  for at, hop in chain {
+    invariant product == multiplied_out(chain[..at])
+
+    product *= hop.decibels.abs()
+  }
 
   product
+}
+
+// What comes of multiplying the hops' decibels together, without their signs.
+spec fn multiplied_out(chain: [Hop]) -> Int {
+  claim result >= 1
+
+  last = chain.last() else return 1
+  multiplied_out(chain[..chain.size - 1]) * last.decibels.abs()
 }

@@ -49,6 +49,65 @@ test "mistakes in adding decibels" {
   expect spotted(:to_decibels(13), "20 dB") == :decibels_as_times
 }
 
+test "decibels that are multiplied on the way to a level" {
+  question = Question.after_two_stages(level(-90), 10, -3)
+  expect spotted(question, each("-120 dBm", "-60 dBm")) == :multiplied_decibels
+  expect slip_in(question, :hopped([:down_ten, :down_ten, :down_ten])) == :multiplied_decibels
+  expect spotted(question, "-121 dBm") == :astray
+  expect spotted(:after_ratio(level(-90), 13), "-60 dBm") == :multiplied_decibels
+  expect spotted(:together(level(-90), :four), "-81 dBm") == :multiplied_decibels
+}
+
+test "a product that has a likelier cause is put down to that" {
+  expect spotted(:two_stages(2, 2), "4 dB") is none
+  expect spotted(:two_stages(-2, -2), "4 dB") == :wrong_way
+  expect spotted(:after_two_stages(level(-56), 10, -6), "4 dBm") == :ratio_for_level
+  expect spotted(:after_two_stages(level(-67), 20, -6), "53 dBm") == :dropped_minus
+  expect spotted(:to_decibels(20), "100 dB") == :decibels_as_times
+  expect slip_in(:to_decibels(6), :hopped([:up_three, :up_three, :up_three])) == :miscounted_threes
+}
+
+test "multiplied hops are spotted in every mix of tens and threes" {
+  for tens in 0..=3 {
+    for threes in 1..=4 {
+      size = questions.Stage.of(10 * tens + 3 * threes) else continue
+      if size == 3 { continue }  // One hop leaves nothing to multiply.
+      product = 10.pow(tens) * 3.pow(threes)
+      for sign in [-1, 1] {
+        expect spotted(:to_ratio(sign * size), "{product}x") == :tripled
+        expect spotted(:to_decibels(sign * size), "{sign * product} dB") == :multiplied_decibels
+        expect spotted(:after_ratio(level(-80), sign * size), "{-80 + sign * product} dBm")
+          == :multiplied_decibels
+      }
+    }
+  }
+}
+
+test "any level that's multiplied by any stage's decibels is spotted" {
+  for dbm in -140..=-40 {
+    for stage in -40..=40 {
+      if stage.abs() < 2 { continue }
+      for product in [dbm * stage, -dbm * stage] {
+        expect spotted(:after_stage(level(dbm), stage), "{product} dBm") == :multiplied_level
+      }
+    }
+  }
+}
+
+test "any level that's multiplied by the number of times, or of signals, is spotted" {
+  for dbm in -140..=-40 {
+    for (size, times) in [(3, 2), (6, 4), (7, 5), (9, 8), (10, 10), (13, 20), (16, 40), (20, 100)] {
+      for stage in [-size, size] {
+        expect spotted(:after_ratio(level(dbm), stage), "{dbm * times} dBm") == :multiplied_level
+      }
+    }
+
+    for signals in questions.Signals.all {
+      expect spotted(:together(level(dbm), signals), "{dbm * signals.count} dBm") == :added_levels
+    }
+  }
+}
+
 test "mistakes in a chain of hops" {
   question = Question.to_ratio(-16)
   expect slip_in(question, :hopped([:up_ten, :up_three, :up_three])) == :wrong_way
@@ -93,3 +152,4 @@ expect Slip.wrong_way.remedy(:to_ratio(7)) == :signs
 expect Slip.decibels_as_times.remedy(:to_ratio(7)) == :hopping_back
 expect Slip.astray.remedy(:to_ratio(7)) is none
 expect Slip.added_levels.remedy(:together(level(-80), :two)) == :powers
+expect Slip.multiplied_level.remedy(:after_ratio(level(-80), 3)) == :adding

@@ -1,9 +1,5 @@
 // Claims about which slips are spotted. Each describes a mistake as the driver would make it.
-import ./hops { Chain, total }
-import ./questions { Attempt, Question, is_within_a_tenth }
-import ./ratios { Fraction }
-import ./slips { slip_in }
-import ./typed { Unit }
+part of slips
 
 // Whether an answer, in hops or in the decibels that were asked for, makes this change.
 spec fn moves_by(question: Question, attempt: Attempt, change: Int) -> Bool {
@@ -54,9 +50,81 @@ pub proof fn a_reversed_stage_is_spotted(question: Question, attempt: Attempt) {
   claim is_called_a_sign_error(question, attempt)
 }
 
-// The chain is as short as the worked one, and would be right if one of its hops were turned round.
-pub proof fn a_reversed_hop_is_spotted(question: Question, chain: Chain, at: Size) {
-  require at < chain.size and chain.size == question.worked_hops().size
-  require total(chain) - 2 * chain[at].decibels == question.change()
+pub proof fn a_reversed_hop_is_spotted(question: Question, chain: Chain) {
+  require is_right_but_for_one_hop(question, chain)
   claim is_called_a_sign_error(question, :hopped(chain))
+}
+
+// The chain is as short as the worked one, and would be right if one of its hops were turned round.
+spec fn is_right_but_for_one_hop(question: Question, chain: Chain) -> Bool {
+  chain.size == question.worked_hops().size
+    and any hop in chain { total(chain) - 2 * hop.decibels == question.change() }
+}
+
+// The slip is multiplied decibels, and leads to practice on adding.
+spec fn is_called_multiplied(question: Question, attempt: Attempt) -> Bool {
+  slip_in(question, attempt) is some(slip)
+    and slip == :multiplied_decibels
+    and slip.remedy(question) == :adding
+}
+
+// A product can happen to land on the right level without its minus, on the bare change, or where
+// one reversed hop would. Those slips are likelier.
+spec fn has_a_likelier_cause(question: Question, attempt: Attempt) -> Bool {
+  match attempt {
+    :said(value, :dbm) => is_within_a_tenth(value, -question.answer_in_decibels())
+      or is_within_a_tenth(value, question.change())
+    :said(_, _) => false
+    :hopped(chain) => is_right_but_for_one_hop(question, chain)
+  }
+}
+
+// The product may have either sign. Stages of 2 and 2, or 0 and 0, are left out, since multiplying
+// those comes to the same size as adding them.
+pub proof fn multiplied_stages_are_spotted(question: Question, attempt: Attempt) {
+  require question is :two_stages(first, second) | :after_two_stages(_, first, second)
+    and (first.abs(), second.abs()) is not (2, 2) | (0, 0)
+    and (moves_by(question, attempt, first * second)
+      or moves_by(question, attempt, -(first * second)))
+  require not has_a_likelier_cause(question, attempt)
+  claim is_called_multiplied(question, attempt)
+
+  if question is :two_stages(first, second) | :after_two_stages(_, first, second) {
+    a_product_is_no_sum(first, second)
+    product = first * second
+    moved = if moves_by(question, attempt, product) { product } else { -product }
+    nothing_comes_first(question, attempt, moved)
+    prove product_in(question, attempt) == :multiplied_decibels
+  }
+}
+
+proof fn nothing_comes_first(question: Question, attempt: Attempt, moved: Int) {
+  require moves_by(question, attempt, moved) and not has_a_likelier_cause(question, attempt)
+  require question is :two_stages(first, second) | :after_two_stages(_, first, second)
+    and moved.abs() != (first + second).abs()
+    and moved.abs() != (first - second).abs()
+  claim not question.accepts(attempt)
+  claim sign_error_in(question, attempt) is none and mix_up_in(question, attempt) is none
+}
+
+proof fn a_product_is_no_sum(first: Stage, second: Stage) {
+  require (first.abs(), second.abs()) is not (2, 2) | (0, 0)
+
+  spec size = (first * second).abs()
+  claim size != (first + second).abs() and size != (first - second).abs() by { cases first }
+}
+
+// Told that a signal gets 20 times stronger, the driver finds 10 and 3 dB, and makes them 30. With
+// tens alone, the product is the number of times, and is put down to that.
+pub proof fn multiplied_hops_are_spotted(question: Question, value: Fraction, unit: Unit) {
+  require question is :to_decibels(_) | :after_ratio(_, _) | :together(_, _)
+
+  spec attempt = Attempt.said(value, unit)
+  spec product = multiplied_out(question.worked_hops())
+  claim if question.change() % 10 != 0
+      and product != question.change().abs()
+      and (moves_by(question, attempt, product) or moves_by(question, attempt, -product))
+      and not has_a_likelier_cause(question, attempt) {
+    is_called_multiplied(question, attempt)
+  }
 }
