@@ -44,6 +44,7 @@ pub fn Slip.remedy(self, question: Question) -> Skill? {
 
 pub fn slip_in(question: Question, attempt: Attempt) -> Slip? {
   claim (result is none) == question.accepts(attempt)
+  claim never panics
 
   if question.accepts(attempt) { return none }
   known = sign_error_in(question, attempt)
@@ -106,7 +107,7 @@ fn sign_error_in(question: Question, attempt: Attempt) -> Slip? {
 }
 
 fn sign_error_in_ratio(question: Question, ratio: Fraction) -> Slip? {
-  if ratio.top == 0 { return none }
+  if ratio.top == 0 or is_second_reading(question, ratio) { return none }
   size = if ratio.top < 0 { ratio.negated() } else { ratio }
   is_right_size =
     question.accepts(:said(size, :times)) or question.accepts(:said(size.inverted(), :times))
@@ -124,11 +125,16 @@ fn mix_up_in(question: Question, attempt: Attempt) -> Slip? {
   :said(value, unit) = attempt else return none
   match (question.unit(), unit) {
     (:dbm, :dbm) if value.is_within_a_tenth_of(question.change()) => :ratio_for_level
+    (:db, :db) | (:times, :times) if is_second_reading(question, value) => :level_for_ratio
     (:dbm, :dbm) | (:db, :db) | (:times, :times) => none
     (:dbm, _) => :ratio_for_level
     (_, :dbm) => :level_for_ratio
     else => :decibels_as_times
   }
+}
+
+fn is_second_reading(question: Question, value: Fraction) -> Bool {
+  question is :gap(_, to) | :gap_as_ratio(_, to) and value.is_within_a_tenth_of(to.dbm)
 }
 
 fn product_in(question: Question, attempt: Attempt) -> Slip? {
@@ -179,7 +185,6 @@ fn slip_in_change(question: Question, db: F64) -> Slip? {
   size = db.abs()
   match question {
     :gap(from, to) if size == -F64(from.dbm + to.dbm) => :added_levels
-    :gap(_, to) if db == F64(to.dbm) => :level_for_ratio
     :gap(from, to) if size != 1.0 and is_quotient(size, from, to) => :divided_levels
     :to_decibels(_) | :gap(_, _) if size == times_in(question) => :decibels_as_times
     else => none
@@ -189,10 +194,7 @@ fn slip_in_change(question: Question, db: F64) -> Slip? {
 fn slip_in_ratio(question: Question, ratio: F64) -> Slip? {
   times = max(ratio.abs(), 1.0 / ratio.abs())
   if times.is_near(F64(question.change().abs()), 0.01) { return :decibels_as_times }
-  if question is :gap_as_ratio(from, to) {
-    if ratio == F64(to.dbm) { return :level_for_ratio }
-    if is_quotient(times, from, to) { return :divided_levels }
-  }
+  if question is :gap_as_ratio(from, to) and is_quotient(times, from, to) { return :divided_levels }
 
   // The last two mistakes only have one obvious result if every hop goes the same way.
   worked = question.worked_hops()

@@ -134,6 +134,12 @@ test "a sign error is spotted in any number that would otherwise have passed" {
   expect spotted(:to_ratio(16), each("1/38.1x", "1/41.9x")) == :wrong_way
 }
 
+test "a copied reading is a level in place of a ratio, even if it's near the ratio's size" {
+  question = Question.gap_as_ratio(level(-75), level(-95))
+  expect spotted(question, "-95x") == :level_for_ratio
+  expect spotted(question, each("-96x", "-100x")) == :negative_ratio
+}
+
 test "a reversed stage that happens to halve the level is still a sign error" {
   expect spotted(:after_two_stages(level(-56), 15, -13), "-28 dBm") == :part_reversed
 }

@@ -19,7 +19,8 @@ spec fn is_called_a_sign_error(question: Question, attempt: Attempt) -> Bool {
     and slip.remedy(question) == :signs
 }
 
-// Whatever the question, a number that's only wrong in its sign is called a sign error.
+// Whatever the question, a number that's only wrong in its sign is called a sign error, unless it's
+// a number of times that was copied from the second reading.
 pub proof fn a_wrong_sign_is_spotted(
   question: Question,
   right: Fraction,
@@ -28,6 +29,7 @@ pub proof fn a_wrong_sign_is_spotted(
 ) {
   require given.top == -right.top and given.bottom == right.bottom
   require question.accepts(:said(right, unit)) and not question.accepts(:said(given, unit))
+  require not (question is :gap_as_ratio(_, to) and is_within_a_tenth(given, to.dbm))
   claim is_called_a_sign_error(question, :said(given, unit))
 }
 
@@ -61,11 +63,9 @@ spec fn is_right_but_for_one_hop(question: Question, chain: Chain) -> Bool {
     and any hop in chain { total(chain) - 2 * hop.decibels == question.change() }
 }
 
-// The slip is multiplied decibels, and leads to practice on adding.
-spec fn is_called_multiplied(question: Question, attempt: Attempt) -> Bool {
-  slip_in(question, attempt) is some(slip)
-    and slip == :multiplied_decibels
-    and slip.remedy(question) == :adding
+// The answer is put down to this slip, and leads to practice on this skill.
+spec fn is_called(question: Question, attempt: Attempt, slip: Slip, remedy: Skill) -> Bool {
+  slip_in(question, attempt) == slip and slip.remedy(question) == remedy
 }
 
 // A product can happen to land on the right level without its minus, on the bare change, or where
@@ -87,7 +87,7 @@ pub proof fn multiplied_stages_are_spotted(question: Question, attempt: Attempt)
     and (moves_by(question, attempt, first * second)
       or moves_by(question, attempt, -(first * second)))
   require not has_a_likelier_cause(question, attempt)
-  claim is_called_multiplied(question, attempt)
+  claim is_called(question, attempt, :multiplied_decibels, :adding)
 
   if question is :two_stages(first, second) | :after_two_stages(_, first, second) {
     a_product_is_no_sum(first, second)
@@ -125,6 +125,17 @@ pub proof fn multiplied_hops_are_spotted(question: Question, value: Fraction, un
       and product != question.change().abs()
       and (moves_by(question, attempt, product) or moves_by(question, attempt, -product))
       and not has_a_likelier_cause(question, attempt) {
-    is_called_multiplied(question, attempt)
+    is_called(question, attempt, :multiplied_decibels, :adding)
+  }
+}
+
+// Whatever the number, a level for a ratio or a ratio for a level is spotted by its unit.
+pub proof fn mixed_up_units_are_spotted(question: Question, value: Fraction, unit: Unit) {
+  claim if question.unit() == :dbm and unit != :dbm {
+    is_called(question, :said(value, unit), :ratio_for_level, :levels)
+  }
+
+  claim if question.unit() != :dbm and unit == :dbm {
+    is_called(question, :said(value, unit), :level_for_ratio, :levels)
   }
 }
