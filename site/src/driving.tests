@@ -42,6 +42,13 @@ pub fn answer_from_the_sign(tab: BrowserTab) {
   }
 }
 
+pub fn drive_rightly(tab: BrowserTab, stops: Int) {
+  for _ in 0..stops {
+    answer_from_the_sign(tab)
+    tab.click("Drive on")
+  }
+}
+
 // The levels that a story gives, and the change in dB that it describes.
 fn figures_in(words: [Str]) -> (List<F64>, F64) {
   var levels = List<F64>(), change = 0.0

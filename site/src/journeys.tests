@@ -1,6 +1,8 @@
 // Page tests that go from stop to stop.
 import test_tabs { css, open_tab }
-import ./driving { answer_from_the_sign, enter, hop, open_drive, open_question, verdict }
+import ./driving {
+  answer_from_the_sign, drive_rightly, enter, hop, open_drive, open_question, verdict,
+}
 import ./rules/coverage { Coverage }
 import ./rules/drive { Drive }
 import ./rules/examples { level }
@@ -25,6 +27,27 @@ test "a sign error leads to two questions on signs, and then back to the one tha
   expect tab.count(css(".notice")) == 0
   expect tab.texts(css(".position, .score")) == ["Stop 5 of 12", "3 right"]
   expect tab.count(css(".dots .right")) == 3 and tab.count(css(".dots .missed")) == 1
+}
+
+test "a missed question outlasts another miss, the end of a drive, a reload and a chosen skill" {
+  tab = open_tab("/")
+  drive_rightly(tab, 9)
+  missed = tab.texts(css(".story, .sign h2"))
+  tab.click("Show me")
+  tab.press("enter")
+  drive_rightly(tab, 1)
+  tab.click("Show me")
+  tab.click("See the log")
+  tab.reload()
+  tab.click("Start another drive")
+  drive_rightly(tab, 1)
+  expect tab.has_text(css(".notice b"), "Detour")
+  tab.click(css("aside button", text: "Signals together"))
+  drive_rightly(tab, 3)
+  expect tab.texts(css(".notice b")) == ["Back on the main road."]
+  expect tab.texts(css(".story, .sign h2")) == missed
+  drive_rightly(tab, 1)
+  expect tab.count(css(".notice")) == 0
 }
 
 test "the right number in the wrong unit leads to levels and ratios" {

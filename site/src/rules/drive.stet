@@ -97,6 +97,10 @@ pub fn Drive.stop_number(self) -> Int {
 pub fn Drive.record(edit self, stop: Stop, used_hops: Bool) {
   spec was_asked = old @phase == Phase.asking(stop.card)
   claim if not was_asked { identical(self, old self) }
+  claim if was_asked {
+    @phase == Phase.reviewing(stop) and @stops == old @stops + [stop]
+  }
+
   claim if was_asked and not stop.is_right() {
     @detour is some(detour) and detour.skill == stop.remedy()
   }
@@ -121,6 +125,14 @@ fn shortened(current: Detour?) -> Detour? {
 
 // Leaves an answered stop for the next one, or the end of a drive for a new drive.
 pub fn Drive.go_on(edit self, seed: u32) {
+  claim match old @phase {
+    :asking(_) => identical(self, old self)
+    :reviewing(_) if old @stops.size >= 12 =>
+      identical(self, Drive { ..old self, phase: :finished })
+    :reviewing(_) => @phase is :asking(_) and @stops == old @stops
+    :finished => @phase is :asking(_) and @stops.size < 12
+  }
+
   claim if old @phase is not :asking(_)
       and @phase is :asking(card)
       and old @detour is some(detour) {
@@ -136,6 +148,8 @@ pub fn Drive.go_on(edit self, seed: u32) {
 
 // Turns off at once to practice a skill. A missed question still comes back afterward.
 pub fn Drive.practice(edit self, skill: Skill, seed: u32) {
+  claim @phase is :asking(card) and card.skill == skill and @stops.size < 12
+
   if @phase is :asking(card) and card.reason == :second_look { @missed = card }
   @detour = Detour { skill, left: chosen_detour_length }
   @ask_next(seed)

@@ -1,0 +1,87 @@
+// Proves the rule about detours for every history, by following a drive with a plain account of
+// what its driver is owed. The page never runs this.
+import ./drive { Card, Drive, Stop }
+import ./questions { Attempt }
+import ./skills { Skill }
+
+// All that the page can do to a drive. An answer may be to any card, as one from a stale tab is.
+pub type Event = answer(Stop, used_hops: Bool) | go_on(seed: u32) | choose(Skill, seed: u32)
+
+// `to_go` more right answers on `skill` end the detour, and then `missed` is asked again.
+data Account { to_go: Int = 0, skill: Skill = :tens, missed: Card? = none }
+
+// Whatever happens from the first visit on, each question is the one that's due.
+pub fn detours_keep_their_word(events: [Event]) -> Bool {
+  claim result
+
+  var trip = Drive {}, owed = Account {}
+  for event in events {
+    invariant agree(trip, owed)
+
+    if not take_step(edit trip, edit owed, event) { return false }
+  }
+
+  true
+}
+
+fn Account.note(edit self, event: Event, asked: Card?) {
+  match event {
+    :answer(stop, _) if stop.card != asked => {}
+    :answer(stop, _) if not stop.is_right() => {
+      // Any miss starts the count again, and it's the first one that comes back.
+      @to_go = 2
+      @skill = stop.remedy()
+      if @missed is none { @missed = Card { ..stop.card, reason: :second_look } }
+    }
+    :answer(_, _) if @to_go > 0 => @to_go -= 1
+    :answer(_, _) => @missed = none
+    :choose(skill, _) => {
+      @to_go = 3
+      @skill = skill
+    }
+    :go_on(_) => {}
+  }
+}
+
+fn Account.is_due(self, card: Card) -> Bool {
+  if @to_go > 0 { return card.reason == :practice and card.skill == @skill }
+  if @missed is some(missed) { card == missed } else { card.reason == :main_road }
+}
+
+fn take_step(edit trip: Drive, edit owed: Account, event: Event) -> Bool {
+  proved require agree(trip, owed)
+  claim result and agree(trip, owed)
+
+  owed.note(event, asked_by(trip))
+  match event {
+    :answer(stop, used_hops) => trip.record(stop, used_hops)
+    :go_on(seed) => trip.go_on(seed)
+    :choose(skill, seed) => trip.practice(skill, seed)
+  }
+
+  card = asked_by(trip) else return true
+  owed.is_due(card)
+}
+
+fn asked_by(trip: Drive) -> Card? {
+  if trip.phase is :asking(card) { card } else { none }
+}
+
+// A drive lets go of its missed card while that's being asked again, and the account doesn't.
+spec fn agree(trip: Drive, owed: Account) -> Bool {
+  same_detour = if trip.detour is some(detour) {
+    detour.left == owed.to_go and detour.left > 0 and detour.skill == owed.skill
+  } else {
+    owed.to_go == 0
+  }
+
+  same_missed = if trip.phase is :asking(card) and card.reason == :second_look {
+    trip.missed is none and owed.missed == card
+  } else if trip.missed is some(missed) {
+    owed.missed == Card { ..missed, reason: :second_look }
+  } else {
+    owed.missed is none
+  }
+
+  same_detour and same_missed and if trip.phase is :asking(card) { owed.is_due(card) } else { true }
+}

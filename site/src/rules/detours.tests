@@ -1,0 +1,32 @@
+import json
+import ./examples { said }
+
+type Move = right | wrong | show_me | pick_a_skill
+
+// A generated Event almost never names the card that's on the sign, so these moves do.
+fn play(edit trip: Drive, edit owed: Account, move: Move, seed: u32) {
+  card = asked_by(trip) else panic("nothing is being asked")
+  event: Event = match move {
+    :right => :answer(Stop { card, attempt: :hopped(card.question.worked_hops()) }, false)
+    :wrong => :answer(Stop { card, attempt: said("999 dBm") }, false)
+    :show_me => :answer(Stop { card, attempt: none }, false)
+    :pick_a_skill => :choose(Skill.all[Int(seed) % Skill.all.size], seed)
+  }
+
+  // The second `go_on` gets past the log at the end of a drive.
+  for next in [event, :go_on(seed), :go_on(seed)] {
+    expect take_step(edit trip, edit owed, next)
+    expect json.try_decode<Drive>(json.encode(trip)) == trip
+  }
+}
+
+// The proof doesn't cover a panic while dealing, or a reload.
+test "any history can be played and saved, and right answers then settle it" (
+  moves: List<(Move, u32)>,
+) {
+  var trip = Drive {}, owed = Account {}
+  for (move, seed) in moves { play(edit trip, edit owed, move, seed) }
+  for seed in 0..4 { play(edit trip, edit owed, :right, u32(seed)) }
+
+  expect asked_by(trip)?.reason == :main_road and trip.missed is none
+}
