@@ -1,11 +1,15 @@
 import icons { Icon }
 import site
 import widgets/tabs
+import ./session
 import ./views/compare { Compare }
 import ./views/crib_sheet { CribSheet }
 import ./views/drill { Drill }
 
 const config = site.Config { base: "./" }
+
+// Only these three save the drive. Another way to change it needs an Event in rules/detours.stet.
+claim never uses Storage.set except [session.record, session.go_on, session.practice]
 
 table Screen | title: Str {
   drill      | "Drill"
