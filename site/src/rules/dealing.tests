@@ -23,6 +23,17 @@ test "questions about levels and ratios use all three units" {
   expect Set.of(many(:levels).map(question => question.unit())).size == 3
 }
 
+test "practice on adding has a level to scale, two stages, and hops to combine" {
+  dealt = many(:adding)
+  expect dealt.any(question => question is :after_ratio(_, _))
+  expect dealt.any(question => question is :two_stages(_, _))
+  expect dealt.all(question => question is :after_ratio(_, _) | :two_stages(_, _) | :to_ratio(_))
+}
+
+test "practice on powers always asks for the total of several signals" {
+  expect many(:powers).all(question => question.levels().size >= 2 and question.unit() == :dbm)
+}
+
 test "every question has something to work out" (seed: u32, skill: Skill, is_hard: Bool) {
   var rng = random.new(seed)
   expect deal(edit rng, skill, is_hard).change() != 0
