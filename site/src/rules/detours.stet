@@ -16,6 +16,7 @@ pub fn detours_keep_their_word(events: [Event]) -> Bool {
 
   var trip = Drive {}, owed = Account {}
   for event in events {
+    // Each step keeps the drive and the account together, which is the whole of the proof.
     invariant agree(trip, owed)
 
     if not take_step(edit trip, edit owed, event) { return false }

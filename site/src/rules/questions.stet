@@ -164,8 +164,6 @@ pub proof fn ratios_are_marked_truly(question: Question, value: Fraction) {
   claim if question.unit() == :times and is_true_within(value, 2, change) { is_accepted }
 
   ratios.worked_ratio_is_true(change)
-  ratios.errors_add_up(value, taught_ratio(change), true_ratio(change))
-  ratios.errors_add_up(value, taught_ratio(change).inverted(), true_ratio(-change))
 }
 
 spec fn is_true_within(value: Fraction, percent: Int, change: Change) -> Bool {

@@ -117,7 +117,6 @@ pub proof fn worked_ratio_is_true(change: Change) {
   claim is_within(taught_ratio(change).inverted(), 2, true_ratio(-change))
 
   worked = hops_for(change)
-  counts_add_up(worked)
   (tens, threes) = counts(worked)
   counts_are_true(tens, threes, change)
 }
@@ -131,10 +130,4 @@ proof fn counts_are_true(tens: Count, threes: Count, change: Change) {
     cases tens
     cases threes
   }
-}
-
-pub proof fn errors_add_up(value: Fraction, worked: Fraction, truth: Fraction) {
-  require is_within(worked, 2, truth) and truth.top >= 1
-  claim if value.is_about(worked) { is_within(value, 8, truth) }
-  claim if is_within(value, 2, truth) { value.is_about(worked) }
 }

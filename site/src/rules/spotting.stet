@@ -111,7 +111,7 @@ proof fn a_product_is_no_sum(first: Stage, second: Stage) {
   require (first.abs(), second.abs()) is not (2, 2) | (0, 0)
 
   spec size = (first * second).abs()
-  claim size != (first + second).abs() and size != (first - second).abs() by { cases first }
+  claim size != (first + second).abs() and size != (first - second).abs()
 }
 
 // Told that a signal gets 20 times stronger, the driver finds 10 and 3 dB, and makes them 30. With
