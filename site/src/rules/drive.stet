@@ -42,6 +42,8 @@ pub data Drive is Json {
 }
 
 pub fn Stop.is_right(self) -> Bool {
+  claim result == (@attempt is not none and @slip() is none)
+
   @attempt is some(attempt) and @card.question.accepts(attempt)
 }
 
@@ -65,7 +67,17 @@ pub fn Stop.wrong_landing(self) -> Int? {
 }
 
 // What to practice if this stop wasn't right.
-pub fn Stop.remedy(self) -> Skill { @slip()?.remedy(@card.question) else @card.skill }
+pub fn Stop.remedy(self) -> Skill {
+  claim if @attempt is some(attempt)
+      and slip_in(@card.question, attempt) is some(slip)
+      and slip.remedy(@card.question) is some(skill) {
+    result == skill
+  } else {
+    result == @card.skill
+  }
+
+  @slip()?.remedy(@card.question) else @card.skill
+}
 
 // The card that's on the sign.
 pub fn Drive.card(self) -> Card? {
