@@ -95,6 +95,17 @@ test "a whole drive ends in its log" {
   expect tab.texts(css(".position, .score")) == ["Stop 1 of 12", "0 right"]
 }
 
+test "a skill that's picked on the last verdict waits until the log has been shown" {
+  tab = open_tab("/")
+  drive_rightly(tab, 11)
+  tab.click("Show me")
+  tab.click(css("aside button", text: "Signals together"))
+  expect tab.texts(css(".sign h2")) == ["11 of 12 right"]
+  expect tab.is_focused("Start another drive")
+  tab.press("enter")
+  expect tab.texts(css(".position, .notice b")) == ["Stop 1 of 12", "Detour: Signals together."]
+}
+
 test "a chosen skill is practiced three times, and its bars outlast a reload" {
   tab = open_tab("/")
   tab.click("Practice Signals together, 0 of 5 bars")
