@@ -53,6 +53,14 @@ fn take_step(edit trip: Drive, edit owed: Account, event: Event) -> Bool {
   proved require agree(trip, owed)
   claim result and agree(trip, owed)
 
+  // No step loses an answer before the log has shown it, and only an answer changes the bars.
+  claim if old trip.phase != :finished {
+    trip.stops == old trip.stops
+      or (event is :answer(stop, _) and trip.stops == old trip.stops + [stop])
+  }
+
+  claim if event is not :answer(_, _) { identical(trip.coverage, old trip.coverage) }
+
   owed.note(event, asked_by(trip))
   match event {
     :answer(stop, used_hops) => trip.record(stop, used_hops)
@@ -84,5 +92,7 @@ spec fn agree(trip: Drive, owed: Account) -> Bool {
     owed.missed is none
   }
 
-  same_detour and same_missed and if trip.phase is :asking(card) { owed.is_due(card) } else { true }
+  same_detour
+    and same_missed
+    and if trip.phase is :asking(card) { owed.is_due(card) and trip.stops.size < 12 } else { true }
 }
