@@ -151,20 +151,29 @@ pub fn Drive.go_on(edit self, seed: u32) {
     card.skill == detour.skill
   }
 
-  match @phase {
-    :asking(_) => {}
-    :reviewing(_) if @stops.size >= stops_per_drive => @phase = :finished
-    :reviewing(_) | :finished => @ask_next(seed)
-  }
+  if @phase is not :asking(_) { @advance(seed) }
 }
 
-// Turns off at once to practice a skill. A missed question still comes back afterward.
+// Turns off to practice a skill, at once unless the log is due. A missed question still comes back
+// afterward.
 pub fn Drive.practice(edit self, skill: Skill, seed: u32) {
-  claim @phase is :asking(card) and card.skill == skill and @stops.size < 12
+  claim if old @phase is :reviewing(_) and old @stops.size >= 12 {
+    @phase == :finished
+  } else {
+    @phase is :asking(card) and card.skill == skill and @stops.size < 12
+  }
 
   if @phase is :asking(card) and card.reason == :second_look { @missed = card }
   @detour = Detour { skill, left: chosen_detour_length }
-  @ask_next(seed)
+  @advance(seed)
+}
+
+fn Drive.advance(edit self, seed: u32) {
+  if @phase is :reviewing(_) and @stops.size >= stops_per_drive {
+    @phase = :finished
+  } else {
+    @ask_next(seed)
+  }
 }
 
 fn Drive.ask_next(edit self, seed: u32) {

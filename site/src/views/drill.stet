@@ -18,7 +18,7 @@ pub view Drill() {
   // On a phone the skills are far below the question, and the focus brings that back into view.
   fn practice(skill: Skill) {
     session.practice(skill)
-    Window.focus("answer")
+    if session.current.card() is not none { Window.focus("answer") }
   }
 
   <div class="drill">
