@@ -57,6 +57,16 @@ test "every screen fits a small phone, with the field close under the question" 
   }
 }
 
+test "on a phone, a skill that's picked after hopping brings its question into sight" {
+  set_time_limit(120s)
+  tab = open_tab("/")
+  tab.resize(390, 664)
+  hop(tab, ["−10", "−3", "−3"])
+  tab.click("Answer with these hops")
+  tab.click(css("aside button", text: "Signals together"))
+  expect tab.bounding_box(css(".story")).y >= 0.0
+}
+
 test "nothing that's done at random breaks the page" {
   set_time_limit(120s)
   open_tab("/").run_random_steps(300)
