@@ -1,6 +1,7 @@
 // Page tests of the screens beside the drill, and of the page as a whole.
-import test_tabs { css, open_tab }
-import ./driving { hop }
+import test_tabs { BrowserTab, css, open_tab }
+import ./driving { enter, hop, open_drive }
+import ./rules/drive { Card, Drive, Stop }
 
 with test_tabs
 
@@ -65,6 +66,34 @@ test "on a phone, a skill that's picked after hopping brings its question into s
   tab.click("Answer with these hops")
   tab.click(css("aside button", text: "Signals together"))
   expect tab.bounding_box(css(".story")).y >= 0.0
+}
+
+fn is_in_sight(tab: BrowserTab, target: Str, window_height: Int) -> Bool {
+  tab.bounding_boxes(target).all(box => box.y >= 0.0 and box.y + box.height <= F64(window_height))
+}
+
+test "on a phone, each verdict, question and score is in sight, however it's reached" {
+  set_time_limit(120s)
+  height = each(560, 664)
+  (by_hops, by_picking) = (each(true, false), each(true, false))
+  earlier = Stop { card: Card { question: :to_ratio(3), skill: :threes }, attempt: none }
+  tab = open_drive(Drive { stops: List.filled(9, earlier) })
+  tab.resize(360, height)
+  for _ in 0..3 {
+    if by_hops {
+      hop(tab, ["−10"])
+      tab.click("Answer with these hops")
+    } else {
+      enter(tab, "-90 dBm")
+    }
+
+    expect is_in_sight(tab, css("#finding"), height)
+    tab.click(css(if by_picking { "aside button:last-of-type" } else { ".verdict button" }))
+    expect is_in_sight(tab, css(".story, .sign h2"), height)
+  }
+
+  tab.click("Start another drive")
+  expect is_in_sight(tab, css(".story, .sign h2"), height)
 }
 
 test "nothing that's done at random breaks the page" {
