@@ -2,7 +2,6 @@
 import ../rules/drive { Card, Drive, Stop, stops_per_drive }
 import ../rules/hops { Chain }
 import ../rules/questions { Attempt }
-import ../rules/skills { Skill }
 import ../rules/wording
 import ../session
 import ./answer_form { AnswerForm }
@@ -15,16 +14,17 @@ import ./scene { Scene, Sign }
 import ./verdict { Verdict }
 
 pub view Drill() {
-  // On a phone the skills are far below the question, and the focus brings that back into view.
-  fn practice(skill: Skill) {
-    session.practice(skill)
-    if session.current.card() is not none { Window.focus("answer") }
+  // On a phone, the button that leads to a question or the log can be far below the sign.
+  task show_the_sign {
+    restart on session.current.card()
+
+    Window.scroll_into_view("sign")
   }
 
   <div class="drill">
     if session.current.card() is some(card) {
       <Roadside
-        key="{session.current.stop_number()} {wording.summary(card.question)}"
+        key="{session.current.stop_number()} {card.scene} {wording.summary(card.question)}"
         card={card}
         answered={session.current.answered()}
       />
@@ -34,7 +34,7 @@ pub view Drill() {
     <CoveragePanel
       earned={session.current.coverage}
       practicing={session.current.detour?.skill}
-      on.choose={practice(value)}
+      on.choose={session.practice(value)}
     />
   </div>
 }
@@ -51,7 +51,7 @@ view Roadside(card: Card, answered: Stop?) {
     <DetourNotice card={card}/>
     <Scene>
       prompt = wording.prompt(question, card.scene)
-      <Sign story={prompt.story} headline={prompt.ask}/>
+      <Sign id="sign" story={prompt.story} headline={prompt.ask}/>
       <Road
         from={question.start()}
         chain={answered?.right_hops() else @chain}

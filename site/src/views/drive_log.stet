@@ -24,7 +24,11 @@ pub view DriveLog(trip: Drive, on.next) {
 
   <div class="panel">
     <Scene>
-      <Sign story="End of the drive" headline="{trip.right_count()} of {trip.stops.size} right"/>
+      <Sign
+        id="sign"
+        story="End of the drive"
+        headline="{trip.right_count()} of {trip.stops.size} right"
+      />
       <div class="meadow"><Landscape/></div>
     </Scene>
     <div class="padded parting">

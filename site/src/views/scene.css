@@ -14,6 +14,7 @@
   width: min(40rem, 100% - 13rem);
   min-height: 8.5rem;
   margin: 0 auto;
+  scroll-margin: 1rem;
   padding: 1rem 1.5rem;
   display: grid;
   gap: 0.4rem;

@@ -4,8 +4,8 @@ pub view Scene(children: view()) {
   <div class="scene">children()</div>
 }
 
-pub view Sign(story: Str, headline: Str) {
-  <div class="sign">
+pub view Sign(story: Str, headline: Str, ...div) {
+  <div class="sign" ...>
     <p class="story"><Figures text={story}/></p>
     <h2>{headline}</h2>
   </div>
