@@ -1,8 +1,9 @@
+import ./examples { level, said }
 import ./skills { skill_for }
 
 fn many(skill: Skill) -> List<Question> {
   var rng = random.new(1), dealt = List<Question>()
-  for count in 0..400 { dealt.push(deal(edit rng, skill, is_hard: count % 2 == 0)) }
+  for count in 0..20_000 { dealt.push(deal(edit rng, skill, is_hard: count % 2 == 0)) }
 
   dealt
 }
@@ -37,4 +38,10 @@ test "practice on powers always asks for the total of several signals" {
 test "every question has something to work out" (seed: u32, skill: Skill, is_hard: Bool) {
   var rng = random.new(seed)
   expect deal(edit rng, skill, is_hard).change() != 0
+}
+
+test "-86 to -109 dBm isn't asked as a ratio, since 86 + 109 would pass for its 200 times" {
+  question = Question.gap_as_ratio(level(-86), level(-109))
+  expect question.accepts(said("195x"))
+  expect not many(:mixing).has(question)
 }
