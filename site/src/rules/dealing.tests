@@ -45,3 +45,16 @@ test "-86 to -109 dBm isn't asked as a ratio, since 86 + 109 would pass for its 
   expect question.accepts(said("195x"))
   expect not many(:mixing).has(question)
 }
+
+test "no question that's dealt can be passed by copying, adding or dividing its readings" {
+  for question in Set.of(many(each(Skill.all))) {
+    readings = question.levels().map(one => F64(one.dbm))
+    var numbers = readings + [readings.sum()]
+    if readings is [first, second] { numbers.extend([first / second, second / first]) }
+    for number in numbers {
+      for signed in [number, -number] {
+        expect not question.accepts(said("{signed.to_fixed(2)} {question.unit().symbol}"))
+      }
+    }
+  }
+}
