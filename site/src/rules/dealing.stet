@@ -2,6 +2,7 @@
 import random { Rng }
 import ./levels { Level }
 import ./questions { Question, Signals, Stage }
+import ./ratios { Fraction }
 import ./skills { Skill }
 
 pub fn deal(edit rng: Rng, skill: Skill, is_hard: Bool) -> Question {
@@ -28,7 +29,14 @@ pub fn deal(edit rng: Rng, skill: Skill, is_hard: Bool) -> Question {
   }
 
   if skill == :signs and is_hard { choices.push(:two_stages(gain, loss)) }
-  one_of(edit rng, choices)
+  one_of(edit rng, choices.filter(question => not rewards_a_mix_up(question)))
+}
+
+// From -77 to -97 dBm is 100 times weaker, so a driver who just copied the 97 would be marked
+// right.
+fn rewards_a_mix_up(question: Question) -> Bool {
+  readings = question.levels().map(level => Int(-level.dbm))
+  (readings + [readings.sum()]).any(top => question.accepts(:said(Fraction { top }, :times)))
 }
 
 // The sizes of change that a skill's questions ask about, in dB.
