@@ -31,6 +31,10 @@ test "practice on adding has a level to scale, two stages, and hops to combine" 
   expect dealt.all(question => question is :after_ratio(_, _) | :two_stages(_, _) | :to_ratio(_))
 }
 
+test "practice on adding doesn't ask for the ratio of a single hop" {
+  expect not many(:adding).has(:to_ratio(each(10, -3)))
+}
+
 test "practice on powers always asks for the total of several signals" {
   expect many(:powers).all(question => question.levels().size >= 2 and question.unit() == :dbm)
 }
