@@ -1,5 +1,7 @@
 import ./examples { level, said }
+import ./ratios { taught_ratio }
 import ./skills { skill_for }
+import ./slips { slip_in }
 
 fn many(skill: Skill) -> List<Question> {
   var rng = random.new(1), dealt = List<Question>()
@@ -37,6 +39,29 @@ test "practice on adding doesn't ask for the ratio of a single hop" {
 
 test "practice on powers always asks for the total of several signals" {
   expect many(:powers).all(question => question.levels().size >= 2 and question.unit() == :dbm)
+}
+
+// What a driver types if he hasn't got the idea yet.
+fn answer_without(idea: Skill, question: Question) -> Text {
+  (change, right, unit) = (question.change(), question.answer_in_decibels(), question.unit())
+  match (idea, question) {
+    (:signs, _) => "{right - 2 * change} {unit.symbol}"
+    (:levels, _) => if unit == :dbm { "{change} dB" } else { "{question.levels()[1].dbm} dBm" }
+    (:adding, :two_stages(first, second)) => "{first * second} dB"
+    (:adding, :after_ratio(start, _)) => "{F64(start.dbm) * times_for(change)} dBm"
+    (:adding, _) => "{question.worked_hops().sum(hop => times_for(hop.decibels))} times"
+    (:powers, _) => "{question.levels().sum(one => Int(one.dbm))} dBm"
+    else => panic("that's a hop, and not an idea")
+  }
+}
+
+fn times_for(change: Int) -> F64 { taught_ratio(change.abs()).to_float() }
+
+test "a driver who hasn't got an idea is sent back to it by every question that practices it" {
+  idea = each(Skill.signs, Skill.levels, Skill.adding, Skill.powers)
+  for question in Set.of(many(idea)) {
+    expect slip_in(question, said(answer_without(idea, question)))?.remedy(question) == idea
+  }
 }
 
 test "every question has something to work out" (seed: u32, skill: Skill, is_hard: Bool) {
