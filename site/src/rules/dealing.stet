@@ -24,7 +24,15 @@ pub fn deal(edit rng: Rng, skill: Skill, is_hard: Bool) -> Question {
     ]
     :signs => [:gap(from, to), :after_stage(from, stage), :after_two_stages(from, gain, loss)]
     :levels => [:gap(from, to), :after_stage(from, stage), :gap_as_ratio(from, to)]
-    :adding => [:after_ratio(from, stage), :two_stages(loss, -size), :to_ratio(stage)]
+    :adding => {
+      // It takes a ten and a three to show added factors, since 2 + 2 is 2 × 2.
+      mixed = one_of(edit rng, sizes(:mixing, is_hard))
+      [
+        :after_ratio(from, stage),
+        :two_stages(loss, -size),
+        :to_ratio(if stage < 0 { -mixed } else { mixed }),
+      ]
+    }
     :powers => [:together(from, if is_hard { one_of(edit rng, Signals.all) } else { :two })]
   }
 
