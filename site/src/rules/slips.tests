@@ -140,6 +140,15 @@ test "a copied reading is a level in place of a ratio, even if it's near the rat
   expect spotted(question, each("-96x", "-100x")) == :negative_ratio
 }
 
+test "mistakes that are made with the readings' minus left off" {
+  expect spotted(:after_stage(level(-80), -6), "74 dBm") == :wrong_way
+  expect spotted(:after_two_stages(level(-90), 10, -3), "77 dBm") == :part_reversed
+  expect spotted(:gap_as_ratio(level(-80), level(-96)), "96x") == :level_for_ratio
+  expect spotted(:gap(level(-80), level(-96)), "96 dB") == :level_for_ratio
+  expect spotted(:gap_as_ratio(level(-80), level(-96)), "176x") == :added_levels
+  expect spotted(:together(level(-80), :two), "160 dBm") == :added_levels
+}
+
 test "a reversed stage that happens to halve the level is still a sign error" {
   expect spotted(:after_two_stages(level(-56), 15, -13), "-28 dBm") == :part_reversed
 }
