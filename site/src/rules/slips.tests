@@ -103,7 +103,9 @@ test "any level that's multiplied by the number of times, or of signals, is spot
     }
 
     for signals in questions.Signals.all {
-      expect spotted(:together(level(dbm), signals), "{dbm * signals.count} dBm") == :added_levels
+      for sum in [dbm * signals.count, -dbm * signals.count] {
+        expect spotted(:together(level(dbm), signals), "{sum} dBm") == :added_levels
+      }
     }
   }
 }
@@ -147,6 +149,36 @@ test "mistakes that are made with the readings' minus left off" {
   expect spotted(:gap(level(-80), level(-96)), "96 dB") == :level_for_ratio
   expect spotted(:gap_as_ratio(level(-80), level(-96)), "176x") == :added_levels
   expect spotted(:together(level(-80), :two), "160 dBm") == :added_levels
+}
+
+test "the second of any two readings, or their sum, is spotted without its minus" {
+  worked_ratios = List.filled_by(25, change => taught_ratio(change).to_float())
+  for first in 40..=140 {
+    for second in 40..=140 {
+      (from, to) = (level(-first), level(-second))
+      for question in [Question.gap(from, to), Question.gap_as_ratio(from, to)] {
+        for (number, slip) in [
+          (second, Slip.level_for_ratio),
+          (first + second, Slip.added_levels),
+        ] {
+          if worked_ratios.has(F64(number)) or comes_from_the_hops(number, question) { continue }
+          attempt = said("{number} {question.unit().symbol}")
+          expect question.accepts(attempt) or slip_in(question, attempt) == slip
+        }
+      }
+    }
+  }
+}
+
+// The change itself, its hops multiplied, or their factors added.
+fn comes_from_the_hops(number: Int, question: Question) -> Bool {
+  tens = question.worked_hops().count(hop => hop.decibels.abs() == 10)
+  threes = question.worked_hops().size - tens
+  [question.change().abs(), 10.pow(tens) * 3.pow(threes), 10 * tens + 2 * threes].has(number)
+}
+
+test "a ratio that hops lead to is a miscount, even if it's also a reading" {
+  expect spotted(:gap_as_ratio(level(-70), level(-100)), "100x") == :miscounted_tens
 }
 
 test "a reversed stage that happens to halve the level is still a sign error" {

@@ -52,6 +52,23 @@ pub proof fn a_reversed_stage_is_spotted(question: Question, attempt: Attempt) {
   claim is_called_a_sign_error(question, attempt)
 }
 
+// Leaving the minus off a level never hides another sign error in it, though the number can happen
+// to be right, the bare change or a product.
+pub proof fn a_lost_minus_hides_no_sign_error(
+  question: Question,
+  meant: Fraction,
+  given: Fraction,
+) {
+  require given.top == -meant.top and given.bottom == meant.bottom and given.top > 0
+  require is_called_a_sign_error(question, :said(meant, :dbm))
+
+  spec attempt = Attempt.said(given, :dbm)
+  claim is_called_a_sign_error(question, attempt)
+    or question.accepts(attempt)
+    or is_within_a_tenth(given, question.change())
+    or is_called(question, attempt, :multiplied_decibels, :adding)
+}
+
 pub proof fn a_reversed_hop_is_spotted(question: Question, chain: Chain) {
   require is_right_but_for_one_hop(question, chain)
   claim is_called_a_sign_error(question, :hopped(chain))
