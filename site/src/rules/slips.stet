@@ -50,7 +50,9 @@ pub fn slip_in(question: Question, attempt: Attempt) -> Slip? {
   known = sign_error_in(question, attempt)
     else mix_up_in(question, attempt)
     else product_in(question, attempt)
+    else unsigned_sign_error_in(question, attempt)
     else slip_in_number(question, attempt)
+    else unsigned_readings_in(question, attempt)
   some(known else slip_in_landing(question, landing(question, attempt)))
 }
 
@@ -104,6 +106,12 @@ fn sign_error_in(question: Question, attempt: Attempt) -> Slip? {
   }
 
   none
+}
+
+// A driver who thinks of -80 dBm as 80 can make a sign error and lose the minus too.
+fn unsigned_sign_error_in(question: Question, attempt: Attempt) -> Slip? {
+  :said(value, :dbm) = attempt else return none
+  if value.top > 0 { sign_error_in(question, :said(value.negated(), :dbm)) } else { none }
 }
 
 fn sign_error_in_ratio(question: Question, ratio: Fraction) -> Slip? {
@@ -164,7 +172,7 @@ fn slip_in_number(question: Question, attempt: Attempt) -> Slip? {
 fn slip_in_level(question: Question, dbm: F64) -> Slip? {
   start = F64((try question.start()).dbm)
   times = times_in(question)
-  if question is :together(_, _) and dbm == start * times { return :added_levels }
+  if question is :together(_, _) and dbm.abs() == -start * times { return :added_levels }
   if question is :after_ratio(_, _) | :together(_, _) and (dbm - start).abs() == times {
     return :decibels_as_times
   }
@@ -203,6 +211,28 @@ fn slip_in_ratio(question: Question, ratio: F64) -> Slip? {
   if times.is_near(F64(sum_of_factors), 0.01) { return :added_factors }
   if times.is_near(F64(product_of_hops(question.worked_hops())), 0.01) { return :tripled }
   none
+}
+
+// The second of two readings, or their sum, whatever its sign.
+fn unsigned_readings_in(question: Question, attempt: Attempt) -> Slip? {
+  :said(value, unit) = attempt else return none
+  size = value.to_float().abs()
+
+  // 100 times is likelier to come from miscounted hops than from a reading of -100 dBm.
+  if unit == :times and is_a_worked_ratio(size) { return none }
+  match question {
+    :gap(_, to) | :gap_as_ratio(_, to) if size == -F64(to.dbm) => :level_for_ratio
+    :gap_as_ratio(from, to) if size == -F64(from.dbm + to.dbm) => :added_levels
+    else => none
+  }
+}
+
+fn is_a_worked_ratio(times: F64) -> Bool {
+  for change in 0..=100 {
+    if taught_ratio(change).to_float() == times { return true }
+  }
+
+  false
 }
 
 fn slip_in_landing(question: Question, landed: Int?) -> Slip {
