@@ -34,6 +34,14 @@ test "an unfinished answer gets a nudge, and isn't marked" {
   expect verdict(tab) == ["Right"]
 }
 
+test "two and a half, typed with a space, isn't marked as 21/2" {
+  tab = open_question(:to_ratio(4))
+  enter(tab, "2 1/2")
+  expect verdict(tab).is_empty() and tab.has_text(css(".nudge"), "2.5")
+  enter(tab, "2.5")
+  expect verdict(tab) == ["Right"]
+}
+
 test "a reload doesn't take back an answer, and a second tab follows the first" {
   (tab, other) = (open_tab("/"), open_tab("/"))
   other.type("Answer directly", "12")
