@@ -31,6 +31,12 @@ test "any whole number reads back" (number: i16) {
   expect read("{number} dB") == (F64(number), some(:db))
 }
 
+test "a space only joins digits that are a group of thousands" (left: u8, right: u8) {
+  (joined, ending) = (F64(1000 * Int(left) + right), each("", " dB", "x", "/1"))
+  expect read("{left} {right}{ending}")?.0 == if right >= 100 { some(joined) } else { none }
+  expect read("{left}{each(", ", ". ", " .")}{right}{ending}") is none
+}
+
 test "no text makes it panic" (text: Text) { _ = parse(text) }
 
 expect ["", "96", "-96", "−96", "+3"].map(text => with_sign_flipped(text))
