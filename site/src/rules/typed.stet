@@ -16,8 +16,9 @@ const suffixes: List<(Text, Unit)> = [
   ("dbm", :dbm), ("db", :db), ("decibels", :db), ("times", :times), ("x", :times),
 ]
 
-// Returns none for text that isn't a number, or is over a million.
+// Returns none for text that isn't one number, or is over a million.
 pub fn parse(typed: Str) -> Entry? {
+  if has_two_numbers(typed) { return none }
   text = tidied(typed)
   for (suffix, unit) in suffixes {
     if text.strip_suffix(suffix) is some(rest) { return Entry { value: try value_of(rest), unit } }
@@ -62,6 +63,21 @@ pub fn with_sign_flipped(typed: Str) -> Text {
   text = typed.trim()
   if (text.strip_prefix("-") else text.strip_prefix("−")) is some(rest) { return rest }
   "−{text.trim_prefix("+")}"
+}
+
+const digits = ascii_set("0123456789")
+const figures = ascii_set("0123456789.,")
+
+// A space groups thousands in "1 000", but "2 1/2" mustn't be read as 21/2.
+fn has_two_numbers(typed: Str) -> Bool {
+  words = typed.words().list()
+  for at in 1..words.size {
+    (last, word) = (words[at - 1][words[at - 1].size - 1], words[at])
+    is_group = digits.has(last) and word.bytes.skip(0, digits) == 3
+    if figures.has(last) and figures.has(word[0]) and not is_group { return true }
+  }
+
+  false
 }
 
 fn tidied(typed: Str) -> Text {
