@@ -42,6 +42,8 @@ test "no text makes it panic" (text: Text) { _ = parse(text) }
 expect ["", "96", "-96", "−96", "+3"].map(text => with_sign_flipped(text))
   == ["−", "−96", "96", "96", "−3"]
 
+expect with_sign_flipped("minus 16") == "16"
+
 expect complete("40", none, :times).1 == :times
 expect complete("-96", :db, :dbm).1 == :db
 expect complete("-96", none, :dbm) fails Unfinished.no_unit
