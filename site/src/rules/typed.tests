@@ -44,6 +44,13 @@ expect ["", "96", "-96", "−96", "+3"].map(text => with_sign_flipped(text))
 
 expect with_sign_flipped("minus 16") == "16"
 
+test "the sign key negates a number, however its sign is written" (size: u16) {
+  text =
+    "{each("", "+", "-", "−", "–", "minus ", " Minus", "- ")}{size}{each("", " dB", "dBm", "x")}"
+  (value, unit) = read(text) else panic("that should be readable")
+  expect read(with_sign_flipped(text)) == (0.0 - value, unit)
+}
+
 expect complete("40", none, :times).1 == :times
 expect complete("-96", :db, :dbm).1 == :db
 expect complete("-96", none, :dbm) fails Unfinished.no_unit
