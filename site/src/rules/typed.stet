@@ -12,6 +12,8 @@ pub data Entry { value: Fraction, unit: Unit? = none }
 
 const billion = 1_000_000_000
 
+const minuses: List<Text> = ["-", "−", "–", "minus"]
+
 const suffixes: List<(Text, Unit)> = [
   ("dbm", :dbm), ("db", :db), ("decibels", :db), ("times", :times), ("x", :times),
 ]
@@ -61,7 +63,10 @@ pub fn complete(typed: Str, pressed: Unit?, wanted: Unit) -> (Fraction, Unit) {
 // A phone's number pad may have no minus key, so the page has a button that does this.
 pub fn with_sign_flipped(typed: Str) -> Text {
   text = typed.trim()
-  if (text.strip_prefix("-") else text.strip_prefix("−")) is some(rest) { return rest }
+  for minus in minuses {
+    if text.lower_ascii().starts_with(minus) { return text[minus.size..].trim() }
+  }
+
   "−{text.trim_prefix("+")}"
 }
 
@@ -82,7 +87,7 @@ fn has_two_numbers(typed: Str) -> Bool {
 
 fn tidied(typed: Str) -> Text {
   var text = typed.lower_ascii().replace(" ", "").replace("×", "x").replace("÷", "/")
-  for dash in ["minus", "−", "–"] { text = text.replace(dash, "-") }
+  for minus in minuses { text = text.replace(minus, "-") }
 
   text
 }

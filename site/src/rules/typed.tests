@@ -37,7 +37,7 @@ test "a space only joins digits that are a group of thousands" (left: u8, right:
   expect read("{left}{each(", ", ". ", " .")}{right}{ending}") is none
 }
 
-test "no text makes it panic" (text: Text) { _ = parse(text) }
+test "no text makes it panic" (text: Text) { _ = (parse(text), with_sign_flipped(text)) }
 
 expect ["", "96", "-96", "−96", "+3"].map(text => with_sign_flipped(text))
   == ["−", "−96", "96", "96", "−3"]
