@@ -14,6 +14,7 @@ test "any two readings are compared" {
   expect tab.is_visible("From −104 dBm to −97 dBm is +7 dB.")
   expect tab.is_visible("That’s about 5 times stronger.")
   expect tab.texts(css(".landing")) == ["−104 dBm", "−94 dBm", "−97 dBm"]
+  expect tab.texts(css(".arc b")) == ["+10", "−3"] and tab.texts(css(".tag.here")) == ["−97"]
   expect tab.attribute(css("li:first-child .power"), "style") == "width: 10%;"
 }
 

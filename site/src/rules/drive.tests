@@ -80,3 +80,13 @@ test "a slip costs a bar of the skill that failed, and not of the one that was a
   drive.answer(said("1.2x"))
   expect Skill.all.filter(skill => drive.coverage.bars(skill) < 2) == [:levels]
 }
+
+test "a detour on a hop asks for that hop" (seed: u32) {
+  skill = each(Skill.tens, Skill.threes, Skill.mixing, Skill.hopping_back)
+  var drive = Drive {}
+  drive.practice(skill, seed)
+  for _ in 0..3 {
+    expect skills.skill_for(drive.asked().question.change()) == skill
+    drive.answer_rightly()
+  }
+}

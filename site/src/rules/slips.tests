@@ -197,6 +197,8 @@ test "any answer to any question can be judged" (question: Question, attempt: At
 
 expect Slip.wrong_way.remedy(:to_ratio(7)) == :signs
 expect Slip.decibels_as_times.remedy(:to_ratio(7)) == :hopping_back
+expect Slip.miscounted_tens.remedy(:to_ratio(16)) == :tens
+expect each(Slip.miscounted_threes, Slip.tripled).remedy(:to_ratio(16)) == :threes
 expect Slip.astray.remedy(:to_ratio(7)) is none
 expect Slip.added_levels.remedy(:together(level(-80), :two)) == :powers
 expect Slip.multiplied_level.remedy(:after_ratio(level(-80), 3)) == :adding

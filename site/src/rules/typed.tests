@@ -56,3 +56,10 @@ expect complete("-96", :db, :dbm).1 == :db
 expect complete("-96", none, :dbm) fails Unfinished.no_unit
 expect complete("-96 dBm", :db, :dbm) fails Unfinished.two_units
 expect complete("40x", none, :db) fails Unfinished.needs_decibels
+
+test "a level for a ratio, or a ratio for a level, gets through to be marked" {
+  ratio = each(Unit.db, Unit.times)
+  (given, wanted) = each((ratio, Unit.dbm), (Unit.dbm, ratio))
+  expect complete("4", given, wanted).1 == given
+  expect complete("4 {given.symbol}", none, wanted).1 == given
+}

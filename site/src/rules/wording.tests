@@ -80,6 +80,10 @@ fn levels_read_from(text: Str) -> List<Int> {
   found
 }
 
+test "the road only shows a finish that the sign has stated" (question: Question) {
+  expect question.gives_finish() == story(question, 0).contains(" dBm to ")
+}
+
 // Questions are generated from their type, so a new kind is tried without being named here.
 test "the levels on a sign are the ones that the claims go by" (question: Question, scene: u8) {
   sign = prompt(question, scene)
