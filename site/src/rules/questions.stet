@@ -190,7 +190,7 @@ pub spec fn is_within_a_tenth(value: Fraction, whole: Int) -> Bool {
 }
 
 // In any question that has several levels, the sum of them all is never a right answer, and nor is
-// the sum of any two.
+// the sum of any two. Without its minus a sum can be a true ratio, which dealing.stet never asks.
 pub proof fn levels_are_never_added(question: Question, sum: Fraction, unit: Unit) {
   spec stated = question.levels()
   spec is_refused = not question.accepts(:said(sum, unit))
