@@ -8,8 +8,8 @@ import ./views/drill { Drill }
 
 const config = site.Config { base: "./" }
 
-// Only these three save the drive. Another way to change it needs an Event in rules/detours.stet.
-claim never uses Storage.set except [session.record, session.go_on, session.practice]
+// Only these four save the drive. Another way to change it needs an Event in rules/detours.stet.
+claim never uses Storage.set except [session.note_hop, session.record, session.go_on, session.practice]
 
 table Screen | title: Str {
   drill      | "Drill"

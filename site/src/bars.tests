@@ -1,17 +1,22 @@
 // Page tests of which answers earn the bars that hops can't.
-import test_tabs { BrowserTab, open_tab }
-import ./driving { enter, hop, open_drive, verdict }
+import json
+import random
+import test_tabs { BrowserTab, css, open_tab }
+import ./driving { drive_rightly, enter, hop, open_drive, verdict }
 import ./rules/coverage { Bars, Coverage }
-import ./rules/drive { Drive }
+import ./rules/drive { Card, Drive }
+import ./rules/examples { level }
 
 with test_tabs
 
-// Opens the first question, which is on Tens and threes.
-fn open_with_bars(bars: Bars) -> BrowserTab {
+fn first_stop(bars: Bars, scene: u8 = 0) -> Drive {
   var earned = Coverage {}
   earned.earned[:mixing] = bars
-  open_drive(Drive { coverage: earned })
+  card = Card { question: :gap_as_ratio(level(-80), level(-96)), skill: :mixing, scene }
+  Drive { phase: :asking(card), coverage: earned }
 }
+
+fn open_with_bars(bars: Bars) -> BrowserTab { open_drive(first_stop(bars)) }
 
 fn has_bars(tab: BrowserTab, bars: Int) -> Bool {
   tab.is_visible("Practice Tens and threes, {bars} of 5 bars")
@@ -27,25 +32,64 @@ test "after a reload, an answer only earns a fourth bar if no hop was laid" {
   expect has_bars(tab, bars)
 }
 
+test "hops in one tab count in another, whichever was opened first" {
+  tab = open_with_bars(3)
+  earlier = open_tab("/")
+  hop(tab, ["−10", "−3", "−3"])
+  later = open_tab("/")
+  enter(if each(true, false) { earlier } else { later }, "40")
+  expect verdict(tab) == ["Right"] and has_bars(tab, 3)
+}
+
+test "a hop in one tab leaves a half-made answer in another alone" {
+  (tab, other) = (open_with_bars(3), open_tab("/"))
+  other.type("Answer directly", "4")
+  hop(tab, ["−10"])
+  expect other.value("Answer directly") == "4" and other.count(css(".arc")) == 0
+}
+
+test "hops still count when the browser has no room to save them" {
+  tab = open_with_bars(3)
+  tab.set_storage_full(true)
+  hop(tab, ["−10", "−3", "−3"])
+  tab.set_storage_full(each(true, false))
+  enter(tab, "40")
+  expect verdict(tab) == ["Right"] and has_bars(tab, 3)
+}
+
+test "a question that was missed by hops comes back unhelped" {
+  tab = open_with_bars(3)
+  hop(tab, ["+10", "+3", "+3"])
+  tab.click("Answer with these hops")
+  tab.click("Take a detour: Up or down")
+  drive_rightly(tab, 2)
+  enter(tab, "40")
+  expect has_bars(tab, 4)
+}
+
 type Step = lay_a_hop | undo | reload | change_tabs | look_away
-type Steps = List<Step> where it.size <= 6
 
-test "whatever comes before an answer, it earns a top bar only if no hop was laid" (steps: Steps) {
+// Tabs are slow to open, so the same two play every round.
+test "whatever comes before an answer, it earns a top bar only if no hop was laid" {
   set_time_limit(120s)
+  tabs = [open_tab("/"), open_tab("/")]
   bars: Bars = each(3, 4)
-  tabs = [open_with_bars(bars), open_tab("/")]
-  var front = 0
-  for step in steps {
-    tab = tabs[front]
-    match step {
-      :lay_a_hop => hop(tab, ["−10"])
-      :undo => if not tab.is_disabled("Undo a hop") { tab.click("Undo a hop") }
-      :reload => tab.reload()
-      :change_tabs => front = 1 - front
-      :look_away => for screen in ["Compare readings", "Drill"] { tab.click(screen) }
+  var rng = random.new(u32(bars)), front = 0
+  for round in 0..20 {
+    tabs[front].store(:local, "drive", json.encode(first_stop(bars, scene: u8(round))))
+    steps = List.filled_by(round % 7, _ => Step.all[rng.below(Step.all.size)])
+    for step in steps {
+      tab = tabs[front]
+      match step {
+        :lay_a_hop => hop(tab, ["−10"])
+        :undo => if not tab.is_disabled("Undo a hop") { tab.click("Undo a hop") }
+        :reload => tab.reload()
+        :change_tabs => front = 1 - front
+        :look_away => for screen in ["Compare readings", "Drill"] { tab.click(screen) }
+      }
     }
-  }
 
-  enter(tabs[front], "40")
-  expect has_bars(tabs[front], if steps.has(:lay_a_hop) { bars } else { bars + 1 })
+    enter(tabs[front], "40")
+    expect has_bars(tabs[front], if steps.has(:lay_a_hop) { bars } else { bars + 1 })
+  }
 }

@@ -1,13 +1,15 @@
 // The drive in progress, which the browser keeps and every tab shares.
 import storage
-import ./rules/drive { Drive, Stop }
+import ./rules/drive { Card, Drive, Stop }
 import ./rules/skills { Skill }
 
 live saved = storage.slot("drive", Drive {})
 
 pub live current = @saved.value
 
-pub fn record(stop: Stop, used_hops: Bool) { @saved.change(it => it.record(stop, used_hops)) }
+pub fn note_hop(card: Card) { @saved.change(it => it.note_hop(card)) }
+
+pub fn record(stop: Stop) { @saved.change(it => it.record(stop)) }
 
 pub fn go_on() {
   seed = new_seed()

@@ -4,8 +4,8 @@ import ./drive { Card, Drive, Stop }
 import ./questions { Attempt }
 import ./skills { Skill }
 
-// All that the page can do to a drive. An answer may be to any card, as one from a stale tab is.
-pub type Event = answer(Stop, used_hops: Bool) | go_on(seed: u32) | choose(Skill, seed: u32)
+// All that the page can do to a drive. A hop or an answer may be on any card, as a stale tab's is.
+pub type Event = hop(Card) | answer(Stop) | go_on(seed: u32) | choose(Skill, seed: u32)
 
 // `to_go` more right answers on `skill` end the detour, and then `missed` is asked again.
 data Account { to_go: Int = 0, skill: Skill = :tens, missed: Card? = none }
@@ -27,20 +27,20 @@ pub fn detours_keep_their_word(events: [Event]) -> Bool {
 
 fn Account.note(edit self, event: Event, asked: Card?) {
   match event {
-    :answer(stop, _) if stop.card != asked => {}
-    :answer(stop, _) if not stop.is_right() => {
+    :answer(stop) if stop.card != asked => {}
+    :answer(stop) if not stop.is_right() => {
       // Any miss starts the count again, and it's the first one that comes back.
       @to_go = 2
       @skill = stop.remedy()
       if @missed is none { @missed = Card { ..stop.card, reason: :second_look } }
     }
-    :answer(_, _) if @to_go > 0 => @to_go -= 1
-    :answer(_, _) => @missed = none
+    :answer(_) if @to_go > 0 => @to_go -= 1
+    :answer(_) => @missed = none
     :choose(skill, _) => {
       @to_go = 3
       @skill = skill
     }
-    :go_on(_) => {}
+    :hop(_) | :go_on(_) => {}
   }
 }
 
@@ -56,14 +56,15 @@ fn take_step(edit trip: Drive, edit owed: Account, event: Event) -> Bool {
   // No step loses an answer before the log has shown it, and only an answer changes the bars.
   claim if old trip.phase != :finished {
     trip.stops == old trip.stops
-      or (event is :answer(stop, _) and trip.stops == old trip.stops + [stop])
+      or (event is :answer(stop) and trip.stops == old trip.stops + [stop])
   }
 
-  claim if event is not :answer(_, _) { identical(trip.coverage, old trip.coverage) }
+  claim if event is not :answer(_) { identical(trip.coverage, old trip.coverage) }
 
   owed.note(event, asked_by(trip))
   match event {
-    :answer(stop, used_hops) => trip.record(stop, used_hops)
+    :hop(card) => trip.note_hop(card)
+    :answer(stop) => trip.record(stop)
     :go_on(seed) => trip.go_on(seed)
     :choose(skill, seed) => trip.practice(skill, seed)
   }

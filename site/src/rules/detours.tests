@@ -7,9 +7,9 @@ type Move = right | wrong | show_me | pick_a_skill
 fn play(edit trip: Drive, edit owed: Account, move: Move, seed: u32) {
   card = asked_by(trip) else panic("nothing is being asked")
   event: Event = match move {
-    :right => :answer(Stop { card, attempt: :hopped(card.question.worked_hops()) }, false)
-    :wrong => :answer(Stop { card, attempt: said("999 dBm") }, false)
-    :show_me => :answer(Stop { card, attempt: none }, false)
+    :right => :answer(Stop { card, attempt: :hopped(card.question.worked_hops()) })
+    :wrong => :answer(Stop { card, attempt: said("999 dBm") })
+    :show_me => :answer(Stop { card, attempt: none })
     :pick_a_skill => :choose(Skill.all[Int(seed) % Skill.all.size], seed)
   }
 

@@ -39,6 +39,8 @@ pub data Drive is Json {
   detour: Detour? = none,
   missed: Card? = none,
   coverage: Coverage = Coverage {},
+  // Whether a hop has been laid, in any tab, since the card on the sign was asked.
+  is_helped: Bool = false,
 }
 
 pub fn Stop.is_right(self) -> Bool {
@@ -105,8 +107,13 @@ pub fn Drive.stop_number(self) -> Int {
   if @phase is :asking(_) { @stops.size + 1 } else { @stops.size }
 }
 
+// A hop on a card that's no longer being asked, as in a stale tab, is no help with the one that is.
+pub fn Drive.note_hop(edit self, card: Card) {
+  if @phase == Phase.asking(card) { @is_helped = true }
+}
+
 // Does nothing unless the stop's card is the one being asked, so no answer counts twice.
-pub fn Drive.record(edit self, stop: Stop, used_hops: Bool) {
+pub fn Drive.record(edit self, stop: Stop) {
   spec was_asked = old @phase == Phase.asking(stop.card)
   claim if not was_asked { identical(self, old self) }
   claim if was_asked {
@@ -121,6 +128,7 @@ pub fn Drive.record(edit self, stop: Stop, used_hops: Bool) {
   @phase = :reviewing(stop)
   @stops.push(stop)
   if stop.is_right() {
+    used_hops = @is_helped or stop.attempt is some(:hopped(_))
     @coverage.gain(stop.card.skill, used_hops)
     @detour = shortened(@detour)
   } else {
@@ -189,6 +197,7 @@ fn Drive.ask_next(edit self, seed: u32) {
   }
 
   @phase = :asking(card)
+  @is_helped = false
 }
 
 fn Drive.choose_skill(self, edit rng: random.Rng) -> Skill {

@@ -1,18 +1,16 @@
-import ./examples { said }
+import ./examples { right_number, said }
 
 fn Drive.asked(self) -> Card {
   :asking(card) = @phase else panic("nothing is being asked")
   card
 }
 
-fn Drive.answer(edit self, attempt: Attempt?, used_hops: Bool = false) {
-  @record(Stop { card: @asked(), attempt }, used_hops)
+fn Drive.answer(edit self, attempt: Attempt?) {
+  @record(Stop { card: @asked(), attempt })
   @go_on(u32(@stops.size + 100 * @coverage.total()))
 }
 
-fn Drive.answer_rightly(edit self, used_hops: Bool = false) {
-  @answer(:hopped(@asked().question.worked_hops()), used_hops)
-}
+fn Drive.answer_rightly(edit self) { @answer(right_number(@asked().question)) }
 
 test "a slip is practiced twice, and then the missed question comes back" {
   var drive = Drive {}
@@ -54,13 +52,21 @@ test "right answers fill every bar, but hops stop at three" {
   var drive = Drive {}
   for seed in 0..200 {
     if drive.phase is :asking(card) {
-      drive.record(Stop { card, attempt: :hopped(card.question.worked_hops()) }, used_hops)
+      if used_hops { drive.note_hop(card) }
+      drive.record(Stop { card, attempt: right_number(card.question) })
     }
 
     drive.go_on(u32(seed))
   }
 
   expect Skill.all.all(skill => drive.coverage.bars(skill) == bars)
+}
+
+test "a hop on a card that has gone doesn't count against the next" {
+  var drive = Drive {}
+  drive.answer_rightly()
+  drive.note_hop(first_card)
+  expect not drive.is_helped
 }
 
 test "a drive is saved whole" (drive: Drive) {

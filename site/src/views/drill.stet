@@ -41,9 +41,8 @@ pub view Drill() {
 
 view Roadside(card: Card, answered: Stop?) {
   var chain: Chain = []
-  var used_hops = false
 
-  fn answer(attempt: Attempt?) { session.record(Stop { card, attempt }, @used_hops) }
+  fn answer(attempt: Attempt?) { session.record(Stop { card, attempt }) }
 
   <div class="panel">
     question = card.question
@@ -78,7 +77,7 @@ view Roadside(card: Card, answered: Stop?) {
             from={question.start()}
             chain={edit @chain}
             takes_focus={not prefers_typing}
-            on.hop={@used_hops = true}
+            on.hop={session.note_hop(card)}
             on.answer={answer(:hopped(@chain))}
           />
         </div>
