@@ -69,6 +69,16 @@ test "a hop on a card that has gone doesn't count against the next" {
   expect not drive.is_helped
 }
 
+test "picking a skill doesn't ask, unhelped, the question that was just hopped" (seed: u32) {
+  skill = each(Skill.all)
+  var drive = Drive {}
+  drive.practice(skill, seed)
+  hopped = drive.asked()
+  drive.note_hop(hopped)
+  drive.practice(skill, seed)
+  expect drive.asked().question != hopped.question and not drive.is_helped
+}
+
 test "a drive is saved whole" (drive: Drive) {
   expect json.try_decode<Drive>(json.encode(drive)) == drive
 }
