@@ -211,7 +211,8 @@ fn Drive.fresh_card(self, edit rng: random.Rng, skill: Skill, reason: Reason) ->
   is_hard = @coverage.bars(skill) >= 2
   var question = deal(edit rng, skill, is_hard)
   for _ in 0..20 {
-    if not @stops.any(stop => stop.card.question == question) { break }
+    is_repeat = @card()?.question == question or @stops.any(stop => stop.card.question == question)
+    if not is_repeat { break }
     question = deal(edit rng, skill, is_hard)
   }
 
