@@ -9,7 +9,12 @@ import ./views/drill { Drill }
 const config = site.Config { base: "./" }
 
 // Only these four save the drive. Another way to change it needs an Event in rules/detours.stet.
-claim never uses Storage.set except [session.note_hop, session.record, session.go_on, session.practice]
+claim never uses Storage.set except [
+  session.note_hop,
+  session.record,
+  session.go_on,
+  session.practice,
+]
 
 table Screen | title: Str {
   drill      | "Drill"

@@ -7,6 +7,15 @@ import ./skills { Skill }
 // All that the page can do to a drive. A hop or an answer may be on any card, as a stale tab's is.
 pub type Event = hop(Card) | answer(Stop) | go_on(seed: u32) | choose(Skill, seed: u32)
 
+pub fn apply(edit trip: Drive, event: Event) {
+  match event {
+    :hop(card) => trip.note_hop(card)
+    :answer(stop) => trip.record(stop)
+    :go_on(seed) => trip.go_on(seed)
+    :choose(skill, seed) => trip.practice(skill, seed)
+  }
+}
+
 // `to_go` more right answers on `skill` end the detour, and then `missed` is asked again.
 data Account { to_go: Int = 0, skill: Skill = :tens, missed: Card? = none }
 
@@ -62,18 +71,12 @@ fn take_step(edit trip: Drive, edit owed: Account, event: Event) -> Bool {
   claim if event is not :answer(_) { identical(trip.coverage, old trip.coverage) }
 
   owed.note(event, asked_by(trip))
-  match event {
-    :hop(card) => trip.note_hop(card)
-    :answer(stop) => trip.record(stop)
-    :go_on(seed) => trip.go_on(seed)
-    :choose(skill, seed) => trip.practice(skill, seed)
-  }
-
+  apply(edit trip, event)
   card = asked_by(trip) else return true
   owed.is_due(card)
 }
 
-fn asked_by(trip: Drive) -> Card? {
+pub fn asked_by(trip: Drive) -> Card? {
   if trip.phase is :asking(card) { card } else { none }
 }
 
