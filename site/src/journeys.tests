@@ -42,8 +42,11 @@ test "a missed question outlasts another miss, the end of a drive, a reload and 
   tab.click("Start another drive")
   drive_rightly(tab, 1)
   expect tab.has_text(css(".notice b"), "Detour")
+  interrupted = tab.texts(css(".notice b"))
   tab.click(css("aside button", text: "Signals together"))
   drive_rightly(tab, 3)
+  expect tab.texts(css(".notice b")) == interrupted
+  drive_rightly(tab, 2)
   expect tab.texts(css(".notice b")) == ["Back on the main road."]
   expect tab.texts(css(".story, .sign h2")) == missed
   drive_rightly(tab, 1)

@@ -16,8 +16,10 @@ pub fn apply(edit trip: Drive, event: Event) {
   }
 }
 
-// `to_go` more right answers on `skill` end the detour, and then `missed` is asked again.
-data Account { to_go: Int = 0, skill: Skill = :tens, missed: Card? = none }
+// `to_go` more right answers on `skill` end the detour. `debts` has each skill that a miss has
+// called for, the latest to be taken up first, until a detour on it ends. After those, `missed` is
+// asked again.
+data Account { to_go: Int = 0, skill: Skill = :tens, debts: List<Skill> = [], missed: Card? = none }
 
 // Whatever happens from the first visit on, each question is the one that's due.
 pub fn detours_keep_their_word(events: [Event]) -> Bool {
@@ -41,17 +43,26 @@ fn Account.note(edit self, event: Event, asked: Card?) {
       // Any miss starts the count again, and it's the first one that comes back.
       @to_go = 2
       @skill = stop.remedy()
+      @debts = [@skill] + @other_debts()
       if @missed is none { @missed = Card { ..stop.card, reason: :second_look } }
     }
-    :answer(_) if @to_go > 0 => @to_go -= 1
+    :answer(_) if @to_go > 1 => @to_go -= 1
+    :answer(_) if @to_go == 1 => {
+      @debts = @other_debts()
+      @to_go = 0
+      if @debts.first() is some(next) { (@to_go, @skill) = (2, next) }
+    }
     :answer(_) => @missed = none
     :choose(skill, _) => {
       @to_go = 3
       @skill = skill
+      if @debts.has(skill) { @debts = [skill] + @other_debts() }
     }
     :hop(_) | :go_on(_) => {}
   }
 }
+
+fn Account.other_debts(self) -> List<Skill> { @debts.filter(debt => debt != @skill) }
 
 fn Account.is_due(self, card: Card) -> Bool {
   if @to_go > 0 { return card.reason == :practice and card.skill == @skill }
@@ -83,9 +94,13 @@ pub fn asked_by(trip: Drive) -> Card? {
 // A drive lets go of its missed card while that's being asked again, and the account doesn't.
 spec fn agree(trip: Drive, owed: Account) -> Bool {
   same_detour = if trip.detour is some(detour) {
-    detour.left == owed.to_go and detour.left > 0 and detour.skill == owed.skill
+    detour.left == owed.to_go
+      and detour.left > 0
+      and detour.skill == owed.skill
+      and owed.debts == if detour.is_owed { [detour.skill] + trip.waiting } else { trip.waiting }
+      and not trip.waiting.has(detour.skill)
   } else {
-    owed.to_go == 0
+    owed.to_go == 0 and owed.debts.is_empty() and trip.waiting.is_empty()
   }
 
   same_missed = if trip.phase is :asking(card) and card.reason == :second_look {

@@ -1,7 +1,8 @@
 import json
 import ./examples { said }
+import ./hops { Hop }
 
-type Move = right | wrong | show_me | pick_a_skill
+type Move = right | wrong | hop_once | show_me | pick_a_skill
 
 // A generated Event almost never names the card that's on the sign, so these moves do.
 fn play(edit trip: Drive, edit owed: Account, move: Move, seed: u32) {
@@ -9,6 +10,7 @@ fn play(edit trip: Drive, edit owed: Account, move: Move, seed: u32) {
   event: Event = match move {
     :right => :answer(Stop { card, attempt: :hopped(card.question.worked_hops()) })
     :wrong => :answer(Stop { card, attempt: said("999 dBm") })
+    :hop_once => :answer(Stop { card, attempt: :hopped([Hop.all[Int(seed) % Hop.all.size]]) })
     :show_me => :answer(Stop { card, attempt: none })
     :pick_a_skill => :choose(Skill.all[Int(seed) % Skill.all.size], seed)
   }
@@ -26,7 +28,9 @@ test "any history can be played and saved, and right answers then settle it" (
 ) {
   var trip = Drive {}, owed = Account {}
   for (move, seed) in moves { play(edit trip, edit owed, move, seed) }
-  for seed in 0..4 { play(edit trip, edit owed, :right, u32(seed)) }
+
+  // A picked skill takes three answers, each waiting one two, and the missed question one.
+  for seed in 0..4 + 2 * owed.other_debts().size { play(edit trip, edit owed, :right, u32(seed)) }
 
   expect asked_by(trip)?.reason == :main_road and trip.missed is none
 }

@@ -1,5 +1,5 @@
 // A drive is a dozen stops, with a question at each. A slip starts a detour, which practices the
-// skill that failed, and then comes back to the question that was missed.
+// skill that failed. Once no detour is left, the first question that was missed comes back.
 import json { Json }
 import random
 import ./coverage { Coverage }
@@ -22,8 +22,9 @@ pub data Card { question: Question, skill: Skill, scene: u8 = 0, reason: Reason 
 // A card that's been answered. It has no attempt if the driver asked to be shown.
 pub data Stop { card: Card, attempt: Attempt? }
 
-// It ends once `left` more answers are right.
-pub data Detour { skill: Skill, left: u8 }
+// It ends once `left` more answers are right. It's owed if there's a miss behind it, and isn't if
+// it was only picked.
+pub data Detour { skill: Skill, left: u8, is_owed: Bool = true }
 
 // The page opens on the drop that it's there to explain.
 const first_card = Card {
@@ -37,6 +38,8 @@ pub data Drive is Json {
   phase: Phase = :asking(first_card),
   stops: List<Stop> = [],
   detour: Detour? = none,
+  // The skills whose detours are still owed after this one, in the order that they'll come.
+  waiting: List<Skill> = [],
   missed: Card? = none,
   coverage: Coverage = Coverage {},
   // Whether a hop has been laid, in any tab, since the card on the sign was asked.
@@ -130,17 +133,30 @@ pub fn Drive.record(edit self, stop: Stop) {
   if stop.is_right() {
     used_hops = @is_helped or stop.attempt is some(:hopped(_))
     @coverage.gain(stop.card.skill, used_hops)
-    @detour = shortened(@detour)
+    @shorten_detour()
   } else {
     @coverage.lose(stop.remedy())
-    @detour = Detour { skill: stop.remedy(), left: detour_length }
+    @turn_off(stop.remedy(), detour_length, is_for_a_miss: true)
     if @missed is none { @missed = stop.card }
   }
 }
 
-fn shortened(current: Detour?) -> Detour? {
-  detour = try current
-  if detour.left <= 1 { none } else { Detour { ..detour, left: detour.left - 1 } }
+// Starts a detour, which takes over whatever was owed on its skill.
+fn Drive.turn_off(edit self, skill: Skill, length: u8, is_for_a_miss: Bool) {
+  if @detour is some(interrupted) and interrupted.is_owed { @waiting.insert(0, interrupted.skill) }
+  @detour = Detour { skill, left: length, is_owed: is_for_a_miss or @waiting.has(skill) }
+  @waiting.retain(other => other != skill)
+}
+
+fn Drive.shorten_detour(edit self) {
+  detour = @detour else return
+  @detour = if detour.left > 1 {
+    Detour { ..detour, left: detour.left - 1 }
+  } else if @waiting.is_empty() {
+    none
+  } else {
+    Detour { skill: @waiting.remove(0), left: detour_length, is_owed: true }
+  }
 }
 
 // Leaves an answered stop for the next one, or the end of a drive for a new drive.
@@ -172,7 +188,7 @@ pub fn Drive.practice(edit self, skill: Skill, seed: u32) {
   }
 
   if @phase is :asking(card) and card.reason == :second_look { @missed = card }
-  @detour = Detour { skill, left: chosen_detour_length }
+  @turn_off(skill, chosen_detour_length, is_for_a_miss: false)
   @advance(seed)
 }
 

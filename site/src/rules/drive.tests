@@ -1,4 +1,4 @@
-import ./examples { right_number, said }
+import ./examples { level, right_number, said }
 
 fn Drive.asked(self) -> Card {
   :asking(card) = @phase else panic("nothing is being asked")
@@ -31,7 +31,7 @@ test "a miss on a detour starts it again, costs a bar, and keeps the first misse
   drive.answer_rightly()
   expect drive.coverage.bars(:tens) == 1
   drive.answer(none)
-  expect drive.detour == Detour { skill: :tens, left: 2 }
+  expect drive.detour == Detour { skill: :tens, left: 2, is_owed: true }
   expect drive.coverage.bars(:tens) == 0
   expect drive.missed == first_card
 }
@@ -105,4 +105,82 @@ test "a detour on a hop asks for that hop" (seed: u32) {
     expect skills.skill_for(drive.asked().question.change()) == skill
     drive.answer_rightly()
   }
+}
+
+// Misses the card on the sign with a slip that calls for this skill.
+fn Drive.slip_on(edit self, skill: Skill) {
+  @phase = :asking(Card { ..@asked(), question: :after_stage(level(-80), -6) })
+  @answer(said(match skill {
+    :signs => "-74 dBm"
+    :threes => "-83 dBm"
+    :tens => "-96 dBm"
+    else => panic("no slip is written for that")
+  }))
+}
+
+// Answers rightly until the missed question is back, and returns the skills that came before it.
+fn Drive.finish_detours(edit self) -> List<Skill> {
+  var practiced = List<Skill>()
+  loop {
+    if @phase == :finished { @go_on(0) }
+    if @asked().reason != :practice { break }
+    practiced.push(@asked().skill)
+    @answer_rightly()
+  }
+
+  expect @asked() == Card { ..first_card, reason: :second_look }
+  practiced
+}
+
+test "a miss brings a waiting skill to the front, wherever the log falls" {
+  earlier = List.filled(each(0..12), Stop { card: first_card, attempt: said("40x") })
+  var drive = Drive { stops: earlier }
+  drive.answer(said("400x"))
+  for skill in [Skill.signs, :threes, :tens] {
+    drive.go_on(0)
+    if skill == :tens { expect drive.waiting == [:signs, :tens] }
+    drive.slip_on(skill)
+  }
+
+  expect drive.finish_detours() == [:tens, :tens, :threes, :threes, :signs, :signs]
+}
+
+test "practice that was only picked is dropped by another pick" {
+  var drive = Drive {}
+  drive.answer(said("-40x"))
+  drive.practice(:tens, 0)
+  drive.practice(:powers, 0)
+  expect drive.finish_detours() == [:powers, :powers, :powers, :signs, :signs]
+}
+
+test "practice that was only picked is dropped by a miss" {
+  skill = each(Skill.tens, Skill.threes)
+  var drive = Drive {}
+  drive.answer(said("-40x"))
+  drive.practice(:tens, 0)
+  drive.slip_on(skill)
+  expect drive.finish_detours() == [skill, skill, :signs, :signs]
+}
+
+test "a waiting skill that's picked is settled by all three answers, and by no fewer" {
+  var drive = Drive {}
+  drive.answer(said("-40x"))
+  drive.slip_on(:threes)
+  drive.practice(:signs, 0)
+  if each(true, false) {
+    expect drive.finish_detours() == [:signs, :signs, :signs, :threes, :threes]
+  } else {
+    for _ in 0..each(0, 1, 2) { drive.answer_rightly() }
+
+    drive.practice(:tens, 0)
+    expect drive.finish_detours() == [:tens, :tens, :tens, :signs, :signs, :threes, :threes]
+  }
+}
+
+test "picking the skill that's being practiced keeps it owed" {
+  var drive = Drive {}
+  drive.answer(said("-40x"))
+  for skill in [Skill.signs, :signs, :tens] { drive.practice(skill, 0) }
+
+  expect drive.finish_detours() == [:tens, :tens, :tens, :signs, :signs]
 }
