@@ -49,6 +49,21 @@ pub fn drive_rightly(tab: BrowserTab, stops: Int) {
   }
 }
 
+// Drives rightly, and returns the title of each stop's notice, with the skills that it says are waiting.
+pub fn stops_ahead(tab: BrowserTab, stops: Int) -> List<Text> {
+  var notices = List<Text>()
+  for _ in 0..stops {
+    notices.push(tab.texts(css(".notice b, .waiting")).join(" "))
+    drive_rightly(tab, 1)
+  }
+
+  notices
+}
+
+pub fn pick(tab: BrowserTab, skill: Skill) {
+  tab.click(css("aside button:nth-of-type({Int(skill) + 1})"))
+}
+
 // The levels that a story gives, and the change in dB that it describes.
 fn figures_in(words: [Str]) -> (List<F64>, F64) {
   var levels = List<F64>(), change = 0.0

@@ -1,7 +1,8 @@
 // Page tests of the screens beside the drill, and of the page as a whole.
 import test_tabs { BrowserTab, css, open_tab }
 import ./driving { enter, hop, open_drive }
-import ./rules/drive { Card, Drive, Stop }
+import ./rules/drive { Card, Detour, Drive, Stop }
+import ./rules/skills { Skill }
 
 with test_tabs
 
@@ -95,6 +96,32 @@ test "on a phone, each verdict, question and score is in sight, however it's rea
 
   tab.click("Start another drive")
   expect is_in_sight(tab, css(".story, .sign h2"), height)
+}
+
+test "on a phone, the question is in sight with every other skill waiting" {
+  set_time_limit(120s)
+  (width, height) = each((320, 480), (360, 664))
+  tab = open_drive(Drive {
+    phase: :finished,
+    detour: Detour { skill: :levels, left: 2, is_owed: true },
+    waiting: Skill.all.filter(skill => skill != :levels),
+    missed: Drive {}.card(),
+  })
+  tab.resize(width, height)
+  tab.click("Start another drive")
+  expect is_in_sight(tab, css(".story, .sign h2"), height)
+  hop(tab, ["+3", "−3"])
+  tab.click("Answer with these hops")
+  tab.click(css(".verdict button"))
+  expect is_in_sight(tab, css(".story, .sign h2"), height)
+  tab.reload()
+  expect is_in_sight(tab, css(".story, .sign h2"), height)
+  expect tab.texts(css(".waiting"))[0].split(';').list().size == 7
+  expect not tab.overflows_horizontally(css("html"))
+
+  // The first hop saves the drive, which mustn't scroll its key away.
+  hop(tab, ["−10"])
+  expect is_in_sight(tab, "Hop −10 dB", height)
 }
 
 test "nothing that's done at random breaks the page" {

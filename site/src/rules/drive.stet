@@ -97,6 +97,16 @@ pub fn Drive.answered(self) -> Stop? {
   if @phase is :reviewing(stop) { stop } else { none }
 }
 
+// The skills to be practiced after the one on the sign, in order. On a verdict, the next detour may
+// already have begun.
+pub fn Drive.skills_to_come(self) -> List<Skill> {
+  if @detour is some(detour) and detour.skill != @card()?.skill {
+    [detour.skill] + @waiting
+  } else {
+    @waiting
+  }
+}
+
 pub fn Drive.was_last_hopped(self) -> Bool { @stops.last()?.attempt is some(:hopped(_)) }
 
 pub fn Drive.right_count(self) -> Int { @stops.count(stop => stop.is_right()) }

@@ -47,7 +47,7 @@ view Roadside(card: Card, answered: Stop?) {
   <div class="panel">
     question = card.question
     <Route trip={session.current}/>
-    <DetourNotice card={card}/>
+    <DetourNotice card={card} waiting={session.current.skills_to_come()}/>
     <Scene>
       prompt = wording.prompt(question, card.scene)
       <Sign id="sign" story={prompt.story} headline={prompt.ask}/>

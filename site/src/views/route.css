@@ -8,3 +8,4 @@
 
 .notice { display: grid; grid-template-columns: auto 1fr; gap: 0.6rem; align-items: center; padding: 0.55rem 1rem; color: #201a00; background: var(--sign-yellow) }
 .notice p { margin: 0 }
+.waiting { display: block; font-size: 0.875rem; font-weight: 600 }

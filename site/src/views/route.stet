@@ -1,7 +1,7 @@
 // How far the drive has got, plotted as a drive test is, and the notice that a detour puts up.
 import icons { Icon }
 import ../rules/drive { Card, Drive, stops_per_drive }
-import ../rules/skills { rule_of }
+import ../rules/skills { Skill, rule_of }
 
 pub view Route(trip: Drive) {
   <div class="route">
@@ -20,10 +20,16 @@ pub view Route(trip: Drive) {
   </div>
 }
 
-pub view DetourNotice(card: Card) {
+pub view DetourNotice(card: Card, waiting: [Skill]) {
   match card.reason {
     :main_road => {}
-    :practice => <Notice title="Detour: {card.skill.title}.">{rule_of(card.skill)}</Notice>
+    :practice => <Notice title="Detour: {card.skill.title}.">
+      {rule_of(card.skill)}
+      if not waiting.is_empty() {
+        // A comma can't separate these, since "Add, don’t multiply" has one.
+        " " <span class="waiting">"Waiting: {waiting.map(skill => skill.title).join("; ")}."</span>
+      }
+    </Notice>
     :second_look => <Notice title="Back on the main road.">
       "Here’s the one that you missed."
     </Notice>
