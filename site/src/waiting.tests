@@ -65,3 +65,23 @@ test "the verdict that ends a detour still names the skill that comes next" {
   answer_from_the_sign(tab)
   expect tab.texts(css(".waiting")) == ["Waiting: Up or down; Tens."]
 }
+
+// The page saved this before detours could wait, after "-40 times" and one right answer.
+const older_drive: Str = embed "older_drive.json"
+
+test "an older save opens with its bars, log, detour and missed question" {
+  tab = open_tab("/")
+  tab.store(:local, "drive", older_drive)
+  tab.reload()
+  expect tab.is_visible("Practice Up or down, 1 of 5 bars")
+  expect tab.texts(css(".position, .score")) == ["Stop 3 of 12", "1 right"]
+  if each(true, false) {
+    pick(tab, :tens)
+    expect stops_ahead(tab, 4)
+      == List<Text>.filled(3, "Detour: Tens. Waiting: Up or down.") + ["Detour: Up or down."]
+  }
+
+  expect stops_ahead(tab, 1) == ["Detour: Up or down."]
+  expect tab.texts(css(".story b")) == ["−80 dBm", "−96 dBm"]
+  expect stops_ahead(tab, 2) == ["Back on the main road.", ""]
+}

@@ -97,7 +97,8 @@ spec fn agree(trip: Drive, owed: Account) -> Bool {
     detour.left == owed.to_go
       and detour.left > 0
       and detour.skill == owed.skill
-      and owed.debts == if detour.is_owed { [detour.skill] + trip.waiting } else { trip.waiting }
+      and detour.is_owed is some(is_owed)
+      and owed.debts == if is_owed { [detour.skill] + trip.waiting } else { trip.waiting }
       and not trip.waiting.has(detour.skill)
   } else {
     owed.to_go == 0 and owed.debts.is_empty() and trip.waiting.is_empty()

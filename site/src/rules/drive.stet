@@ -23,8 +23,8 @@ pub data Card { question: Question, skill: Skill, scene: u8 = 0, reason: Reason 
 pub data Stop { card: Card, attempt: Attempt? }
 
 // It ends once `left` more answers are right. It's owed if there's a miss behind it, and isn't if
-// it was only picked.
-pub data Detour { skill: Skill, left: u8, is_owed: Bool = true }
+// it was only picked. One that was saved before detours could wait doesn't say which.
+pub data Detour { skill: Skill, left: u8, is_owed: Bool? = none }
 
 // The page opens on the drop that it's there to explain.
 const first_card = Card {
@@ -138,8 +138,6 @@ pub fn Drive.record(edit self, stop: Stop) {
   }
 
   if @phase != Phase.asking(stop.card) { return }
-  @phase = :reviewing(stop)
-  @stops.push(stop)
   if stop.is_right() {
     used_hops = @is_helped or stop.attempt is some(:hopped(_))
     @coverage.gain(stop.card.skill, used_hops)
@@ -149,13 +147,30 @@ pub fn Drive.record(edit self, stop: Stop) {
     @turn_off(stop.remedy(), detour_length, is_for_a_miss: true)
     if @missed is none { @missed = stop.card }
   }
+
+  // This comes last, since `turn_off` may need the log as it was before this stop.
+  @stops.push(stop)
+  @phase = :reviewing(stop)
 }
 
 // Starts a detour, which takes over whatever was owed on its skill.
 fn Drive.turn_off(edit self, skill: Skill, length: u8, is_for_a_miss: Bool) {
-  if @detour is some(interrupted) and interrupted.is_owed { @waiting.insert(0, interrupted.skill) }
+  if @detour is some(interrupted) and (interrupted.is_owed else @is_owed_by_the_log(interrupted)) {
+    @waiting.insert(0, interrupted.skill)
+  }
+
   @detour = Detour { skill, left: length, is_owed: is_for_a_miss or @waiting.has(skill) }
   @waiting.retain(other => other != skill)
+}
+
+// Whether the latest miss called for this detour's skill, and hasn't yet had its right answers.
+fn Drive.is_owed_by_the_log(self, detour: Detour) -> Bool {
+  if @missed is none { return false }
+  match @stops.find_last_where(stop => not stop.is_right()) {
+    some(at) => @stops[at].remedy() == detour.skill and @stops.size - at <= detour_length
+    // The miss was in an earlier drive, so only a picked detour's extra length gives it away.
+    none => @stops.size + detour.left <= detour_length
+  }
 }
 
 fn Drive.shorten_detour(edit self) {

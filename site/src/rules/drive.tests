@@ -118,14 +118,22 @@ fn Drive.slip_on(edit self, skill: Skill) {
   }))
 }
 
+// Answers some questions rightly, and goes past any log on the way.
+fn Drive.drive_on(edit self, stops: Int) {
+  @go_on(0)
+  for _ in 0..stops {
+    @answer_rightly()
+    @go_on(0)
+  }
+}
+
 // Answers rightly until the missed question is back, and returns the skills that came before it.
 fn Drive.finish_detours(edit self) -> List<Skill> {
   var practiced = List<Skill>()
-  loop {
-    if @phase == :finished { @go_on(0) }
-    if @asked().reason != :practice { break }
+  @go_on(0)
+  while @asked().reason == :practice {
     practiced.push(@asked().skill)
-    @answer_rightly()
+    @drive_on(1)
   }
 
   expect @asked() == Card { ..first_card, reason: :second_look }
@@ -183,4 +191,42 @@ test "picking the skill that's being practiced keeps it owed" {
   for skill in [Skill.signs, :signs, :tens] { drive.practice(skill, 0) }
 
   expect drive.finish_detours() == [:tens, :tens, :tens, :signs, :signs]
+}
+
+test "an older save's detour waits if a miss was behind it, and is dropped if it was only picked" {
+  earlier = List.filled(each(0, 10, 11), Stop { card: first_card, attempt: said("40x") })
+  var drive = Drive { stops: earlier }
+  if each(true, false) { drive.answer(said("-40x")) }
+  drive.drive_on(each(0, 1, 2))
+  if each(true, false) { drive.practice(:tens, 0) }
+  picked_at = drive.stops.size
+  drive.drive_on(each(0, 1, 2))
+
+  // A pick that was partly answered in the last drive is saved just as a second miss there would be.
+  could_be_owed = drive.missed is not none
+    and drive.detour?.skill == :tens
+    and drive.stops.size < picked_at < stops_per_drive
+
+  var older = Drive { ..drive, detour: drive.detour.map(detour => Detour { ..detour, is_owed: none }) }
+  if each(true, false) {
+    drive.slip_on(:threes)
+    older.slip_on(:threes)
+  } else {
+    drive.practice(:threes, 0)
+    older.practice(:threes, 0)
+  }
+
+  if could_be_owed { drive.waiting.insert(0, :tens) }
+  expect older == drive
+}
+
+test "an older save's pick of the skill that was missed is owed, unless that had been settled" {
+  rights = each(0, 1, 2)
+  var drive = Drive {}
+  drive.answer(said("-40x"))
+  drive.drive_on(rights)
+  drive.practice(:signs, 0)
+  drive.detour = Detour { skill: :signs, left: 3, is_owed: none }
+  drive.practice(:tens, 0)
+  expect drive.waiting.has(:signs) == (rights < 2)
 }
