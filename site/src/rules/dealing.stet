@@ -8,11 +8,7 @@ import ./skills { Skill }
 pub fn deal(edit rng: Rng, skill: Skill, is_hard: Bool) -> Question {
   size = one_of(edit rng, sizes(skill, is_hard))
   stage = if rng.chance(0.6) { -size } else { size }
-
-  // Both ends stay between -112 and -52 dBm, where a drive's readings usually are.
-  weaker = rng.below(if size < 20 { 41 - size } else { 61 - size }) - 112
-  from = Level { dbm: if stage < 0 { weaker + size } else { weaker } }
-  to = Level { dbm: from.dbm + stage }
+  (from, to) = deal_readings(edit rng, stage)
   gain = one_of(edit rng, if is_hard { [8, 12, 15] } else { [9, 10, 20] })
   loss = -one_of(edit rng, if is_hard { [4, 7, 13] } else { [2, 3, 6] })
 
@@ -38,6 +34,30 @@ pub fn deal(edit rng: Rng, skill: Skill, is_hard: Bool) -> Question {
 
   if skill == :signs and is_hard { choices.push(:two_stages(gain, loss)) }
   one_of(edit rng, choices.filter(question => not rewards_a_mix_up(question)))
+}
+
+// Makes up a question on signs that asks how many times, about a change in the same direction as
+// the missed one's. It shares neither that change nor a reading.
+pub fn deal_ratio_like(edit rng: Rng, missed: Question, is_hard: Bool) -> Question {
+  claim result.unit() == :times
+  claim if missed.change() < 0 { result.change() < 0 } else { result.change() > 0 }
+  claim result.change() != missed.change()
+  claim every level in result.levels() { not missed.levels().has(level) }
+
+  size = one_of(edit rng, sizes(:signs, is_hard).filter(other => other != missed.change().abs()))
+  stage = if missed.change() < 0 { -size } else { size }
+  (from, to) = deal_readings(edit rng, stage)
+  gap = Question.gap_as_ratio(from, to)
+  is_fresh = not missed.levels().has(from) and not missed.levels().has(to)
+  if is_fresh and not rewards_a_mix_up(gap) and rng.chance(0.5) { gap } else { :to_ratio(stage) }
+}
+
+// Both ends stay between -112 and -52 dBm, where a drive's readings usually are.
+fn deal_readings(edit rng: Rng, stage: Stage) -> (Level, Level) {
+  size = stage.abs()
+  weaker = rng.below(if size < 20 { 41 - size } else { 61 - size }) - 112
+  from = Level { dbm: if stage < 0 { weaker + size } else { weaker } }
+  (from, Level { dbm: from.dbm + stage })
 }
 
 // From -77 to -97 dBm is 100 times weaker, so a driver who just copied the 97 would be marked

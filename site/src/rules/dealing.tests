@@ -75,15 +75,31 @@ test "-86 to -109 dBm isn't asked as a ratio, since 86 + 109 would pass for its 
   expect not many(:mixing).has(question)
 }
 
-test "no question that's dealt can be passed by copying, adding or dividing its readings" {
-  for question in Set.of(many(each(Skill.all))) {
-    readings = question.levels().map(one => F64(one.dbm))
-    var numbers = readings + [readings.sum()]
-    if readings is [first, second] { numbers.extend([first / second, second / first]) }
-    for number in numbers {
-      for signed in [number, -number] {
-        expect not question.accepts(said("{signed.to_fixed(2)} {question.unit().symbol}"))
-      }
+fn expect_no_misused_reading_passes(question: Question) {
+  readings = question.levels().map(one => F64(one.dbm))
+  var numbers = readings + [readings.sum()]
+  if readings is [first, second] { numbers.extend([first / second, second / first]) }
+  for number in numbers {
+    for signed in [number, -number] {
+      expect not question.accepts(said("{signed.to_fixed(2)} {question.unit().symbol}"))
     }
+  }
+}
+
+test "no question that's dealt can be passed by copying, adding or dividing its readings" {
+  for question in Set.of(many(each(Skill.all))) { expect_no_misused_reading_passes(question) }
+}
+
+test "a ratio that's dealt for a sign error catches it again, and no misused reading passes it" {
+  (change, is_hard) = (each(-16, -6, 3, 20), each(true, false))
+  missed = Question.gap_as_ratio(level(-80), level(-80 + change))
+  var rng = random.new(1), dealt = Set<Question>()
+  for _ in 0..5_000 { _ = dealt.add(deal_ratio_like(edit rng, missed, is_hard)) }
+
+  expect dealt.any(question => question is :to_ratio(_))
+    and dealt.any(question => question is :gap_as_ratio(_, _))
+  for question in dealt {
+    expect slip_in(question, said("-{times_for(question.change())}x")) == :negative_ratio
+    expect_no_misused_reading_passes(question)
   }
 }

@@ -3,7 +3,7 @@
 import json { Json }
 import random
 import ./coverage { Coverage }
-import ./dealing { deal }
+import ./dealing { deal, deal_ratio_like }
 import ./hops { Chain, total }
 import ./levels { Level }
 import ./questions { Attempt, Question }
@@ -41,6 +41,8 @@ pub data Drive is Json {
   // The skills whose detours are still owed after this one, in the order that they'll come.
   waiting: List<Skill> = [],
   missed: Card? = none,
+  // A ratio question that had a sign error. Practice on signs asks ones like it until one is right.
+  missed_ratio: Question? = none,
   coverage: Coverage = Coverage {},
   // Whether a hop has been laid, in any tab, since the card on the sign was asked.
   is_helped: Bool = false,
@@ -82,6 +84,10 @@ pub fn Stop.remedy(self) -> Skill {
   }
 
   @slip()?.remedy(@card.question) else @card.skill
+}
+
+fn Stop.is_sign_error_in_a_ratio(self) -> Bool {
+  @card.question.unit() == :times and @slip()?.remedy(@card.question) == :signs
 }
 
 // The card that's on the sign.
@@ -142,10 +148,12 @@ pub fn Drive.record(edit self, stop: Stop) {
     used_hops = @is_helped or stop.attempt is some(:hopped(_))
     @coverage.gain(stop.card.skill, used_hops)
     @shorten_detour()
+    if stop.card.skill == :signs { @missed_ratio = none }
   } else {
     @coverage.lose(stop.remedy())
     @turn_off(stop.remedy(), detour_length, is_for_a_miss: true)
     if @missed is none { @missed = stop.card }
+    if stop.is_sign_error_in_a_ratio() { @missed_ratio = stop.card.question }
   }
 
   // This comes last, since `turn_off` may need the log as it was before this stop.
@@ -249,13 +257,21 @@ fn Drive.choose_skill(self, edit rng: random.Rng) -> Skill {
 
 // Tries not to repeat a question within a drive, though a long detour can use up a skill's supply.
 fn Drive.fresh_card(self, edit rng: random.Rng, skill: Skill, reason: Reason) -> Card {
-  is_hard = @coverage.bars(skill) >= 2
-  var question = deal(edit rng, skill, is_hard)
+  var question = @question_on(edit rng, skill)
   for _ in 0..20 {
     is_repeat = @card()?.question == question or @stops.any(stop => stop.card.question == question)
     if not is_repeat { break }
-    question = deal(edit rng, skill, is_hard)
+    question = @question_on(edit rng, skill)
   }
 
   Card { question, skill, scene: u8(rng.below(240)), reason }
+}
+
+fn Drive.question_on(self, edit rng: random.Rng, skill: Skill) -> Question {
+  is_hard = @coverage.bars(skill) >= 2
+  if skill == :signs and @missed_ratio is some(missed) {
+    deal_ratio_like(edit rng, missed, is_hard)
+  } else {
+    deal(edit rng, skill, is_hard)
+  }
 }

@@ -25,6 +25,9 @@ pub view DetourNotice(card: Card, waiting: [Skill]) {
     :main_road => {}
     :practice => <Notice title="Detour: {card.skill.title}.">
       {rule_of(card.skill)}
+      if card.skill == :signs and card.question.unit() == :times {
+        " But a number of times is never negative."
+      }
       if not waiting.is_empty() {
         // A comma can't separate these, since "Add, don’t multiply" has one.
         " " <span class="waiting">"Waiting: {waiting.map(skill => skill.title).join("; ")}."</span>
