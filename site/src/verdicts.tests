@@ -53,3 +53,16 @@ test "the hops on the screen add up to the change, for each kind of question" {
     expect shown.sum(text => text.to_int() else panic("not a hop")) == change
   }
 }
+
+test "×40 is right for a drop, a comma before three digits is thousands, and a tie has one verdict" {
+  cases: List<(Question, Text, Text)> = [
+    (:gap_as_ratio(level(-80), level(-96)), "×40", "Right"),
+    (:to_ratio(6), "3,98", "Right"),
+    (:to_ratio(6), "3,981", "Not quite"),
+    (:to_decibels(7), "13 dB", "Miscounted the threes"),
+  ]
+  (question, text, finding) = cases[each(0..cases.size)]
+  tab = open_question(question)
+  enter(tab, text)
+  expect verdict(tab) == [finding]
+}
