@@ -49,7 +49,8 @@ pub fn drive_rightly(tab: BrowserTab, stops: Int) {
   }
 }
 
-// Drives rightly, and returns the title of each stop's notice, with the skills that it says are waiting.
+// Drives rightly, and returns the title of each stop's notice, with the skills that it says are
+// waiting.
 pub fn stops_ahead(tab: BrowserTab, stops: Int) -> List<Text> {
   var notices = List<Text>()
   for _ in 0..stops {

@@ -107,6 +107,7 @@ test "on a phone, the question is in sight with every other skill waiting" {
     waiting: Skill.all.filter(skill => skill != :levels),
     missed: Drive {}.card(),
   })
+
   tab.resize(width, height)
   tab.click("Start another drive")
   expect is_in_sight(tab, css(".story, .sign h2"), height)

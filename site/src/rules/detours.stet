@@ -36,30 +36,26 @@ pub fn detours_keep_their_word(events: [Event]) -> Bool {
   true
 }
 
-fn Account.note(edit self, event: Event, asked: Card?) {
-  match event {
-    :answer(stop) if stop.card != asked => {}
-    :answer(stop) if not stop.is_right() => {
-      // Any miss starts the count again, and it's the first one that comes back.
-      @to_go = 2
-      @skill = stop.remedy()
-      @debts = [@skill] + @other_debts()
-      if @missed is none { @missed = Card { ..stop.card, reason: :second_look } }
-    }
-    :answer(_) if @to_go > 1 => @to_go -= 1
-    :answer(_) if @to_go == 1 => {
-      @debts = @other_debts()
-      @to_go = 0
-      if @debts.first() is some(next) { (@to_go, @skill) = (2, next) }
-    }
-    :answer(_) => @missed = none
-    :choose(skill, _) => {
-      @to_go = 3
-      @skill = skill
-      if @debts.has(skill) { @debts = [skill] + @other_debts() }
-    }
-    :hop(_) | :go_on(_) => {}
+fn Account.note_answer(edit self, stop: Stop) {
+  if not stop.is_right() {
+    // Any miss starts the count again, and it's the first one that comes back.
+    (@to_go, @skill) = (2, stop.remedy())
+    @debts = [@skill] + @other_debts()
+    if @missed is none { @missed = Card { ..stop.card, reason: :second_look } }
+  } else if @to_go > 1 {
+    @to_go -= 1
+  } else if @to_go == 1 {
+    @debts = @other_debts()
+    @to_go = 0
+    if @debts.first() is some(next) { (@to_go, @skill) = (2, next) }
+  } else {
+    @missed = none
   }
+}
+
+fn Account.note_choice(edit self, skill: Skill) {
+  (@to_go, @skill) = (3, skill)
+  if @debts.has(skill) { @debts = [skill] + @other_debts() }
 }
 
 fn Account.other_debts(self) -> List<Skill> { @debts.filter(debt => debt != @skill) }
@@ -81,38 +77,79 @@ fn take_step(edit trip: Drive, edit owed: Account, event: Event) -> Bool {
 
   claim if event is not :answer(_) { identical(trip.coverage, old trip.coverage) }
 
-  owed.note(event, asked_by(trip))
-  apply(edit trip, event)
+  match event {
+    :hop(card) => trip.note_hop(card)
+    :answer(stop) => answer_in_both(edit trip, edit owed, stop)
+    :go_on(seed) => go_on_by_the_account(edit trip, owed, seed)
+    :choose(skill, seed) => choose_in_both(edit trip, edit owed, skill, seed)
+  }
+
   card = asked_by(trip) else return true
   owed.is_due(card)
+}
+
+// These are proved one at a time, since they're too much for the prover together.
+fn answer_in_both(edit trip: Drive, edit owed: Account, stop: Stop) {
+  proved require agree(trip, owed)
+  claim agree(trip, owed)
+
+  if stop.card == asked_by(trip) { owed.note_answer(stop) }
+  trip.record(stop)
+  prove same_detour(trip, owed)
+  prove same_missed(trip, owed)
+  prove same_debts(trip, owed)
+}
+
+fn go_on_by_the_account(edit trip: Drive, owed: Account, seed: u32) {
+  proved require agree(trip, owed)
+  claim agree(trip, owed)
+
+  trip.go_on(seed)
+}
+
+fn choose_in_both(edit trip: Drive, edit owed: Account, skill: Skill, seed: u32) {
+  proved require agree(trip, owed)
+  claim agree(trip, owed)
+
+  owed.note_choice(skill)
+  trip.practice(skill, seed)
+  prove same_detour(trip, owed)
+  prove same_missed(trip, owed)
+  prove same_debts(trip, owed)
 }
 
 pub fn asked_by(trip: Drive) -> Card? {
   if trip.phase is :asking(card) { card } else { none }
 }
 
-// A drive lets go of its missed card while that's being asked again, and the account doesn't.
 spec fn agree(trip: Drive, owed: Account) -> Bool {
-  same_detour = if trip.detour is some(detour) {
-    detour.left == owed.to_go
-      and detour.left > 0
-      and detour.skill == owed.skill
-      and detour.is_owed is some(is_owed)
-      and owed.debts == if is_owed { [detour.skill] + trip.waiting } else { trip.waiting }
-      and not trip.waiting.has(detour.skill)
-  } else {
-    owed.to_go == 0 and owed.debts.is_empty() and trip.waiting.is_empty()
-  }
+  same_detour(trip, owed)
+    and same_debts(trip, owed)
+    and same_missed(trip, owed)
+    and if trip.phase is :asking(card) { owed.is_due(card) and trip.stops.size < 12 } else { true }
+}
 
-  same_missed = if trip.phase is :asking(card) and card.reason == :second_look {
+spec fn same_detour(trip: Drive, owed: Account) -> Bool {
+  detour = trip.detour else return owed.to_go == 0
+  detour.left == owed.to_go and detour.left > 0 and detour.skill == owed.skill
+}
+
+// The account's debts include the detour's own, if it has one, and none is owed twice.
+spec fn same_debts(trip: Drive, owed: Account) -> Bool {
+  detour = trip.detour else return owed.debts.is_empty() and trip.waiting.is_empty()
+  detour.is_owed is some(is_owed)
+    and owed.debts == if is_owed { [detour.skill] + trip.waiting } else { trip.waiting }
+    and not trip.waiting.has(detour.skill)
+    and trip.waiting.all_distinct(skill => skill)
+}
+
+// A drive lets go of its missed card while that's being asked again, and the account doesn't.
+spec fn same_missed(trip: Drive, owed: Account) -> Bool {
+  if trip.phase is :asking(card) and card.reason == :second_look {
     trip.missed is none and owed.missed == card
   } else if trip.missed is some(missed) {
     owed.missed == Card { ..missed, reason: :second_look }
   } else {
     owed.missed is none
   }
-
-  same_detour
-    and same_missed
-    and if trip.phase is :asking(card) { owed.is_due(card) and trip.stops.size < 12 } else { true }
 }

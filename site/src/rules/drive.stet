@@ -257,6 +257,8 @@ fn Drive.choose_skill(self, edit rng: random.Rng) -> Skill {
 
 // Tries not to repeat a question within a drive, though a long detour can use up a skill's supply.
 fn Drive.fresh_card(self, edit rng: random.Rng, skill: Skill, reason: Reason) -> Card {
+  claim result.skill == skill and result.reason == reason
+
   var question = @question_on(edit rng, skill)
   for _ in 0..20 {
     is_repeat = @card()?.question == question or @stops.any(stop => stop.card.question == question)

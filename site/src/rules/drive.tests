@@ -202,12 +202,17 @@ test "an older save's detour waits if a miss was behind it, and is dropped if it
   picked_at = drive.stops.size
   drive.drive_on(each(0, 1, 2))
 
-  // A pick that was partly answered in the last drive is saved just as a second miss there would be.
+  // A pick that was partly answered in the last drive is saved just as a second miss there would
+  // be.
   could_be_owed = drive.missed is not none
     and drive.detour?.skill == :tens
     and drive.stops.size < picked_at < stops_per_drive
 
-  var older = Drive { ..drive, detour: drive.detour.map(detour => Detour { ..detour, is_owed: none }) }
+  var older = Drive {
+    ..drive,
+    detour: drive.detour.map(detour => Detour { ..detour, is_owed: none }),
+  }
+
   if each(true, false) {
     drive.slip_on(:threes)
     older.slip_on(:threes)
