@@ -11,6 +11,7 @@ pub fn every_miss_is_practiced(events: [Event], skill: Skill) -> Bool {
 
   var trip = Drive {}, needed = 0
   for event in events {
+    // Until it has had those answers, the skill is either being practiced or waiting.
     invariant will_practice(trip, skill, needed)
 
     follow(edit trip, edit needed, skill, event)
