@@ -1,5 +1,6 @@
 // Shorthand for the tests of the rules.
 import ./levels { Dbm, Level }
+import ./paths { Cable, Gain, Measure, Part, Passage, Path }
 import ./questions { Attempt, Question }
 import ./ratios { Fraction, taught_ratio }
 import ./typed
@@ -15,3 +16,12 @@ pub fn right_number(question: Question) -> Attempt {
   if question.unit() == :times { return :said(taught_ratio(question.change()), :times) }
   :said(Fraction { top: question.answer_in_decibels() }, question.unit())
 }
+
+pub fn cable(meters: Measure, tenths: Measure) -> Part { :cable(Cable { meters, tenths }) }
+
+// An antenna that gains 4 dB, 12 m of cable at 0.5 dB per meter, and a splitter that loses 3 dB.
+pub fn van(antenna: Gain = 4) -> Path {
+  Path { parts: [:device(:antenna, antenna), cable(12, 5), :device(:splitter, -3)] }
+}
+
+pub fn through(path: Path, outside: Dbm) -> Passage { Passage { path, outside: level(outside) } }

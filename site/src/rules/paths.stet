@@ -1,0 +1,78 @@
+// A signal path: the parts that lie between the air outside and the meter.
+import ./levels { Dbm, Level }
+import ./questions { Stage }
+
+pub const min_parts = 2
+pub const max_parts = 5
+pub const max_part_size = 20
+pub const max_path_size = 40
+
+// Any part but a cable.
+pub table Device | usually_gains: Bool {
+  antenna        | true
+  amplifier      | true
+  connector      | false
+  adapter        | false
+  splitter       | false
+  filter         | false
+  attenuator     | false
+}
+
+// What one part gains, or loses if it's negative.
+pub type Gain = Int where -max_part_size <= it <= max_part_size and it != 0
+
+// A cable's length in meters, or its loss per meter in tenths of a decibel. With more of either, it
+// would lose too much.
+pub type Measure = Int where 1 <= it <= 10 * max_part_size
+
+pub data Cable { meters: Measure, tenths: Measure }
+  where meters * tenths % 10 == 0 and meters * tenths <= 10 * max_part_size
+
+pub type Part = device(Device, Gain) | cable(Cable)
+
+pub fn Part.decibels(self) -> Gain {
+  claim match self {
+    :device(_, gain) => result == gain
+    :cable(cable) => 10 * result == -(cable.meters * cable.tenths)
+  }
+
+  match self {
+    :device(_, gain) => gain
+    :cable(cable) => -(cable.meters * cable.tenths / 10)
+  }
+}
+
+pub fn sum_of_parts(parts: [Part]) -> Int { parts.sum(part => part.decibels()) }
+
+// The parts are in order, from outside to the meter.
+pub data Path { parts: List<Part> }
+  where min_parts <= parts.size <= max_parts and sum_of_parts(parts).abs() <= max_path_size
+
+// How far the reading is above the level outside.
+pub fn Path.change(self) -> Stage { sum_of_parts(@parts) }
+
+pub fn Path.cancels(self) -> Bool { @change() == 0 }
+
+// The level outside, and then the level after each part.
+pub fn Path.forward(self, outside: Level) -> List<Int> {
+  List.filled_by(@parts.size + 1, passed => outside.dbm + sum_of_parts(@parts[..passed]))
+}
+
+// The reading, and then the level before each part, from the last part to the first.
+pub fn Path.back(self, reading: Level) -> List<Int> {
+  size = @parts.size
+  List.filled_by(size + 1, undone => reading.dbm - sum_of_parts(@parts[size - undone..]))
+}
+
+pub fn Path.carries(self, outside: Level) -> Bool {
+  @forward(outside).all(dbm => Dbm.of(dbm) is not none)
+}
+
+// A signal on its way along a path, which keeps it in range all the way.
+pub data Passage { path: Path, outside: Level } where path.carries(outside)
+
+pub fn Passage.reading(self) -> Level { Level { dbm: @outside.dbm + @path.change() } }
+
+pub fn Passage.margin_over(self, mark: Level) -> Int { mark.change_to(@outside) }
+
+pub fn passes(margin: Int) -> Bool { margin >= 0 }
