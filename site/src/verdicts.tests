@@ -66,3 +66,26 @@ test "×40 is right for a drop, a comma before three digits is thousands, and a 
   enter(tab, text)
   expect verdict(tab) == [finding]
 }
+
+test "two stages are worked one at a time, before their hops" {
+  tab = open_question(:after_two_stages(level(-80), 12, -4))
+  tab.click("Show me")
+  expect tab.texts(css(".step"))
+    == ["Start", "The roof antenna: 12 dB gained", "The cable: 4 dB lost"]
+  expect tab.texts(css(".reached, .total, .sums")) == [
+    "−80 dBm",
+    "−68 dBm",
+    "−72 dBm",
+    "12 − 4 = +8 dB.",
+    "10 + 10 − 3 − 3 − 3 − 3 = +8 dB, and ×10 ×10 ÷2 ÷2 ÷2 ÷2 = ×6.25.",
+  ]
+}
+
+test "two stages with no level are worked as changes, and one stage only has its hops" {
+  tab = open_question(:two_stages(-3, -10))
+  tab.click("Show me")
+  expect tab.texts(css(".reached, .total")) == ["0 dB", "−3 dB", "−13 dB", "−3 − 10 = −13 dB."]
+  other = open_question(:after_stage(level(-80), -6))
+  other.click("Show me")
+  expect other.count(css(".walk")) == 0 and other.count(css(".working")) == 1
+}

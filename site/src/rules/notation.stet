@@ -33,10 +33,12 @@ pub fn factor(ratio: Fraction) -> Text {
 pub fn hop_factor(hop: Hop) -> Text { factor(ratios.ratio_of([hop])) }
 
 // The hops' decibels as a sum, as in "−10 − 3 − 3".
-pub fn sum_of(chain: [Hop]) -> Text {
-  first = chain.first() else return "0"
-  rest = chain[1..].map(hop => " {if hop.decibels < 0 { "−" } else { "+" }} {hop.decibels.abs()}")
-  number(first.decibels) + rest.join("")
+pub fn sum_of(chain: [Hop]) -> Text { as_sum(chain.map(hop => hop.decibels)) }
+
+pub fn as_sum(terms: [Int]) -> Text {
+  first = terms.first() else return "0"
+  rest = terms[1..].map(term => " {if term < 0 { "−" } else { "+" }} {term.abs()}")
+  number(first) + rest.join("")
 }
 
 pub fn product_of(chain: [Hop]) -> Text { chain.map(hop_factor).join(" ") }

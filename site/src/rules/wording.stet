@@ -41,7 +41,12 @@ fn ask(question: Question) -> Text {
 }
 
 fn in_line(first: Stage, second: Stage) -> Text {
-  leading = if first < 0 { "The cable" } else { "The roof antenna" }
+  (leading, following) = stage_names(first, second)
+  "{capitalized(leading)} {effect(first)}, and then {following} {effect(second)}."
+}
+
+fn stage_names(first: Stage, second: Stage) -> (Str, Str) {
+  leading = if first < 0 { "the cable" } else { "the roof antenna" }
   following = if second > 0 {
     "an amplifier"
   } else if first < 0 {
@@ -50,8 +55,10 @@ fn in_line(first: Stage, second: Stage) -> Text {
     "the cable"
   }
 
-  "{leading} {effect(first)}, and then {following} {effect(second)}."
+  (leading, following)
 }
+
+pub fn capitalized(words: Str) -> Text { words[..1].upper_ascii() + words[1..] }
 
 fn effect(stage: Stage) -> Text {
   if stage < 0 { "loses {-stage} dB" } else { "gains {stage} dB" }
@@ -98,4 +105,21 @@ pub fn answer(question: Question) -> Text {
     :db => db(question.answer_in_decibels())
     :dbm => dbm(question.answer_in_decibels())
   }
+}
+
+// A label for each landing of the question's walk.
+pub fn walk_labels(question: Question) -> List<Text> {
+  match question {
+    :two_stages(first, second) | :after_two_stages(_, first, second) => {
+      (leading, following) = stage_names(first, second)
+      ["Start", taken(leading, outcome(first)), taken(following, outcome(second))]
+    }
+    else => []
+  }
+}
+
+fn taken(name: Str, what_it_does: Str) -> Text { "{capitalized(name)}: {what_it_does}" }
+
+fn outcome(stage: Stage) -> Text {
+  if stage < 0 { "{-stage} dB lost" } else { "{stage} dB gained" }
 }

@@ -4,7 +4,7 @@ import ../rules/advice
 import ../rules/drive { Stop }
 import ../rules/wording
 import ./onward { Onward }
-import ./working { Working }
+import ./worked_answer { WorkedAnswer }
 
 pub view Verdict(stop: Stop, next_label: Str, on.next) {
   <div class="padded halves">
@@ -29,6 +29,6 @@ pub view Verdict(stop: Stop, next_label: Str, on.next) {
       </div>
       <Onward label={next_label} described_by="finding" on.press={on.next()}/>
     </div>
-    <Working from={stop.card.question.start()} change={stop.card.question.change()}/>
+    <WorkedAnswer question={stop.card.question}/>
   </div>
 }
