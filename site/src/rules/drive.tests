@@ -51,7 +51,7 @@ test "right answers fill every bar, but hops stop at three" {
   (used_hops, bars) = each((true, 3), (false, 5))
   var drive = Drive {}
   for seed in 0..200 {
-    if drive.phase is :asking(card) {
+    if copy drive.phase is :asking(card) {
       if used_hops { drive.note_hop(card) }
       drive.record(Stop { card, attempt: right_number(card.question) })
     }

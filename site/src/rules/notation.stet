@@ -15,6 +15,9 @@ pub fn dbm(level: Int) -> Text { "{number(level)} dBm" }
 
 pub fn db(change: Int) -> Text { "{signed(change)} dB" }
 
+// A count of tenths, as in 0.5 or 2.
+pub fn in_tenths(count: Int) -> Text { decimal(F64(count) / 10.0) }
+
 // A size such as 6.25, 40 or 20,000.
 fn decimal(size: F64) -> Text {
   size.to_fixed(if size < 1000.0 { 3 } else { 0 }).without_trailing_zeros().with_commas()

@@ -1,4 +1,5 @@
 // A signal path: the parts that lie between the air outside and the meter.
+import ./hops { Change }
 import ./levels { Dbm, Level }
 import ./questions { Stage }
 
@@ -73,6 +74,6 @@ pub data Passage { path: Path, outside: Level } where path.carries(outside)
 
 pub fn Passage.reading(self) -> Level { Level { dbm: @outside.dbm + @path.change() } }
 
-pub fn Passage.margin_over(self, mark: Level) -> Int { mark.change_to(@outside) }
+pub fn Passage.margin_over(self, mark: Level) -> Change { mark.change_to(@outside) }
 
 pub fn passes(margin: Int) -> Bool { margin >= 0 }

@@ -1,6 +1,7 @@
 // What the drill can ask, and which answers it accepts.
 import ./hops { Chain, Change, hops_for, total }
 import ./levels { Level }
+import ./paths { Passage, sum_of_parts }
 import ./ratios { Fraction, is_within, ratio_of, taught_ratio, true_ratio }
 import ./typed { Unit }
 
@@ -25,6 +26,9 @@ pub type Question =
   | two_stages(Stage, Stage)
   | after_two_stages(Level, Stage, Stage)
   | together(Level, Signals)
+  | along(Passage)
+  | back(Passage)
+  | margin(Passage, mark: Level)
 
 // An answer is either a number with a unit, or a chain of hops.
 pub type Attempt = said(Fraction, Unit) | hopped(Chain)
@@ -37,7 +41,15 @@ pub fn Question.change(self) -> Change {
     :gap(from, to) | :gap_as_ratio(from, to) => from.change_to(to)
     :two_stages(first, second) | :after_two_stages(_, first, second) => first + second
     :together(_, signals) => signals.gain
+    :along(passage) => passage.path.change()
+    :back(passage) => -passage.path.change()
+    :margin(passage, mark) => passage.margin_over(mark)
   }
+}
+
+// The signal and its path, if the question is about one.
+pub fn Question.passage(self) -> Passage? {
+  if self is :along(passage) | :back(passage) | :margin(passage, _) { passage } else { none }
 }
 
 // Every level that the question states, with one for each signal. The claims about adding levels go
@@ -48,6 +60,9 @@ pub fn Question.levels(self) -> List<Level> {
     :after_stage(level, _) | :after_ratio(level, _) | :after_two_stages(level, _, _) => [level]
     :gap(from, to) | :gap_as_ratio(from, to) => [from, to]
     :together(level, signals) => List.filled(signals.count, level)
+    :along(passage) => [passage.outside]
+    :back(passage) => [passage.reading()]
+    :margin(passage, mark) => [mark, passage.reading()]
   }
 }
 
@@ -59,6 +74,9 @@ pub fn Question.start(self) -> Level? {
     :to_ratio(_) | :to_decibels(_) | :two_stages(_, _) => none
     :gap(level, _) | :gap_as_ratio(level, _) | :together(level, _) => level
     :after_stage(level, _) | :after_ratio(level, _) | :after_two_stages(level, _, _) => level
+    :along(passage) => passage.outside
+    :back(passage) => passage.reading()
+    :margin(_, mark) => mark
   }
 }
 
@@ -69,8 +87,9 @@ pub fn Question.gives_finish(self) -> Bool { self is :gap(_, _) | :gap_as_ratio(
 pub fn Question.unit(self) -> Unit {
   match self {
     :to_ratio(_) | :gap_as_ratio(_, _) => :times
-    :to_decibels(_) | :gap(_, _) | :two_stages(_, _) => :db
+    :to_decibels(_) | :gap(_, _) | :two_stages(_, _) | :margin(_, _) => :db
     :after_stage(_, _) | :after_ratio(_, _) | :after_two_stages(_, _, _) | :together(_, _) => :dbm
+    :along(_) | :back(_) => :dbm
   }
 }
 
@@ -109,6 +128,10 @@ pub proof fn worked_hops_add_up(question: Question) {
     :gap(from, to) | :gap_as_ratio(from, to) => from.dbm + hopped == to.dbm
     :two_stages(first, second) | :after_two_stages(_, first, second) => hopped == first + second
     :together(_, signals) => hopped == signals.gain
+    :along(passage) => hopped == sum_of_parts(passage.path.parts)
+    :back(passage) => hopped == -sum_of_parts(passage.path.parts)
+    :margin(passage, mark) =>
+      mark.dbm + hopped == passage.reading().dbm - sum_of_parts(passage.path.parts)
   }
 }
 
@@ -207,15 +230,22 @@ pub proof fn levels_are_never_added(question: Question, sum: Fraction, unit: Uni
 
 // A question does one of two things with several levels. If it asks for a level, they're equal
 // signals whose powers add, so the worked hops multiply the power by their count. Otherwise there
-// are two, and the hops go from one to the other. A kind that does anything else needs a rule here.
+// are two, and the hops go from one to the other, less any path that the second was read through. A
+// kind that does anything else needs a rule here.
 pub proof fn powers_are_added_or_compared(question: Question) {
   require question.levels().size >= 2
 
   spec stated = question.levels()
   spec ratio = ratio_of(question.worked_hops())
+  spec path_gain = if question is :margin(passage, _) {
+    sum_of_parts(passage.path.parts)
+  } else {
+    0
+  }
+
   claim if question.unit() == :dbm {
     ratio.top == stated.size * ratio.bottom and every level in stated { level == stated[0] }
   } else {
-    stated.size == 2 and stated[0].dbm + total(question.worked_hops()) == stated[1].dbm
+    stated.size == 2 and stated[0].dbm + total(question.worked_hops()) == stated[1].dbm - path_gain
   }
 }

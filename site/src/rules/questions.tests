@@ -1,4 +1,4 @@
-import ./examples { level, said }
+import ./examples { level, said, through, van }
 import ./notation
 
 test "a drop from -80 to -96 is forty times weaker" {
@@ -37,4 +37,14 @@ test "a calculator's answer is accepted too" {
 test "the ratio that the page shows for any hops is accepted when it's typed back" (chain: Chain) {
   stage = Stage.of(total(chain)) else return
   expect Question.to_ratio(stage).accepts(said(notation.factor(ratio_of(chain))))
+}
+
+test "a path is followed to the meter, undone to the outside, or undone and set against a mark" {
+  along = Question.along(through(van(), -80))
+  expect along.accepts(said("-85 dBm")) and not along.accepts(said(each("-75 dBm", "-85 dB")))
+  back = Question.back(through(van(), -91))
+  expect back.accepts(said("-91 dBm")) and not back.accepts(said("-101 dBm"))
+  margin = Question.margin(through(van(), -91), level(-95))
+  expect margin.accepts(said("4 dB")) and not margin.accepts(said(each("-4 dB", "4 dBm")))
+  expect margin.start() == level(-95)
 }

@@ -155,6 +155,7 @@ fn product_in(question: Question, attempt: Attempt) -> Slip? {
       product_of_hops(question.worked_hops())
     }
     :to_ratio(_) | :gap(_, _) | :gap_as_ratio(_, _) | :after_stage(_, _) => return none
+    :along(_) | :back(_) | :margin(_, _) => return none
   }
 
   if comes_to_either_way(question, attempt, product) { :multiplied_decibels } else { none }

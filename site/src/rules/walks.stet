@@ -13,6 +13,14 @@ pub fn walk_through(question: Question) -> Walk? {
       start: Int = question.start()?.dbm else 0
       Walk { moves: [first, second], landings: [start, start + first, start + first + second] }
     }
+    :along(passage) => Walk {
+      moves: passage.path.parts.map(part => Int(part.decibels())),
+      landings: passage.path.forward(passage.outside),
+    }
+    :back(passage) | :margin(passage, _) => Walk {
+      moves: passage.path.parts.reversed().map(part => Int(-part.decibels())),
+      landings: passage.path.back(passage.reading()),
+    }
     :to_ratio(_) | :to_decibels(_) | :gap(_, _) | :gap_as_ratio(_, _) => none
     :after_stage(_, _) | :after_ratio(_, _) | :together(_, _) => none
   }

@@ -1,5 +1,6 @@
 // Puts a question and its answer into words.
-import ./notation { db, dbm, direction, meaning }
+import ./notation { db, dbm, direction, in_tenths, meaning }
+import ./paths { Part, Path, passes }
 import ./questions { Question, Stage }
 
 // What has happened, and what's asked about it.
@@ -25,6 +26,10 @@ fn story(question: Question, scene: Size) -> Text {
       "A signal arrives at {dbm(level.dbm)}. {in_line(first, second)}"
     :together(level, signals) =>
       "Your scanner hears {signals.name} unrelated signals, each at {dbm(level.dbm)}."
+    :along(passage) => "The level outside is {dbm(passage.outside.dbm)}."
+    :back(passage) => "The meter reads {dbm(passage.reading().dbm)}."
+    :margin(passage, mark) =>
+      "The pass mark is {dbm(mark.dbm)} outside. The meter reads {dbm(passage.reading().dbm)}."
   }
 }
 
@@ -37,6 +42,9 @@ fn ask(question: Question) -> Text {
     :after_stage(_, _) | :after_ratio(_, _) | :after_two_stages(_, _, _) =>
       "What does the meter read after that?"
     :together(_, _) => "What does it read for their total power?"
+    :along(_) => "What does the meter read?"
+    :back(_) => "What’s the level outside?"
+    :margin(_, _) => "What’s the margin, plus or minus?"
   }
 }
 
@@ -62,6 +70,32 @@ pub fn capitalized(words: Str) -> Text { words[..1].upper_ascii() + words[1..] }
 
 fn effect(stage: Stage) -> Text {
   if stage < 0 { "loses {-stage} dB" } else { "gains {stage} dB" }
+}
+
+// What a part is called, as in "splitter", or "second cable" if there's more than one.
+pub fn part_name(parts: [Part], at: Size) -> Text {
+  kind = kind_of(parts[at])
+  if parts.count(part => kind_of(part) == kind) == 1 { return kind }
+  earlier = parts[..at].count(part => kind_of(part) == kind)
+  "{["first", "second", "third", "fourth", "fifth"][earlier]} {kind}"
+}
+
+fn kind_of(part: Part) -> Str {
+  if part is :device(device, _) { device.name } else { "cable" }
+}
+
+// What a question tells of a part. A cable's loss is left for the driver to work out.
+pub fn rating(part: Part) -> Text {
+  match part {
+    :device(_, gain) => effect(gain)
+    :cable(cable) => "{cable.meters} m at {in_tenths(cable.tenths)} dB/m"
+  }
+}
+
+fn listed(path: Path) -> Text {
+  List
+    .filled_by(path.parts.size, at => "{part_name(path.parts, at)} {rating(path.parts[at])}")
+    .join(", ")
 }
 
 fn cause(stage: Stage, scene: Size) -> Str {
@@ -96,6 +130,10 @@ pub fn summary(question: Question) -> Text {
     :two_stages(first, second) => "{db(first)}, then {db(second)}"
     :after_two_stages(level, first, second) => "{dbm(level.dbm)}, then {db(first)} and {db(second)}"
     :together(level, signals) => "{signals.count} signals at {dbm(level.dbm)}"
+    :along(passage) => "Along from {dbm(passage.outside.dbm)}: {listed(passage.path)}"
+    :back(passage) => "Back from {dbm(passage.reading().dbm)}: {listed(passage.path)}"
+    :margin(passage, mark) =>
+      "Margin over {dbm(mark.dbm)}, reading {dbm(passage.reading().dbm)}: {listed(passage.path)}"
   }
 }
 
@@ -107,12 +145,27 @@ pub fn answer(question: Question) -> Text {
   }
 }
 
+pub fn pass_or_fail(margin: Int) -> Text {
+  if not passes(margin) { return "Fails by {-margin} dB" }
+  if margin == 0 { "Passes, right on the mark" } else { "Passes by {margin} dB" }
+}
+
 // A label for each landing of the question's walk.
 pub fn walk_labels(question: Question) -> List<Text> {
   match question {
     :two_stages(first, second) | :after_two_stages(_, first, second) => {
       (leading, following) = stage_names(first, second)
       ["Start", taken(leading, outcome(first)), taken(following, outcome(second))]
+    }
+    :along(passage) => {
+      parts = passage.path.parts
+      ["Outside"] + List.filled_by(parts.size, at => taken(part_name(parts, at), worked(parts[at])))
+    }
+    :back(passage) | :margin(passage, _) => {
+      parts = passage.path.parts
+      undone =
+        List.filled_by(parts.size, at => "Undo the {part_name(parts, at)}: {worked(parts[at])}")
+      ["At the meter"] + undone.reversed()
     }
     else => []
   }
@@ -122,4 +175,9 @@ fn taken(name: Str, what_it_does: Str) -> Text { "{capitalized(name)}: {what_it_
 
 fn outcome(stage: Stage) -> Text {
   if stage < 0 { "{-stage} dB lost" } else { "{stage} dB gained" }
+}
+
+fn worked(part: Part) -> Text {
+  :cable(cable) = part else return outcome(part.decibels())
+  "{cable.meters} × {in_tenths(cable.tenths)} = {outcome(part.decibels())}"
 }

@@ -1,4 +1,5 @@
-import ./examples { level }
+import ./examples { cable, level, through, van }
+import ./walks
 
 fn in_words(question: Question) -> List<Text> {
   [story(question, 0), ask(question), summary(question), answer(question)]
@@ -64,6 +65,35 @@ expect in_words(:together(level(-80), :two)) == [
   "2 signals at −80 dBm",
   "−77 dBm",
 ]
+
+const van_in_words = "antenna gains 4 dB, cable 12 m at 0.5 dB/m, splitter loses 3 dB"
+
+expect in_words(:along(through(van(), -80))) == [
+  "The level outside is −80 dBm.", "What does the meter read?",
+  "Along from −80 dBm: {van_in_words}", "−85 dBm",
+]
+
+expect in_words(:back(through(van(), -91))) == [
+  "The meter reads −96 dBm.", "What’s the level outside?",
+  "Back from −96 dBm: {van_in_words}", "−91 dBm",
+]
+
+expect in_words(:margin(through(van(), -91), level(-95))) == [
+  "The pass mark is −95 dBm outside. The meter reads −96 dBm.",
+  "What’s the margin, plus or minus?",
+  "Margin over −95 dBm, reading −96 dBm: {van_in_words}",
+  "+4 dB",
+]
+
+expect [4, 0, -3].map(margin => pass_or_fail(margin))
+  == ["Passes by 4 dB", "Passes, right on the mark", "Fails by 3 dB"]
+
+expect listed(Path { parts: [cable(1, 20), :device(:connector, -1), cable(20, 1)] })
+  == "first cable 1 m at 2 dB/m, connector loses 1 dB, second cable 20 m at 0.1 dB/m"
+
+test "every landing of a walk has a label" (question: Question) {
+  expect walk_labels(question).size == (walks.walk_through(question)?.landings.size else 0)
+}
 
 // The levels that a reader finds in a story, where "four signals, each at" gives four of them.
 fn levels_read_from(text: Str) -> List<Int> {
