@@ -50,7 +50,7 @@ view Roadside(card: Card, answered: Stop?) {
     <DetourNotice card={card} waiting={session.current.skills_to_come()}/>
     <Scene>
       prompt = wording.prompt(question, card.scene)
-      <Sign id="sign" story={prompt.story} headline={prompt.ask}/>
+      <Sign id="sign" story={prompt.story} headline={prompt.ask} path={question.passage()?.path}/>
       <Road
         from={question.start()}
         chain={answered?.right_hops() else @chain}

@@ -1,12 +1,15 @@
 // The sky, and the road sign that stands against it.
+import ../rules/paths { Path }
+import ./path_plan { PathPlan }
 
 pub view Scene(children: view()) {
   <div class="scene">children()</div>
 }
 
-pub view Sign(story: Str, headline: Str, ...div) {
+pub view Sign(story: Str, headline: Str, path: Path? = none, ...div) {
   <div class="sign" ...>
     <p class="story"><Figures text={story}/></p>
+    if path is some(drawn) { <PathPlan path={drawn}/> }
     <h2>{headline}</h2>
   </div>
 }

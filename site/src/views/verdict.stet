@@ -19,7 +19,12 @@ pub view Verdict(stop: Stop, next_label: Str, on.next) {
             <Icon name={icons.signpost}/>"Here’s the way"
           }
         </h3>
-        <p class="answer">"It’s " <b>{wording.answer(stop.card.question)}</b> "."</p>
+        <p class="answer">
+          "It’s " <b>{wording.answer(stop.card.question)}</b> "."
+          if stop.card.question is :margin(_, _) {
+            " {wording.pass_or_fail(stop.card.question.change())}."
+          }
+        </p>
         if stop.slip() is some(slip) and stop.attempt is some(attempt) {
           <p class="advice">
             "You gave {advice.quote(attempt)}. {advice.explain(slip, stop.card.question)}"

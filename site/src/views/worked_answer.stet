@@ -1,5 +1,5 @@
 // A question's whole working: part by part if it has parts, and then in hops.
-import ../rules/notation { as_sum, db, dbm }
+import ../rules/notation { as_sum, db, dbm, number }
 import ../rules/questions { Question }
 import ../rules/walks { walk_through }
 import ../rules/wording
@@ -22,6 +22,12 @@ pub view WorkedAnswer(question: Question) {
           }
         </ol>
         <p class="total">"{as_sum(walk.moves)} = " <b>{db(walk.moves.sum())}</b> "."</p>
+        if question is :margin(passage, mark) {
+          <p class="total">
+            "Outside minus the mark is {number(passage.outside.dbm)} − ({number(mark.dbm)}) = "
+            <b>{db(question.change())}</b> "."
+          </p>
+        }
       </div>
     }
     <Working from={question.start()} change={question.change()}/>
