@@ -32,7 +32,14 @@ pub fn answer_from_the_sign(tab: BrowserTab) {
   story = tab.texts(css(".story"))[0].replace("−", "-").replace(",", "").replace(". ", " ")
   (levels, change) = figures_in(story.trim_suffix(".").words().list())
   ask = tab.texts(css(".sign h2"))[0]
-  if ask.contains("times") {
+  parts = tab.texts(css(".part b"))
+  path_gain = parts.sum(part => decibels_in(part.words().list()))
+  if ask.contains("margin") {
+    enter(tab, "{(change - path_gain).to_fixed(2)} dB")
+  } else if not parts.is_empty() {
+    toward = if ask.contains("outside") { -path_gain } else { path_gain }
+    enter(tab, "{(levels[0] + toward).to_fixed(2)} dBm")
+  } else if ask.contains("times") {
     toward = if ask.contains("weaker") { -change } else { change }
     enter(tab, 10.0.pow(toward / 10.0).to_fixed(2))
   } else if ask.contains("change") {
@@ -80,6 +87,17 @@ fn figures_in(words: [Str]) -> (List<F64>, F64) {
 
   if levels.size == 2 { change = levels[1] - levels[0] }
   (levels, change)
+}
+
+// What a part on the sign does to the signal.
+fn decibels_in(words: [Str]) -> F64 {
+  numbers = words.filter_map(word => word.to_float())
+  match words {
+    ["gains", _, "dB"] => numbers[0]
+    ["loses", _, "dB"] => -numbers[0]
+    [_, "m", "at", _, "dB/m"] => -numbers[0] * numbers[1]
+    else => panic("not a part")
+  }
 }
 
 table spelled(word: Str) -> F64? {

@@ -122,7 +122,7 @@ test "a chosen skill is practiced three times, and its bars outlast a reload" {
   tab.reload()
   expect tab.count(css(".notice")) == 0
   expect tab.is_visible("Practice Signals together, 3 of 5 bars")
-  expect tab.count(css(".lit")) == 3 and tab.texts(css(".percent")) == ["7%"]
+  expect tab.count(css(".lit")) == 3 and tab.texts(css(".percent")) == ["5%"]
 }
 
 test "an answer that's copied from the hops doesn't earn a fourth bar" {

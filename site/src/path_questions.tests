@@ -1,9 +1,14 @@
 // Page tests of the questions about a signal path.
-import test_tabs { BrowserTab, css }
-import ./driving { enter, hop, open_question, verdict }
+import test_tabs { BrowserTab, css, open_tab }
+import ./driving {
+  answer_from_the_sign, drive_rightly, enter, hop, open_drive, open_question, pick, verdict,
+}
+import ./rules/coverage { Coverage }
+import ./rules/drive { Card, Drive }
 import ./rules/examples { level, through, van }
 import ./rules/levels { Dbm }
 import ./rules/questions { Question }
+import ./rules/skills { Skill }
 
 with test_tabs
 
@@ -77,4 +82,46 @@ test "a level that's under the mark fails" {
   enter(tab, "−3 dB")
   expect verdict(tab) == ["Right"]
   expect tab.texts(css(".answer")) == ["It’s −3 dB. Fails by 3 dB."]
+}
+
+test "a path skill's questions grow once it has two bars" {
+  tab = open_tab("/")
+  pick(tab, each(Skill.along_path, Skill.working_back, Skill.pass_or_fail))
+  for fewest in [2, 2, 4] {
+    expect fewest <= tab.count(css(".part")) <= fewest + 1
+    drive_rightly(tab, 1)
+  }
+}
+
+// The page saved this when it had eight skills, each with five bars.
+const eight_skills_drive: Str = embed "eight_skills_drive.json"
+
+test "a save with eight full skills opens at 72%, and the main road goes on to paths" {
+  tab = open_tab("/")
+  tab.store(:local, "drive", eight_skills_drive)
+  tab.reload()
+  for skill in Skill.all {
+    expect tab.is_visible("Practice {skill.title}, {if Int(skill) < 8 { 5 } else { 0 }} of 5 bars")
+  }
+
+  expect tab.texts(css(".position, .score, .percent")) == ["Stop 3 of 12", "2 right", "72%"]
+  var paths_dealt = 0
+  for _ in 0..6 {
+    drive_rightly(tab, 1)
+    expect tab.count(css(".notice")) == 0
+    paths_dealt += tab.count(css(".path-plan"))
+  }
+
+  expect paths_dealt >= 3
+}
+
+test "with three bars in Working back, a right answer after a hop leaves three" {
+  (uses_hops, bars) = each((true, 3), (false, 4))
+  var earned = Coverage {}
+  earned.earned[:working_back] = 3
+  card = Card { question: back(), skill: :working_back }
+  tab = open_drive(Drive { phase: :asking(card), coverage: earned })
+  if uses_hops { hop(tab, ["+3"]) }
+  answer_from_the_sign(tab)
+  expect verdict(tab) == ["Right"] and tab.is_visible("Practice Working back, {bars} of 5 bars")
 }

@@ -43,6 +43,7 @@ test "the crib sheet gives the hops and the power for each change" {
   tab = open_tab("/")
   tab.click("Crib sheet")
   rows = tab.texts(css("tbody td")).chunks(4).map(cells => cells.join(" | "))
+  expect tab.texts(css(".rule h3"))[8..] == ["Along the path", "Working back", "Pass or fail"]
   expect rows.size == 14
   expect rows[0] == "+1 dB | 10 − 3 − 3 − 3 | ×1.25 | 1.259"
   expect rows[4] == "+5 dB | −10 + 3 + 3 + 3 + 3 + 3 | ×3.2 | 3.162"
@@ -117,7 +118,7 @@ test "on a phone, the question is in sight with every other skill waiting" {
   expect is_in_sight(tab, css(".story, .sign h2"), height)
   tab.reload()
   expect is_in_sight(tab, css(".story, .sign h2"), height)
-  expect tab.texts(css(".waiting"))[0].split(';').list().size == 7
+  expect tab.texts(css(".waiting"))[0].split(';').list().size == 10
   expect not tab.overflows_horizontally(css("html"))
 
   // The first hop saves the drive, which mustn't scroll its key away.

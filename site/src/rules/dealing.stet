@@ -1,5 +1,6 @@
 // Makes up a question that practices a given skill.
 import random { Rng }
+import ./dealing_paths { deal_margin, deal_passage }
 import ./levels { Level }
 import ./questions { Question, Signals, Stage }
 import ./ratios { Fraction }
@@ -30,6 +31,12 @@ pub fn deal(edit rng: Rng, skill: Skill, is_hard: Bool) -> Question {
       ]
     }
     :powers => [:together(from, if is_hard { one_of(edit rng, Signals.all) } else { :two })]
+    :along_path => [:along(deal_passage(edit rng, is_hard))]
+    :working_back => [:back(deal_passage(edit rng, is_hard))]
+    :pass_or_fail => {
+      passage = deal_passage(edit rng, is_hard)
+      [deal_margin(edit rng, passage, is_hard)]
+    }
   }
 
   if skill == :signs and is_hard { choices.push(:two_stages(gain, loss)) }
@@ -81,6 +88,6 @@ table sizes(skill: Skill, is_hard: Bool) -> List<Stage> {
   _             | true  => [6, 7, 9, 13, 16, 20]
 }
 
-fn one_of<T: Copy>(edit rng: Rng, choices: [T]) -> T {
+pub fn one_of<T: Copy>(edit rng: Rng, choices: [T]) -> T {
   rng.choice(choices) else panic("there's nothing to choose from")
 }

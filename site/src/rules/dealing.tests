@@ -41,6 +41,33 @@ test "practice on powers always asks for the total of several signals" {
   expect many(:powers).all(question => question.levels().size >= 2 and question.unit() == :dbm)
 }
 
+test "each path skill asks its own kind of question, and margins both pass and fail" {
+  expect many(:along_path).all(question => question is :along(_))
+  expect many(:working_back).all(question => question is :back(_))
+  dealt = many(:pass_or_fail)
+  expect dealt.all(question => question is :margin(_, _))
+  expect dealt.any(question => question.change() < 0)
+    and dealt.any(question => question.change() > 0)
+}
+
+test "a path has two or three parts, or four or five when it's hard, and they never cancel" {
+  var sizes_dealt = [Set<Int>(), Set<Int>()]
+  for count, question in many(each(Skill.along_path, Skill.working_back, Skill.pass_or_fail)) {
+    parts = question.passage()?.path.parts else panic("there's no path")
+    _ = sizes_dealt[count % 2].add(parts.size)
+    decibels = parts.map(part => Int(part.decibels()))
+    expect decibels.sum() != 0 and question.change() != 0
+
+    // Nor would multiplying them pass for adding.
+    var product = 1
+    for one in decibels { product *= one }
+
+    expect product.abs() != decibels.sum().abs()
+  }
+
+  expect sizes_dealt == [Set.of([4, 5]), Set.of([2, 3])]
+}
+
 // What a driver types if he hasn't got the idea yet.
 fn answer_without(idea: Skill, question: Question) -> Text {
   (change, right, unit) = (question.change(), question.answer_in_decibels(), question.unit())

@@ -10,6 +10,9 @@ pub table Skill | title: Str {
   adding        | "Add, don’t multiply"
   hopping_back  | "Hopping back"
   powers        | "Signals together"
+  along_path    | "Along the path"
+  working_back  | "Working back"
+  pass_or_fail  | "Pass or fail"
 }
 
 pub table rule_of(skill: Skill) -> Str {
@@ -21,6 +24,9 @@ pub table rule_of(skill: Skill) -> Str {
   :adding       => "When the power is multiplied, decibels are added. Half the power of −80 dBm is −83 dBm."
   :hopping_back => "Go too far with a ten, and come back by threes. 7 dB is 10 − 3, which is ×10 ÷2, or ×5."
   :powers       => "Powers add, but levels don’t. Two equal signals are double the power, so 3 dB above one."
+  :along_path   => "Count every part: add each gain, and take away each loss. A cable loses its length times its loss per meter."
+  :working_back => "Start at the meter, and undo each part: put back what was lost, and take off what was gained."
+  :pass_or_fail => "Work back to the level outside, and take away the mark. That’s the margin, and zero or more passes."
 }
 
 // The kind of hop that a change calls for.

@@ -7,7 +7,9 @@ pub view PathPlan(path: Path) {
     <span class="terminus">"Outside"</span>
     <ol aria-label="The path, from outside to the meter">
       for at, part in path.parts key at {
-        <li class="part"><span>{capitalized(part_name(path.parts, at))}</span>" "<b>{rating(part)}</b></li>
+        <li class="part">
+          <span>{capitalized(part_name(path.parts, at))}</span>" "<b>{rating(part)}</b>
+        </li>
       }
     </ol>
     <span class="terminus">"Meter"</span>
