@@ -125,3 +125,63 @@ test "with three bars in Working back, a right answer after a hop leaves three" 
   answer_from_the_sign(tab)
   expect verdict(tab) == ["Right"] and tab.is_visible("Practice Working back, {bars} of 5 bars")
 }
+
+// Each case has an answer, its verdict, some of the advice, and the detour that's offered.
+fn expect_verdict(question: Question, case: (Text, Text, Text, Text)) {
+  (answer, finding, advice, detour) = case
+  tab = open_question(question)
+  enter(tab, answer)
+  expect verdict(tab) == [finding] and tab.has_text(css(".advice"), advice)
+  tab.click("Take a detour: {detour}")
+  expect tab.texts(css(".notice b")) == ["Detour: {detour}."]
+}
+
+test "slips along a path are named, with the part that they were made on" {
+  cases: List<(Text, Text, Text, Text)> = [
+    ("−75 dBm", "Sign error: the wrong way", "gets weaker", "Up or down"),
+    (
+      "−93 dBm",
+      "Sign error: one step reversed",
+      "The antenna went the wrong way. It gains 4 dB, so it counts as +4 dB.",
+      "Up or down",
+    ),
+    ("−79 dBm", "Sign error: one step reversed", "The splitter went", "Up or down"),
+    ("−80 dBm", "Ignored the path", "lies between them", "Along the path"),
+    ("−82 dBm", "Left out a part", "leaves out the splitter, which loses 3 dB", "Along the path"),
+    ("−79.5 dBm", "Forgot the cable’s length", "12 × 0.5 = 6 dB", "Along the path"),
+    ("−152 dBm", "Multiplied decibels", "add up to −5 dB", "Add, don’t multiply"),
+    ("−85 dB", "A ratio in place of a level", "where it ends up", "Level or ratio"),
+  ]
+  expect_verdict(along(), cases[each(0..cases.size)])
+}
+
+test "hops that leave out a part name it too" {
+  tab = open_question(along())
+  answer_by_hops(tab, ["+10", "−3", "−3", "−3", "−3"])
+  expect verdict(tab) == ["Left out a part"] and tab.has_text(css(".advice"), "the splitter")
+}
+
+test "slips in working back are named" {
+  cases: List<(Text, Text, Text, Text)> = [
+    ("−101 dBm", "Sign error: didn’t undo the path", "put back each loss", "Working back"),
+    ("−96 dBm", "Ignored the path", "lies between them", "Working back"),
+    (
+      "−83 dBm",
+      "Sign error: one step reversed",
+      "The antenna went the wrong way. It gains 4 dB, so undoing it is −4 dB.",
+      "Up or down",
+    ),
+  ]
+  expect_verdict(back(), cases[each(0..cases.size)])
+}
+
+test "slips in a margin are named" {
+  cases: List<(Text, Text, Text, Text)> = [
+    ("−4 dB", "Sign error: the wrong way", "from −95 dBm to −91 dBm", "Up or down"),
+    ("−6 dB", "Sign error: didn’t undo the path", "put back each loss", "Working back"),
+    ("−1 dB", "Ignored the path", "lies between them", "Pass or fail"),
+    ("−191 dB", "Added levels together", "outside minus the mark", "Level or ratio"),
+    ("−186 dB", "Added levels together", "outside minus the mark", "Level or ratio"),
+  ]
+  expect_verdict(margin(), cases[each(0..cases.size)])
+}

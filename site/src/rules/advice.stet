@@ -1,11 +1,14 @@
 // Explains a slip with the numbers of the question that it was made on.
 import ./hops { total }
-import ./notation { db, dbm, direction, factor, meaning, product_of, sum_of }
+import ./notation { db, dbm, direction, factor, in_tenths, meaning, product_of, sum_of }
 import ./questions { Attempt, Question }
 import ./ratios { taught_ratio }
 import ./slips { Slip }
+import ./wording { effect, part_name }
 
-pub fn explain(slip: Slip, question: Question) -> Text {
+// `at_fault` is the place of the part that the slip was made on, if it was made on one.
+pub fn explain(slip: Slip, question: Question, at_fault: Size? = none) -> Text {
+  if explain_on_a_path(slip, question, at_fault) is some(words) { return words }
   change = question.change()
   worked = question.worked_hops()
   match slip {
@@ -17,6 +20,9 @@ pub fn explain(slip: Slip, question: Question) -> Text {
     :dropped_minus =>
       "A received signal is far below 1 milliwatt, which is 0 dBm, so its level keeps its minus."
     :part_reversed => "One step went the wrong way. A gain is plus and a loss is minus, and here they come to {db(change)}."
+    :not_undone => "The reading has already been through the path. To get outside, undo it: put back each loss, and take off each gain."
+    :ignored_path => "The level outside isn’t the reading, since the path lies between them."
+    :left_out_part | :forgot_length => panic("that slip is always made on a part of a path")
     :negative_ratio => "A minus belongs to decibels. Power never goes below nothing, so a number of times is always positive."
     :multiplied_level => "It’s the power that gets {meaning(change)}, and not the number on the meter. That just moves by {db(change)}."
     :multiplied_decibels =>
@@ -34,6 +40,32 @@ pub fn explain(slip: Slip, question: Question) -> Text {
     :miscounted_threes => "That has too many threes, or too few. It takes {sum_of(worked)} dB."
     :astray =>
       "That doesn’t match any of the usual slips. Follow the hops, and see where you turned off."
+  }
+}
+
+// Returns none where the usual words suit a path too.
+fn explain_on_a_path(slip: Slip, question: Question, at_fault: Size?) -> Text? {
+  passage = try question.passage()
+  if at_fault is some(at) {
+    (part, name) = (passage.path.parts[at], part_name(passage.path.parts, at))
+    does = effect(part.decibels())
+    return match (slip, part) {
+      (:forgot_length, :cable(cable)) => "That counts one meter of the {name}. All {cable.meters} m lose {cable.meters} × {in_tenths(cable.tenths)} = {-part.decibels()} dB."
+      (:left_out_part, _) => "That leaves out the {name}, which {does}."
+      _ if question is :along(_) =>
+        "The {name} went the wrong way. It {does}, so it counts as {db(part.decibels())}."
+      else => "The {name} went the wrong way. It {does}, so undoing it is {db(-part.decibels())}."
+    }
+  }
+
+  match (slip, question) {
+    (:wrong_way | :added_levels, :margin(_, mark)) => "The margin is the level outside minus the mark. That’s the distance from {dbm(mark.dbm)} to {dbm(passage.outside.dbm)}, which is {db(question.change())}."
+    (:part_reversed, _) =>
+      "One hop went the wrong way. It takes {sum_of(question.worked_hops())} dB."
+    (:multiplied_decibels, _) =>
+      "Ratios multiply, but their decibels add. These parts add up to {db(passage.path.change())}."
+    (:ratio_for_level, :back(_)) => "A ratio only says how far the signal moved. This asks how strong it was outside, which is a level, in dBm."
+    else => none
   }
 }
 

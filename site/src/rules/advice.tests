@@ -1,4 +1,5 @@
 import ./examples { level, said }
+import ./slips
 
 expect quote(said("-1200.50 dBm")) == "−1,200.5 dBm"
 expect quote(said("1/40x")) == "0.025 times"
@@ -12,3 +13,11 @@ expect explain(:wrong_way, :to_decibels(7)).contains("stronger, so the change is
 
 expect explain(:added_levels, :together(level(-80), :four))
   .ends_with("four times the power of one, which is just +6 dB.")
+
+test "any slip can be explained" (question: Question, error: i8) {
+  for tenths in 0..10 {
+    attempt = said("{question.answer_in_decibels() + error}.{tenths} {question.unit().symbol}")
+    slip = slips.slip_in(question, attempt) else continue
+    expect explain(slip, question, at_fault: slips.part_at_fault(question, attempt)).ends_with(".")
+  }
+}

@@ -91,6 +91,14 @@ test "a driver who hasn't got an idea is sent back to it by every question that 
   }
 }
 
+test "a driver who doesn't undo a path is sent to Working back by every question that needs it" {
+  for question in Set.of(many(each(Skill.working_back, Skill.pass_or_fail))) {
+    gain = question.passage()?.path.change() else panic("there's no path")
+    answer = said("{question.answer_in_decibels() + 2 * gain} {question.unit().symbol}")
+    expect slip_in(question, answer)?.remedy(question) == :working_back
+  }
+}
+
 test "every question has something to work out" (seed: u32, skill: Skill, is_hard: Bool) {
   var rng = random.new(seed)
   expect deal(edit rng, skill, is_hard).change() != 0

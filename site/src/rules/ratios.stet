@@ -21,6 +21,10 @@ pub fn Fraction.is_within_a_tenth_of(self, whole: Int) -> Bool {
   10 * (i128(@top) - i128(whole) * @bottom).abs() <= @bottom
 }
 
+pub fn Fraction.rounds_to_tenths(self, tenths: Int) -> Bool {
+  2 * (10 * i128(@top) - i128(tenths) * @bottom).abs() < @bottom
+}
+
 pub fn Fraction.inverted(self) -> Fraction {
   require @top >= 1
 

@@ -2,11 +2,13 @@
 // is tried first.
 import ./hops { Chain, Hop, total }
 import ./levels { Level }
+import ./paths { Path }
 import ./questions { Attempt, Question, Stage, is_ratio_for, is_within_a_tenth }
 import ./ratios { Fraction, taught_ratio }
 import ./skills { Skill, skill_for }
 import ./typed { Unit }
 
+part path_slips
 part spotting
 
 pub table Slip        | title: Str {
@@ -14,6 +16,10 @@ pub table Slip        | title: Str {
   dropped_minus       | "Sign error: a lost minus"
   part_reversed       | "Sign error: one step reversed"
   negative_ratio      | "Sign error: a negative ratio"
+  not_undone          | "Sign error: didn’t undo the path"
+  ignored_path        | "Ignored the path"
+  left_out_part       | "Left out a part"
+  forgot_length       | "Forgot the cable’s length"
   multiplied_level    | "Multiplied a level"
   multiplied_decibels | "Multiplied decibels"
   added_factors       | "Added the factors"
@@ -32,6 +38,10 @@ pub table Slip        | title: Str {
 pub fn Slip.remedy(self, question: Question) -> Skill? {
   match self {
     :wrong_way | :dropped_minus | :part_reversed | :negative_ratio => :signs
+    :not_undone => :working_back
+    :ignored_path if question is :back(_) => :working_back
+    :ignored_path if question is :margin(_, _) => :pass_or_fail
+    :ignored_path | :left_out_part | :forgot_length => :along_path
     :multiplied_level | :multiplied_decibels | :added_factors => :adding
     :level_for_ratio | :ratio_for_level | :divided_levels => :levels
     :added_levels => if question is :together(_, _) { :powers } else { :levels }
@@ -48,6 +58,7 @@ pub fn slip_in(question: Question, attempt: Attempt) -> Slip? {
 
   if question.accepts(attempt) { return none }
   known = sign_error_in(question, attempt)
+    else path_slip_in(question, attempt)
     else mix_up_in(question, attempt)
     else product_in(question, attempt)
     else unsigned_sign_error_in(question, attempt)
@@ -98,7 +109,14 @@ fn sign_error_in(question: Question, attempt: Attempt) -> Slip? {
   }
 
   if attempt is :said(value, :times) { return sign_error_in_ratio(question, value) }
-  if comes_to(question, attempt, -question.change()) { return :wrong_way }
+
+  // On the way back along a path, the wrong way is forward, which has its own name.
+  if question is not :back(_) and comes_to(question, attempt, -question.change()) {
+    return :wrong_way
+  }
+
+  if is_not_undone(question, attempt) { return :not_undone }
+  if reversed_part(question, attempt) is not none { return :part_reversed }
   if attempt is :hopped(chain) and has_a_hop_reversed(question, chain) { return :part_reversed }
   if question is :two_stages(first, second) | :after_two_stages(_, first, second)
       and comes_to_either_way(question, attempt, first - second) {
@@ -110,8 +128,12 @@ fn sign_error_in(question: Question, attempt: Attempt) -> Slip? {
 
 // A driver who thinks of -80 dBm as 80 can make a sign error and lose the minus too.
 fn unsigned_sign_error_in(question: Question, attempt: Attempt) -> Slip? {
+  sign_error_in(question, try with_minus_restored(attempt))
+}
+
+fn with_minus_restored(attempt: Attempt) -> Attempt? {
   :said(value, :dbm) = attempt else return none
-  if value.top > 0 { sign_error_in(question, :said(value.negated(), :dbm)) } else { none }
+  if value.top > 0 { :said(value.negated(), :dbm) } else { none }
 }
 
 fn sign_error_in_ratio(question: Question, ratio: Fraction) -> Slip? {
@@ -155,6 +177,7 @@ fn product_in(question: Question, attempt: Attempt) -> Slip? {
       product_of_hops(question.worked_hops())
     }
     :to_ratio(_) | :gap(_, _) | :gap_as_ratio(_, _) | :after_stage(_, _) => return none
+    // `path_slip_in` has already tried these.
     :along(_) | :back(_) | :margin(_, _) => return none
   }
 

@@ -1,4 +1,4 @@
-import ./examples { level, said }
+import ./examples { cable, level, said, through, van }
 
 fn spotted(question: Question, answer: Str) -> Slip? { slip_in(question, said(answer)) }
 
@@ -185,10 +185,38 @@ test "a reversed stage that happens to halve the level is still a sign error" {
   expect spotted(:after_two_stages(level(-56), 15, -13), "-28 dBm") == :part_reversed
 }
 
-test "the slips that lead to practice on signs are the ones titled as sign errors" {
-  for slip in Slip.all {
+test "the slips that lead to practice on signs are the sign errors, but for a path not undone" {
+  expect Slip.not_undone.remedy(:to_ratio(3)) == :working_back
+  for slip in Slip.all.filter(other => other != :not_undone) {
     expect slip.title.starts_with("Sign error") == (slip.remedy(:to_ratio(3)) == :signs)
   }
+}
+
+test "a meter of cable that loses a tenth isn't taken for no cable" {
+  question = Question.along(through(Path { parts: [:device(:antenna, 5), cable(30, 1)] }, -80))
+  expect spotted(question, "-75 dBm") == :left_out_part
+  expect spotted(question, "-75.1 dBm") == :forgot_length
+}
+
+test "on a path, a lost minus hides neither a sign error nor its part" {
+  (along, back) = (Question.along(through(van(), -80)), Question.back(through(van(), -91)))
+  expect spotted(along, "85 dBm") == :dropped_minus and spotted(along, "75 dBm") == :wrong_way
+  expect spotted(along, "79 dBm") == :part_reversed and part_at_fault(along, said("79 dBm")) == 2
+  expect spotted(back, "101 dBm") == :not_undone
+}
+
+test "the first part on the sign is blamed, even on the way back" {
+  path = Path { parts: [:device(:antenna, 9), :device(:filter, -2), :device(:connector, -2)] }
+  expect part_at_fault(:back(through(path, -80)), said(each("-82 dBm", "-84 dBm"))) == 1
+}
+
+test "a reversed hop on a path blames no part, unless one fits" {
+  question = Question.along(through(Path { parts: [:device(:antenna, 5), cable(30, 4)] }, -80))
+  attempt = Attempt.hopped([:down_ten, :down_three])
+  expect slip_in(question, attempt) == :part_reversed and part_at_fault(question, attempt) is none
+  one_short =
+    Attempt.hopped([:up_ten, :up_three, :down_three, :down_three, :down_three, :down_three])
+  expect part_at_fault(:along(through(van(), -80)), one_short) == 2
 }
 
 test "any answer to any question can be judged" (question: Question, attempt: Attempt) {

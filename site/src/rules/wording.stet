@@ -68,7 +68,7 @@ fn stage_names(first: Stage, second: Stage) -> (Str, Str) {
 
 pub fn capitalized(words: Str) -> Text { words[..1].upper_ascii() + words[1..] }
 
-fn effect(stage: Stage) -> Text {
+pub fn effect(stage: Stage) -> Text {
   if stage < 0 { "loses {-stage} dB" } else { "gains {stage} dB" }
 }
 

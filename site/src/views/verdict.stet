@@ -26,8 +26,9 @@ pub view Verdict(stop: Stop, next_label: Str, on.next) {
           }
         </p>
         if stop.slip() is some(slip) and stop.attempt is some(attempt) {
+          explanation = advice.explain(slip, stop.card.question, at_fault: stop.part_at_fault())
           <p class="advice">
-            "You gave {advice.quote(attempt)}. {advice.explain(slip, stop.card.question)}"
+            "You gave {advice.quote(attempt)}. {explanation}"
             if stop.wrong_landing() is not none { " The cone marks where you landed." }
           </p>
         }
