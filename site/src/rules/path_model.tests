@@ -1,0 +1,155 @@
+// A slow, plain model of the lines that judge an answer on a path. It makes each slip as a driver
+// would, and shares no arithmetic with the code. All its numbers are in tenths of a decibel.
+import ./examples { cable, level, through }
+import ./hops { Change, hops_for }
+import ./levels { Level }
+import ./paths { Part, Passage, Path }
+import ./questions { Attempt, Question }
+import ./ratios { Fraction }
+import ./skills { Skill }
+import ./slips { Slip, part_at_fault, slip_in }
+
+type Ask = along | back | margin
+data Case { ask: Ask, passage: Passage, mark: Level }
+
+// An answer, and what's said of it. The right answer has no slip.
+data Line { answer: Int, slip: Slip?, remedy: Skill?, part: Int? = none }
+
+fn tenths_of(part: Part) -> Int {
+  match part {
+    :device(_, gain) => 10 * gain
+    :cable(one) => -one.meters * one.tenths
+  }
+}
+
+fn Case.gain(self) -> Int { @passage.path.parts.sum(part => tenths_of(part)) }
+fn Case.outside(self) -> Int { 10 * @passage.outside.dbm }
+fn Case.reading(self) -> Int { @outside() + @gain() }
+
+// What a driver answers if he takes the path to gain this much.
+fn Case.answer_for(self, gain: Int) -> Int {
+  match @ask {
+    :along => @outside() + gain
+    :back => @reading() - gain
+    :margin => @reading() - gain - 10 * @mark.dbm
+  }
+}
+
+// Every answer that has a line, in the order that they win.
+fn Case.lines(self) -> List<Line> {
+  (parts, gain, right) = (@passage.path.parts, @gain(), @answer_for(@gain()))
+  var lines: List<Line> = [Line { answer: right, slip: none, remedy: none }]
+  sign_error: Slip = if @ask == :margin { :wrong_way } else { :dropped_minus }
+  lines.push(Line { answer: -right, slip: sign_error, remedy: :signs })
+  lines.push(
+    if @ask == :along {
+      Line { answer: @answer_for(-gain), slip: :wrong_way, remedy: :signs }
+    } else {
+      Line { answer: @answer_for(-gain), slip: :not_undone, remedy: :working_back }
+    }
+  )
+
+  for at, part in parts {
+    answer = @answer_for(gain - 2 * tenths_of(part))
+    lines.push(Line { answer, slip: :part_reversed, remedy: :signs, part: at })
+  }
+
+  own_skill = [Skill.along_path, :working_back, :pass_or_fail][Int(@ask)]
+  lines.push(Line { answer: @answer_for(0), slip: :ignored_path, remedy: own_skill })
+  for at, part in parts {
+    answer = @answer_for(gain - tenths_of(part))
+    lines.push(Line { answer, slip: :left_out_part, remedy: :along_path, part: at })
+  }
+
+  for at, part in parts {
+    :cable(one) = part else continue
+    answer = @answer_for(gain - tenths_of(part) - one.tenths)
+    lines.push(Line { answer, slip: :forgot_length, remedy: :along_path, part: at })
+  }
+
+  var product = 10
+  for part in parts { product *= tenths_of(part) / 10 }
+
+  for signed in [product, -product] {
+    lines.push(Line { answer: @answer_for(signed), slip: :multiplied_decibels, remedy: :adding })
+  }
+
+  if @ask != :margin { return lines }
+  for sum in [10 * @mark.dbm + @reading(), 10 * @mark.dbm + @outside()] {
+    for answer in [sum, -sum] {
+      lines.push(Line { answer, slip: :added_levels, remedy: :levels })
+    }
+  }
+
+  lines
+}
+
+fn Line.fits(self, answer: Int) -> Bool {
+  leeway = if @slip is some(:ignored_path | :left_out_part | :forgot_length) { 0 } else { 1 }
+  (@answer - answer).abs() <= leeway
+}
+
+fn Case.question(self) -> Question {
+  match @ask {
+    :along => :along(@passage)
+    :back => :back(@passage)
+    :margin => :margin(@passage, @mark)
+  }
+}
+
+fn expect_judged(question: Question, attempt: Attempt, line: Line?) {
+  slip = slip_in(question, attempt)
+  if line is some(fitting) {
+    expect (slip, slip?.remedy(question)) == (fitting.slip, fitting.remedy)
+    expect part_at_fault(question, attempt) == fitting.part
+  } else {
+    expect slip is not none
+    expect slip is not some(:ignored_path | :left_out_part | :forgot_length | :multiplied_decibels)
+  }
+}
+
+fn expect_the_lines_are_kept(case: Case) {
+  (question, lines) = (case.question(), case.lines())
+  start = case.answer_for(case.gain()) - 10 * question.change()
+  for line in lines {
+    for answer in line.answer - 2..=line.answer + 2 {
+      fitting = lines.first_where(other => other.fits(answer))
+      expect_judged(question, :said(Fraction { top: answer, bottom: 10 }, question.unit()), fitting)
+      if answer % 10 != 0 { continue }
+
+      // A shortest chain with one hop reversed comes in after the lines on signs.
+      chain = hops_for(Change.of((answer - start) / 10) else continue)
+      is_reversed = chain.size == question.worked_hops().size
+        and chain.any(hop => (answer - start) / 10 - 2 * hop.decibels == question.change())
+      is_early = fitting is some(early) and early.remedy is none | some(:signs)
+        or fitting?.slip == :not_undone
+      reversed = Line { answer, slip: :part_reversed, remedy: :signs }
+      if fitting?.slip == :dropped_minus { continue }  // Only a typed level has a minus to lose.
+      expect_judged(
+        question,
+        :hopped(chain),
+        if is_reversed and not is_early { reversed } else { fitting },
+      )
+    }
+  }
+}
+
+test "on any path, the first line that fits wins, and so does the first part" (case: Case) {
+  expect_the_lines_are_kept(case)
+}
+
+// Small parts make the lines tie with each other.
+test "the same goes for every path of a few small parts" {
+  ask = each(Ask.all)
+  small: List<Part> = [
+    :device(:antenna, 1), :device(:antenna, 3), :device(:filter, -2), cable(10, 1), cable(2, 15),
+  ]
+  for first in small {
+    for second in small {
+      for third in small {
+        passage = through(Path { parts: [first, second, third] }, -80)
+        expect_the_lines_are_kept(Case { ask, passage, mark: level(-83) })
+      }
+    }
+  }
+}
