@@ -1,0 +1,129 @@
+// The driver's own path, and how it's read from what he types.
+import json { Json }
+import ./levels { Dbm, Level, strongest, weakest }
+import ./notation { db, dbm, in_tenths, number }
+import ./paths {
+  Cable, Device, Part, Passage, Path, max_part_size, max_parts, max_path_size, min_parts,
+  sum_of_parts,
+}
+import ./typed { Unit }
+import ./wording { part_name }
+
+// A first visit starts with this, so that there's something to change.
+const first_path = Path { parts: [:device(:antenna, 3), :cable(Cable { meters: 10, tenths: 5 })] }
+
+pub data Rig is Json { path: Path = first_path, mark: Level = Level { dbm: -100 } }
+
+// Why an entry breaks the limits, in a sentence.
+pub data Refusal { why: Text }
+
+pub type Way = gains | loses
+
+// A part as it's typed. It's a cable if it has no device, and then only its last two fields count.
+pub data Row {
+  device: Device? = some(:connector),
+  way: Way = :loses,
+  decibels: Text = "",
+  meters: Text = "",
+  per_meter: Text = "",
+}
+
+pub fn Row.of(part: Part) -> Row {
+  match part {
+    :device(device, gain) => Row {
+      device,
+      way: if gain < 0 { :loses } else { :gains },
+      decibels: "{gain.abs()}",
+    }
+    :cable(cable) => Row {
+      device: none,
+      meters: "{cable.meters}",
+      per_meter: in_tenths(cable.tenths),
+    }
+  }
+}
+
+pub fn read_path(rows: [Row]) -> Path {
+  if not (min_parts <= rows.size <= max_parts) {
+    fail Refusal { why: "A rig has {min_parts} to {max_parts} parts." }
+  }
+
+  var parts = List<Part>()
+  for at, row in rows { parts.push(read_part(row, "Part {at + 1}")) }
+
+  sum = sum_of_parts(parts)
+  if sum.abs() > max_path_size {
+    fail Refusal {
+      why: "The parts come to {db(sum)}, and {max_path_size} dB is the most, either way.",
+    }
+  }
+
+  Path { parts }
+}
+
+fn read_part(row: Row, name: Str) -> Part {
+  device = row.device else return :cable(read_cable(row, name))
+  size = counted(row.decibels, per_unit: 1, unit: :db) else 0
+  if not (1 <= size <= max_part_size) {
+    fail Refusal {
+      why: "{name} has to gain or lose a whole number of decibels, from 1 to {max_part_size}.",
+    }
+  }
+
+  :device(device, if row.way == :gains { size } else { -size })
+}
+
+fn read_cable(row: Row, name: Str) -> Cable {
+  meters = counted(row.meters, per_unit: 1, unit: none) else 0
+  if meters < 1 {
+    fail Refusal { why: "{name} needs its length in whole meters, such as 12." }
+  }
+
+  tenths = counted(row.per_meter, per_unit: 10, unit: :db) else 0
+  if tenths < 1 {
+    fail Refusal { why: "{name} needs its loss per meter in tenths of a decibel, such as 0.5." }
+  }
+
+  loss = meters * tenths
+  loses = "{name} loses {meters.with_commas()} × {in_tenths(tenths)} = {in_tenths(loss)} dB"
+  if loss > 10 * max_part_size {
+    fail Refusal { why: "{loses}, and {max_part_size} dB is the most for one part." }
+  }
+
+  if loss % 10 != 0 {
+    fail Refusal { why: "{loses}, which isn’t a whole number of decibels." }
+  }
+
+  Cable { meters, tenths }
+}
+
+const level_range = "from {number(weakest)} to {dbm(strongest)}"
+
+// `name` is what the level is called, as in "reading".
+pub fn read_level(text: Str, name: Str) -> Level {
+  if text.is_blank() { fail Refusal { why: "Type a {name}, in whole dBm." } }
+  whole = counted(text, per_unit: 1, unit: :dbm)
+    else fail Refusal { why: "The {name} has to be a whole number of dBm, such as −96." }
+  Level { dbm: Dbm.of(whole) else fail Refusal { why: "The {name} has to be {level_range}." } }
+}
+
+// The number that's typed, in wholes or in tenths, if it's exactly that and has no other unit.
+fn counted(text: Str, per_unit: Int, unit: Unit?) -> Int? {
+  entry = try typed.parse(text)
+  scaled = entry.value.top * per_unit
+  if entry.unit is not none and entry.unit != unit { return none }
+  if scaled % entry.value.bottom == 0 { scaled / entry.value.bottom } else { none }
+}
+
+// Finds the signal outside that gives this reading.
+pub fn work_back(path: Path, reading: Level) -> Passage {
+  levels = path.back(reading)
+  if levels.find_where(level => Dbm.of(level) is none) is some(undone) {
+    place = "before the {part_name(path.parts, path.parts.size - undone)}"
+    fail Refusal {
+      why: "A reading of {dbm(reading.dbm)} would be {dbm(levels[undone])} {place}, and every level has to be {level_range}.",
+    }
+  }
+
+  Passage { path, outside: Level { dbm: levels[path.parts.size] } }
+}
