@@ -55,6 +55,7 @@ body { background: none }
 @media (max-width: 40rem) {
   .page { padding: 0.6rem 0.6rem 2rem; gap: 0.6rem }
   .masthead h1 { font-size: 1.1rem }
+  .masthead [role=tablist] { gap: min(1.25rem, 4vw) }
   .padded { padding: 0.9rem }
 }
 

@@ -1,23 +1,27 @@
 import icons { Icon }
 import site
 import widgets/tabs
+import ./kept_rig
 import ./session
 import ./views/compare { Compare }
 import ./views/crib_sheet { CribSheet }
 import ./views/drill { Drill }
+import ./views/your_rig { YourRig }
 
 const config = site.Config { base: "./" }
 
-// Only these four save the drive. Another way to change it needs an Event in rules/detours.stet.
+// Only session's four save the drive. Another way to change it needs an Event in rules/detours.stet.
 claim never uses Storage.set except [
   session.note_hop,
   session.record,
   session.go_on,
   session.practice,
+  kept_rig.keep,
 ]
 
 table Screen | title: Str {
   drill      | "Drill"
+  rig        | "Your rig"
   compare    | "Compare readings"
   crib_sheet | "Crib sheet"
 }
@@ -43,6 +47,7 @@ view Page() {
       <tabs.Panel id="screens">
         // The drill is only hidden, so that a half-made answer outlasts a look at another screen.
         <div hidden={@screen != :drill}><Drill/></div>
+        if @screen == :rig { <YourRig/> }
         if @screen == :compare { <Compare/> }
         if @screen == :crib_sheet { <CribSheet/> }
       </tabs.Panel>

@@ -55,9 +55,26 @@ test "every screen fits a small phone, with the field close under the question" 
   tab = open_tab("/")
   tab.resize(340, 700)
   expect tab.bounding_box("times, a factor").y - tab.bounding_box(css(".sign")).y < 280.0
-  for step in ["Hop +10 dB", "Show me", "Compare readings", "Crib sheet"] {
+  for step in ["Hop +10 dB", "Show me", "Your rig", "Compare readings", "Crib sheet"] {
     tab.click(step)
     expect not tab.overflows_horizontally(css("html"))
+  }
+}
+
+test "the screens' names and a rig of five parts fit the smallest phone" {
+  set_time_limit(120s)
+  tab = open_tab("/")
+  tab.resize(320, 480)
+  tab.click("Your rig")
+  for part in 3..=5 {
+    tab.click("Add a part")
+    tab.type("Part {part}, dB", "10")
+  }
+
+  tab.type("Reading", "-140")
+  expect tab.count(css(".reached")) == 6
+  for target in ["html", "[role=tablist]", ".entries", ".findings"] {
+    expect not tab.overflows_horizontally(css(target))
   }
 }
 

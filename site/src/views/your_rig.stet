@@ -1,0 +1,120 @@
+// The driver builds his own van's path, and works a real reading back through it.
+import icons { Icon }
+import ../kept_rig
+import ../rules/notation { db, dbm }
+import ../rules/paths { max_parts, passes }
+import ../rules/questions { Question }
+import ../rules/rig { Refusal, Rig, Row, read_level, read_path, work_back }
+import ../rules/typed { with_sign_flipped }
+import ../rules/wording { pass_or_fail }
+import ./part_fields { PartFields }
+import ./worked_answer { WorkedAnswer }
+
+var rows: List<Row> = []
+var reading = ""
+var mark = ""
+
+// What was kept before the edit in hand. An entry that goes bad falls back on this, so that typing
+// 21 doesn't leave 2 behind.
+var settled = Rig {}
+
+task fill_in_the_kept_rig {
+  restart on kept_rig.changes_elsewhere
+
+  @settled = kept_rig.current
+  @rows = @settled.path.parts.map(part => Row.of(part))
+  @mark = notation.number(@settled.mark.dbm)
+}
+
+fn keep() {
+  path = read_path(@rows) catch _ { @settled.path }
+  level = read_level(@mark, "pass mark") catch _ { @settled.mark }
+  kept_rig.keep(Rig { ..kept_rig.current, path, mark: level })
+}
+
+fn settle() {
+  keep()
+  @settled = kept_rig.current
+}
+
+fn remove_part(at: Size) {
+  _ = @rows.remove(at)
+  settle()
+  Window.focus("parts")
+}
+
+type Outcome = worked(Question) | bad_rig(Refusal) | bad_level(Refusal)
+
+fn outcome_of(entered: [Row], reading_text: Str, mark_text: Str) -> Outcome {
+  path = read_path(entered) catch refusal { return :bad_rig(refusal) }
+  {
+    level = read_level(mark_text, "pass mark")
+    Outcome.worked(:margin(work_back(path, read_level(reading_text, "reading")), level))
+  } catch refusal { :bad_level(refusal) }
+}
+
+pub view YourRig() {
+  live outcome = outcome_of(@rows, @reading, @mark)
+
+  <div class="panel padded halves">
+    <div class="entries" on.input={keep()} on.change={settle()}>
+      <h2 class="eyebrow" id="parts" tabindex="-1">"Your parts, from outside to the meter"</h2>
+      <ol>
+        for at, _ in @rows key at {
+          <PartFields number={at + 1} row={edit @rows[at]} on.remove={remove_part(at)}/>
+        }
+      </ol>
+      <p class="refusal" role="status">if @outcome is :bad_rig(refusal) { {refusal.why} }</p>
+      <div class="row">
+        <button disabled={@rows.size >= max_parts} on.click={@rows.push(Row {})}>
+          <Icon name={icons.plus}/>"Add a part"
+        </button>
+        if @rows.size >= max_parts { <span class="muted">"A rig has {max_parts} parts at most."</span> }
+      </div>
+      <div class="levels">
+        <LevelField id="reading" name="Reading" text={edit @reading} on.flip={settle()}/>
+        <LevelField id="mark" name="Pass mark" text={edit @mark} on.flip={settle()}/>
+      </div>
+    </div>
+    <div class="findings">
+      <div role="status">
+        match @outcome {
+          :worked(question) => <Finding question={question}/>
+          :bad_level(refusal) => <p class="refusal">{refusal.why}</p>
+          :bad_rig(_) => {}
+        }
+      </div>
+      if @outcome is :worked(question) { <WorkedAnswer question={question}/> }
+    </div>
+  </div>
+}
+
+// A phone's number pad may have no minus key.
+view LevelField(id: HtmlName, name: Str, edit text: Text, on.flip) {
+  fn flip_sign() {
+    @text = with_sign_flipped(@text)
+    on.flip()
+    Window.focus(id)
+  }
+
+  <div class="level">
+    <label class="eyebrow" for={id}>{name}</label>
+    <button aria-label="{name}, change the sign" on.click={flip_sign()}>"±"</button>
+    <div class="input">
+      <input id={id} inputmode="decimal" autocomplete="off" value={edit @text}/>
+      <span>"dBm"</span>
+    </div>
+  </div>
+}
+
+view Finding(question: Question) {
+  outside = question.passage()?.outside else return
+  margin = question.change()
+  <h3 class={if passes(margin) { "passing" } else { "failing" }}>
+    <Icon name={if passes(margin) { icons.circle_check } else { icons.triangle_alert }}/>
+    {pass_or_fail(margin)}
+  </h3>
+  <p class="finding">
+    "It’s " <b>{dbm(outside.dbm)}</b> " outside, which is a margin of " <b>{db(margin)}</b> "."
+  </p>
+}

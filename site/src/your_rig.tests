@@ -1,0 +1,135 @@
+// Page tests of the screen where the driver builds his own path.
+import test_tabs { BrowserTab, css, open_tab }
+
+with test_tabs
+
+// Builds an antenna that gains 4 dB, 12 m of cable at 0.5 dB per meter, and a splitter that
+// loses 3.
+fn open_van() -> BrowserTab {
+  tab = open_tab("/")
+  tab.click("Your rig")
+  tab.type("Part 1, dB", "4")
+  tab.type("Part 2, meters", "12")
+  tab.type("Part 2, dB per meter", "0.5")
+  tab.click("Add a part")
+  tab.type("Part 3, kind", "Splitter")
+  tab.type("Part 3, dB", "3")
+  tab.type("Reading", "−96")
+  tab.type("Pass mark", "−91")
+  tab
+}
+
+fn finding(tab: BrowserTab) -> List<Text> { tab.texts(css(".findings h3, .finding")) }
+
+fn refusals(tab: BrowserTab) -> List<Text> { tab.texts(css(".refusal")).filter(why => why != "") }
+
+fn expect_the_van(tab: BrowserTab) {
+  tab.type("Reading", "-96")
+  expect finding(tab)
+    == ["Passes, right on the mark", "It’s −91 dBm outside, which is a margin of 0 dB."]
+  expect tab.texts(css(".step, .reached, .total")) == [
+    "At the meter",
+    "−96 dBm",
+    "Undo the splitter: 3 dB lost",
+    "−93 dBm",
+    "Undo the cable: 12 × 0.5 = 6 dB lost",
+    "−87 dBm",
+    "Undo the antenna: 4 dB gained",
+    "−91 dBm",
+    "3 + 6 − 4 = +5 dB.",
+    "Outside minus the mark is −91 − (−91) = 0 dB.",
+  ]
+}
+
+fn come_back(tab: BrowserTab) {
+  tab.reload()
+  tab.click("Your rig")
+}
+
+test "a rig gives the level outside and the margin, and it and the mark outlast a reload" {
+  tab = open_van()
+  expect_the_van(tab)
+  tab.type("Reading", "97")
+  tab.click("Reading, change the sign")
+  expect finding(tab) == ["Fails by 1 dB", "It’s −92 dBm outside, which is a margin of −1 dB."]
+  come_back(tab)
+  expect tab.value("Pass mark") == "−91" and tab.value("Reading") == ""
+  expect_the_van(tab)
+}
+
+test "an entry that breaks the limits gets its reason and no answer, and isn't kept" {
+  cases: List<(Text, Text, Text)> = [
+    ("Part 2, meters", "7", "7 × 0.5 = 3.5 dB, which isn’t a whole number of decibels."),
+    ("Part 1, dB", "21", "Part 1 has to gain or lose a whole number of decibels, from 1 to 20."),
+    ("Reading", "", "Type a reading, in whole dBm."),
+    ("Reading", "−44", "A reading of −44 dBm would be −35 dBm before the cable"),
+    ("Pass mark", "91", "The pass mark has to be from −140 to −40 dBm."),
+  ]
+  (field, text, why) = cases[each(0..cases.size)]
+  tab = open_van()
+  tab.press("enter")
+  tab.type(field, text)
+  expect refusals(tab) is [only] and only.contains(why)
+  expect finding(tab).is_empty() and tab.count(css(".worked-answer")) == 0
+  come_back(tab)
+  expect_the_van(tab)
+}
+
+test "a good entry is kept as it's typed, but not on the way to a bad one" {
+  (keys, kept) = each(("2", "2"), ("21", "4"))
+  tab = open_van()
+  for typed_so_far in 1..=keys.size { tab.type("Part 1, dB", keys[..typed_so_far]) }
+
+  come_back(tab)
+  expect tab.value("Part 1, dB") == kept and tab.value("Pass mark") == "−91"
+}
+
+test "a rig can't be given a sixth part, and gives no answer with just one" {
+  tab = open_van()
+  for _ in 0..2 { tab.click("Add a part") }
+
+  expect tab.is_disabled("Add a part") and tab.is_visible("A rig has 5 parts at most.")
+  for part in [5, 4, 2] { tab.click("Remove part {part}") }
+
+  expect tab.texts(css(".step"))[1..]
+    == ["Undo the splitter: 3 dB lost", "Undo the antenna: 4 dB gained"]
+  tab.click("Remove part 1")
+  expect refusals(tab) == ["A rig has 2 to 5 parts."] and finding(tab).is_empty()
+  come_back(tab)
+  expect ["Part 1, dB", "Part 2, dB"].map(field => tab.value(field)) == ["4", "3"]
+}
+
+test "a part's kind and direction can be changed" {
+  tab = open_van()
+  tab.type("Part 1, gains or loses", "loses")
+  tab.type("Part 3, kind", "Amplifier")
+  tab.type("Part 2, kind", "Filter")
+  tab.type("Part 2, dB", "2")
+  expect tab.texts(css(".total"))[0] == "−3 + 2 + 4 = +3 dB."
+  tab.type("Part 3, kind", "Cable")
+  tab.type("Part 3, meters", "10")
+  tab.type("Part 3, dB per meter", "0.1")
+  come_back(tab)
+  tab.type("Reading", "-96")
+  expect tab.texts(css(".total"))[0] == "1 + 2 + 4 = +7 dB."
+}
+
+test "two tabs share the rig, and neither undoes the other's change" {
+  other = open_tab("/")
+  other.click("Your rig")
+  tab = open_van()
+  expect_the_van(other)
+  other.type("Part 3, dB", "6")
+  tab.type("Pass mark", "-90")
+  for one in [tab, other] { expect finding(one)[0] == "Passes by 2 dB" }
+}
+
+test "a damaged rig starts afresh, and leaves the drive alone" {
+  tab = open_tab("/")
+  tab.click("Show me")
+  tab.store(:local, "rig", `{"path": {"parts": [{"device": ["antenna", 21]}]}}`)
+  come_back(tab)
+  expect tab.value("Part 1, dB") == "3"
+  tab.click("Drill")
+  expect tab.texts(css(".answer")) == ["It’s 40 times weaker."]
+}
