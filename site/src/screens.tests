@@ -1,7 +1,11 @@
 // Page tests of the screens beside the drill, and of the page as a whole.
+import json
 import test_tabs { BrowserTab, css, open_tab }
 import ./driving { enter, hop, open_drive }
 import ./rules/drive { Card, Detour, Drive, Stop }
+import ./rules/examples { cable }
+import ./rules/paths { Part, Path }
+import ./rules/rig { Rig }
 import ./rules/skills { Skill }
 
 with test_tabs
@@ -141,6 +145,36 @@ test "on a phone, the question is in sight with every other skill waiting" {
   // The first hop saves the drive, which mustn't scroll its key away.
   hop(tab, ["−10"])
   expect is_in_sight(tab, "Hop −10 dB", height)
+}
+
+test "on a phone, the longest path is in sight, with every other skill waiting" {
+  set_time_limit(120s)
+  parts: List<Part> = [
+    :device(:attenuator, -10), cable(10, 11), :device(:attenuator, 20), cable(100, 1),
+    cable(10, 12),
+  ]
+  tab = open_drive(Drive {
+    phase: :finished,
+    detour: Detour { skill: :pass_or_fail, left: 2, is_owed: true },
+    waiting: Skill.all.filter(skill => skill != :pass_or_fail),
+    missed: Drive {}.card(),
+  })
+
+  tab.store(:local, "rig", json.encode(Rig { path: Path { parts }, is_drilled: true }))
+  tab.resize(320, 480)
+  tab.click("Start another drive")
+  boxes = tab.bounding_boxes(css(".part"))
+  expect boxes.size == 5 and is_in_sight(tab, css(".story, .part, .sign h2"), 480)
+  for at in 1..5 {
+    expect boxes[at].y >= boxes[at - 1].y + boxes[at - 1].height - 0.5
+  }
+
+  for step in ["Hop +10 dB", "Show me"] {
+    tab.click(step)
+    for target in ["html", ".panel:has(.sign)", ".sign"] {
+      expect not tab.overflows_horizontally(css(target))
+    }
+  }
 }
 
 test "nothing that's done at random breaks the page" {

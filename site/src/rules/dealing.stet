@@ -2,11 +2,12 @@
 import random { Rng }
 import ./dealing_paths { deal_margin, deal_passage }
 import ./levels { Level }
+import ./paths { Path }
 import ./questions { Question, Signals, Stage }
 import ./ratios { Fraction }
 import ./skills { Skill }
 
-pub fn deal(edit rng: Rng, skill: Skill, is_hard: Bool) -> Question {
+pub fn deal(edit rng: Rng, skill: Skill, is_hard: Bool, rig: Path? = none) -> Question {
   size = one_of(edit rng, sizes(skill, is_hard))
   stage = if rng.chance(0.6) { -size } else { size }
   (from, to) = deal_readings(edit rng, stage)
@@ -31,10 +32,10 @@ pub fn deal(edit rng: Rng, skill: Skill, is_hard: Bool) -> Question {
       ]
     }
     :powers => [:together(from, if is_hard { one_of(edit rng, Signals.all) } else { :two })]
-    :along_path => [:along(deal_passage(edit rng, is_hard))]
-    :working_back => [:back(deal_passage(edit rng, is_hard))]
+    :along_path => [:along(deal_passage(edit rng, is_hard, rig))]
+    :working_back => [:back(deal_passage(edit rng, is_hard, rig))]
     :pass_or_fail => {
-      passage = deal_passage(edit rng, is_hard)
+      passage = deal_passage(edit rng, is_hard, rig)
       [deal_margin(edit rng, passage, is_hard)]
     }
   }

@@ -1,4 +1,5 @@
 import ./examples { level, said }
+import ./paths
 import ./ratios { taught_ratio }
 import ./skills { skill_for }
 import ./slips { slip_in }
@@ -102,6 +103,32 @@ test "a driver who doesn't undo a path is sent to Working back by every question
 test "every question has something to work out" (seed: u32, skill: Skill, is_hard: Bool) {
   var rng = random.new(seed)
   expect deal(edit rng, skill, is_hard).change() != 0
+}
+
+test "any rig is drilled whatever the bars, unless its parts cancel" (
+  seed: u32,
+  rig: Path,
+  is_hard: Bool,
+) {
+  var rng = random.new(seed)
+  question =
+    deal(edit rng, each(Skill.along_path, Skill.working_back, Skill.pass_or_fail), is_hard, rig)
+  path = question.passage()?.path else panic("there's no path")
+  expect (path == rig) == (rig.change() != 0)
+  expect path.change() != 0 and question.change() != 0
+  expect_no_misused_reading_passes(question)
+}
+
+test "a rig that swings as far as any can still has levels and margins to ask about" {
+  (way, skill) = (each(1, -1), each(Skill.along_path, Skill.working_back, Skill.pass_or_fail))
+  swings: List<Int> = each([20, 20, 20, -10, -10], [-20, 20, 20, 20, -19], [-20, -20, 20, 20, 20])
+  rig = Path { parts: swings.map(gain => paths.Part.device(:filter, way * gain)) }
+  var rng = random.new(1)
+  for count in 0..500 {
+    question = deal(edit rng, skill, is_hard: count % 2 == 0, rig)
+    expect question.passage()?.path == rig
+    expect_no_misused_reading_passes(question)
+  }
 }
 
 test "-86 to -109 dBm isn't asked as a ratio, since 86 + 109 would pass for its 200 times" {

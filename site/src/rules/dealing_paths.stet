@@ -5,8 +5,9 @@ import ./levels { Level }
 import ./paths { Cable, Device, Gain, Part, Passage, Path, sum_of_parts }
 import ./questions { Question }
 
-pub fn deal_passage(edit rng: Rng, is_hard: Bool) -> Passage {
-  path = deal_path(edit rng, is_hard)
+// Uses the driver's own rig if there is one, unless its parts cancel.
+pub fn deal_passage(edit rng: Rng, is_hard: Bool, rig: Path?) -> Passage {
+  path = if rig is some(own) and not own.cancels() { own } else { deal_path(edit rng, is_hard) }
   usual = List.filled_by(51, below => Level { dbm: -60 - below })
   Passage { path, outside: one_of(edit rng, usual.filter(level => path.carries(level))) }
 }

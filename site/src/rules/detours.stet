@@ -1,18 +1,24 @@
 // Proves the rule about detours for every history, by following a drive with a plain account of
 // what its driver is owed. The page never runs this.
 import ./drive { Card, Drive, Stop }
+import ./paths { Path }
 import ./questions { Attempt }
 import ./skills { Skill }
 
 // All that the page can do to a drive. A hop or an answer may be on any card, as a stale tab's is.
-pub type Event = hop(Card) | answer(Stop) | go_on(seed: u32) | choose(Skill, seed: u32)
+// The rig may be another one at every step.
+pub type Event =
+  | hop(Card)
+  | answer(Stop)
+  | go_on(seed: u32, rig: Path?)
+  | choose(Skill, seed: u32, rig: Path?)
 
 pub fn apply(edit trip: Drive, event: Event) {
   match event {
     :hop(card) => trip.note_hop(card)
     :answer(stop) => trip.record(stop)
-    :go_on(seed) => trip.go_on(seed)
-    :choose(skill, seed) => trip.practice(skill, seed)
+    :go_on(seed, rig) => trip.go_on(seed, rig)
+    :choose(skill, seed, rig) => trip.practice(skill, seed, rig)
   }
 }
 
@@ -80,8 +86,8 @@ fn take_step(edit trip: Drive, edit owed: Account, event: Event) -> Bool {
   match event {
     :hop(card) => trip.note_hop(card)
     :answer(stop) => answer_in_both(edit trip, edit owed, stop)
-    :go_on(seed) => go_on_by_the_account(edit trip, owed, seed)
-    :choose(skill, seed) => choose_in_both(edit trip, edit owed, skill, seed)
+    :go_on(seed, rig) => go_on_by_the_account(edit trip, owed, seed, rig)
+    :choose(skill, seed, rig) => choose_in_both(edit trip, edit owed, skill, seed, rig)
   }
 
   card = asked_by(trip) else return true
@@ -100,19 +106,19 @@ fn answer_in_both(edit trip: Drive, edit owed: Account, stop: Stop) {
   prove same_debts(trip, owed)
 }
 
-fn go_on_by_the_account(edit trip: Drive, owed: Account, seed: u32) {
+fn go_on_by_the_account(edit trip: Drive, owed: Account, seed: u32, rig: Path?) {
   proved require agree(trip, owed)
   claim agree(trip, owed)
 
-  trip.go_on(seed)
+  trip.go_on(seed, rig)
 }
 
-fn choose_in_both(edit trip: Drive, edit owed: Account, skill: Skill, seed: u32) {
+fn choose_in_both(edit trip: Drive, edit owed: Account, skill: Skill, seed: u32, rig: Path?) {
   proved require agree(trip, owed)
   claim agree(trip, owed)
 
   owed.note_choice(skill)
-  trip.practice(skill, seed)
+  trip.practice(skill, seed, rig)
   prove same_detour(trip, owed)
   prove same_missed(trip, owed)
   prove same_debts(trip, owed)

@@ -6,6 +6,7 @@ import ./coverage { Coverage }
 import ./dealing { deal, deal_ratio_like }
 import ./hops { Chain, total }
 import ./levels { Level }
+import ./paths { Path }
 import ./questions { Attempt, Question }
 import ./skills { Skill }
 import ./slips { Slip, slip_in }
@@ -194,8 +195,9 @@ fn Drive.shorten_detour(edit self) {
   }
 }
 
-// Leaves an answered stop for the next one, or the end of a drive for a new drive.
-pub fn Drive.go_on(edit self, seed: u32) {
+// Leaves an answered stop for the next one, or the end of a drive for a new drive. A new question
+// on a path uses `rig`, and keeps its own copy.
+pub fn Drive.go_on(edit self, seed: u32, rig: Path? = none) {
   claim match old @phase {
     :asking(_) => identical(self, old self)
     :reviewing(_) if old @stops.size >= 12 =>
@@ -210,12 +212,12 @@ pub fn Drive.go_on(edit self, seed: u32) {
     card.skill == detour.skill
   }
 
-  if @phase is not :asking(_) { @advance(seed) }
+  if @phase is not :asking(_) { @advance(seed, rig) }
 }
 
 // Turns off to practice a skill, at once unless the log is due. A missed question still comes back
 // afterward.
-pub fn Drive.practice(edit self, skill: Skill, seed: u32) {
+pub fn Drive.practice(edit self, skill: Skill, seed: u32, rig: Path? = none) {
   claim if old @phase is :reviewing(_) and old @stops.size >= 12 {
     @phase == :finished
   } else {
@@ -224,27 +226,27 @@ pub fn Drive.practice(edit self, skill: Skill, seed: u32) {
 
   if @phase is :asking(card) and card.reason == :second_look { @missed = card }
   @turn_off(skill, chosen_detour_length, is_for_a_miss: false)
-  @advance(seed)
+  @advance(seed, rig)
 }
 
-fn Drive.advance(edit self, seed: u32) {
+fn Drive.advance(edit self, seed: u32, rig: Path?) {
   if @phase is :reviewing(_) and @stops.size >= stops_per_drive {
     @phase = :finished
   } else {
-    @ask_next(seed)
+    @ask_next(seed, rig)
   }
 }
 
-fn Drive.ask_next(edit self, seed: u32) {
+fn Drive.ask_next(edit self, seed: u32, rig: Path?) {
   if @stops.size >= stops_per_drive { @stops.clear() }
   var rng = random.new(seed)
   card = if @detour is some(detour) {
-    @fresh_card(edit rng, detour.skill, :practice)
+    @fresh_card(edit rng, detour.skill, :practice, rig)
   } else if @missed.take() is some(missed) {
     Card { ..missed, reason: :second_look }
   } else {
     skill = @choose_skill(edit rng)
-    @fresh_card(edit rng, skill, :main_road)
+    @fresh_card(edit rng, skill, :main_road, rig)
   }
 
   @phase = :asking(card)
@@ -258,24 +260,24 @@ fn Drive.choose_skill(self, edit rng: random.Rng) -> Skill {
 }
 
 // Tries not to repeat a question within a drive, though a long detour can use up a skill's supply.
-fn Drive.fresh_card(self, edit rng: random.Rng, skill: Skill, reason: Reason) -> Card {
+fn Drive.fresh_card(self, edit rng: random.Rng, skill: Skill, reason: Reason, rig: Path?) -> Card {
   claim result.skill == skill and result.reason == reason
 
-  var question = @question_on(edit rng, skill)
+  var question = @question_on(edit rng, skill, rig)
   for _ in 0..20 {
     is_repeat = @card()?.question == question or @stops.any(stop => stop.card.question == question)
     if not is_repeat { break }
-    question = @question_on(edit rng, skill)
+    question = @question_on(edit rng, skill, rig)
   }
 
   Card { question, skill, scene: u8(rng.below(240)), reason }
 }
 
-fn Drive.question_on(self, edit rng: random.Rng, skill: Skill) -> Question {
+fn Drive.question_on(self, edit rng: random.Rng, skill: Skill, rig: Path?) -> Question {
   is_hard = @coverage.bars(skill) >= 2
   if skill == :signs and @missed_ratio is some(missed) {
     deal_ratio_like(edit rng, missed, is_hard)
   } else {
-    deal(edit rng, skill, is_hard)
+    deal(edit rng, skill, is_hard, rig)
   }
 }

@@ -12,7 +12,15 @@ import ./wording { part_name }
 // A first visit starts with this, so that there's something to change.
 const first_path = Path { parts: [:device(:antenna, 3), :cable(Cable { meters: 10, tenths: 5 })] }
 
-pub data Rig is Json { path: Path = first_path, mark: Level = Level { dbm: -100 } }
+pub data Rig is Json {
+  path: Path = first_path,
+  mark: Level = Level { dbm: -100 },
+  is_drilled: Bool = false,
+}
+
+pub fn Rig.path_to_drill(self) -> Path? {
+  if @is_drilled { @path } else { none }
+}
 
 // Why an entry breaks the limits, in a sentence.
 pub data Refusal { why: Text }

@@ -28,7 +28,7 @@ pub fn top_bars_are_earned_unhelped(events: [Event], skill: Skill) -> Bool {
       }
       _ if earned != 0 => return false
       :hop(card) if card == asked => has_hopped = true
-      :choose(_, _) => has_hopped = false
+      :choose(_, _, _) => has_hopped = false
       else => {}
     }
   }

@@ -12,3 +12,5 @@ h3 { display: flex; gap: 0.5rem; align-items: center; margin: 0 0 0.4rem; font-s
 .failing { color: var(--destructive) }
 .finding { margin: 0; font-size: 1.1rem }
 .finding b { white-space: nowrap }
+.drilling { margin: -0.4rem 0 0; color: var(--muted-foreground) }
+.drilling b { color: var(--warning) }

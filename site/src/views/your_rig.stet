@@ -75,6 +75,7 @@ pub view YourRig() {
         <LevelField id="reading" name="Reading" text={edit @reading} on.flip={settle()}/>
         <LevelField id="mark" name="Pass mark" text={edit @mark} on.flip={settle()}/>
       </div>
+      <DrillSwitch is_rig_bad={@outcome is :bad_rig(_)}/>
     </div>
     <div class="findings">
       <div role="status">
@@ -87,6 +88,27 @@ pub view YourRig() {
       if @outcome is :worked(question) { <WorkedAnswer question={question}/> }
     </div>
   </div>
+}
+
+view DrillSwitch(is_rig_bad: Bool) {
+  <label>
+    <input
+      type="checkbox"
+      checked={kept_rig.current.is_drilled}
+      on.change={kept_rig.keep(Rig { ..kept_rig.current, is_drilled: checked })}
+    />
+    "Drill my rig"
+  </label>
+  <p class="drilling" role="status">
+    if kept_rig.current.is_drilled {
+      which = if is_rig_bad { "your last good rig" } else { "this rig" }
+      if kept_rig.current.path.cancels() {
+        <b>"The parts of {which} cancel, so the drill deals its own paths."</b>
+      } else {
+        "Every new path question uses {which}."
+      }
+    }
+  </p>
 }
 
 // A phone's number pad may have no minus key.
