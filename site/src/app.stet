@@ -10,7 +10,8 @@ import ./views/your_rig { YourRig }
 
 const config = site.Config { base: "./" }
 
-// Only session's four save the drive. Another way to change it needs an Event in rules/detours.stet.
+// Only session's four save the drive. Another way to change it needs an Event in
+// rules/detours.stet.
 claim never uses Storage.set except [
   session.note_hop,
   session.record,

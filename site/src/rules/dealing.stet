@@ -8,6 +8,11 @@ import ./ratios { Fraction }
 import ./skills { Skill }
 
 pub fn deal(edit rng: Rng, skill: Skill, is_hard: Bool, rig: Path? = none) -> Question {
+  claim if result.passage() is some(passage) { not passage.path.cancels() and result.change() != 0 }
+  claim if result.passage() is some(passage) and rig is some(own) and not own.cancels() {
+    passage.path == own
+  }
+
   size = one_of(edit rng, sizes(skill, is_hard))
   stage = if rng.chance(0.6) { -size } else { size }
   (from, to) = deal_readings(edit rng, stage)

@@ -7,6 +7,15 @@ import ./questions { Question }
 
 // Uses the driver's own rig if there is one, unless its parts cancel.
 pub fn deal_passage(edit rng: Rng, is_hard: Bool, rig: Path?) -> Passage {
+  claim sum_of_parts(result.path.parts) != 0
+  claim if rig is some(own) and sum_of_parts(own.parts) != 0 {
+    result.path == own
+  } else if is_hard {
+    result.path.parts.size >= 4
+  } else {
+    result.path.parts.size <= 3
+  }
+
   path = if rig is some(own) and not own.cancels() { own } else { deal_path(edit rng, is_hard) }
   usual = List.filled_by(51, below => Level { dbm: -60 - below })
   Passage { path, outside: one_of(edit rng, usual.filter(level => path.carries(level))) }
@@ -15,6 +24,8 @@ pub fn deal_passage(edit rng: Rng, is_hard: Bool, rig: Path?) -> Passage {
 // No margin is as small as one reading divided by the other. Nor is it one whose sign would just be
 // turned round by ignoring the path or by not undoing it, since those would go unnamed.
 pub fn deal_margin(edit rng: Rng, passage: Passage, is_hard: Bool) -> Question {
+  claim result is :margin(asked, mark) and asked == passage and mark != passage.outside
+
   sizes: List<Int> = if is_hard { [4, 7, 9, 13, 16] } else { [3, 6, 10] }
   change = passage.path.change()
   margins = sizes + sizes.map(size => -size)

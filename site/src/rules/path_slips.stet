@@ -77,8 +77,14 @@ fn as_applied(question: Question, gain: Int) -> Int {
 }
 
 fn product_of_parts(path: Path) -> Int {
+  claim result == parts_multiplied_out(path.parts) and result <= 3_200_000
+
   var product = 1
-  for part in path.parts { product *= part.decibels().abs() }
+  for at, part in path.parts {
+    invariant product == parts_multiplied_out(path.parts[..at]) and product <= 20.pow(at)
+
+    product *= part.decibels().abs()
+  }
 
   product
 }

@@ -77,3 +77,23 @@ pub fn Passage.reading(self) -> Level { Level { dbm: @outside.dbm + @path.change
 pub fn Passage.margin_over(self, mark: Level) -> Change { mark.change_to(@outside) }
 
 pub fn passes(margin: Int) -> Bool { margin >= 0 }
+
+// Working back from the reading passes through the same levels as working forward, and ends at the
+// level outside. None of them is out of range.
+pub proof fn working_back_undoes_working_forward(passage: Passage) {
+  spec size = passage.path.parts.size
+  spec there = passage.path.forward(passage.outside)
+  spec back = passage.path.back(passage.reading())
+  claim there.size == size + 1 and back.size == size + 1
+  claim there[0] == passage.outside.dbm and there[size] == passage.reading().dbm
+  claim every at in 0..size {
+    there[at + 1] == there[at] + passage.path.parts[at].decibels()
+  }
+
+  claim every at in 0..=size { back[size - at] == there[at] and -140 <= there[at] <= -40 }
+}
+
+pub proof fn a_margin_passes_at_or_above_the_mark(passage: Passage, mark: Level) {
+  claim passage.margin_over(mark) == passage.outside.dbm - mark.dbm
+  claim passes(passage.margin_over(mark)) == (passage.outside.dbm >= mark.dbm)
+}

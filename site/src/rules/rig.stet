@@ -125,6 +125,9 @@ fn counted(text: Str, per_unit: Int, unit: Unit?) -> Int? {
 
 // Finds the signal outside that gives this reading.
 pub fn work_back(path: Path, reading: Level) -> Passage {
+  claim succeeds == every level in path.back(reading) { -140 <= level <= -40 }
+  claim if succeeds { result.path == path and result.reading() == reading }
+
   levels = path.back(reading)
   if levels.find_where(level => Dbm.of(level) is none) is some(undone) {
     place = "before the {part_name(path.parts, path.parts.size - undone)}"

@@ -2,7 +2,7 @@
 // is tried first.
 import ./hops { Chain, Hop, total }
 import ./levels { Level }
-import ./paths { Path }
+import ./paths { Part, Passage, Path }
 import ./questions { Attempt, Question, Stage, is_ratio_for, is_within_a_tenth }
 import ./ratios { Fraction, taught_ratio }
 import ./skills { Skill, skill_for }
@@ -10,6 +10,7 @@ import ./typed { Unit }
 
 part path_slips
 part spotting
+part spotting_on_paths
 
 pub table Slip        | title: Str {
   wrong_way           | "Sign error: the wrong way"
@@ -56,19 +57,40 @@ pub fn slip_in(question: Question, attempt: Attempt) -> Slip? {
   claim (result is none) == question.accepts(attempt)
   claim never panics
 
+  // This function is too long for a proof to look inside, so the claims on spotting go by this.
+  claim if not question.accepts(attempt) and telling_slip_in(question, attempt) is some(slip) {
+    result == slip
+  }
+
+  claim if attempt is :said(_, :dbm)
+      and result
+        is some(:wrong_way | :dropped_minus | :part_reversed | :negative_ratio | :not_undone) {
+    result == telling_slip_in(question, attempt)
+  }
+
   if question.accepts(attempt) { return none }
-  known = sign_error_in(question, attempt)
-    else path_slip_in(question, attempt)
-    else mix_up_in(question, attempt)
-    else product_in(question, attempt)
-    else unsigned_sign_error_in(question, attempt)
+  known = telling_slip_in(question, attempt)
     else slip_in_number(question, attempt)
     else unsigned_readings_in(question, attempt)
   some(known else slip_in_landing(question, landing(question, attempt)))
 }
 
+// The slips that README.md promises to spot.
+fn telling_slip_in(question: Question, attempt: Attempt) -> Slip? {
+  claim never panics
+  claim terminates
+
+  sign_error_in(question, attempt)
+    else path_slip_in(question, attempt)
+    else mix_up_in(question, attempt)
+    else product_in(question, attempt)
+    else unsigned_sign_error_in(question, attempt)
+}
+
 // The whole change in dB that an answer amounts to, if there is one.
 pub fn landing(question: Question, attempt: Attempt) -> Int? {
+  claim if result is some(change) { change.abs() <= 2 * ratios.max_part }
+
   match attempt {
     :hopped(chain) => total(chain)
     :said(_, unit) if unit != question.unit() => none
@@ -279,11 +301,11 @@ fn is_quotient(number: F64, from: Level, to: Level) -> Bool {
 fn times_in(question: Question) -> F64 { taught_ratio(question.change().abs()).to_float() }
 
 fn product_of_hops(chain: Chain) -> Int {
-  claim result == multiplied_out(chain)
+  claim result == multiplied_out(chain) and result <= 100_000_000_000_000
 
   var product = 1
   for at, hop in chain {
-    invariant product == multiplied_out(chain[..at])
+    invariant product == multiplied_out(chain[..at]) and product <= 10.pow(at)
 
     product *= hop.decibels.abs()
   }

@@ -12,11 +12,27 @@ spec fn moves_by(question: Question, attempt: Attempt, change: Int) -> Bool {
   }
 }
 
-// The slip is one of the four sign errors, and leads to practice on signs.
+// The slip is one of the four sign errors, and leads to practice on signs. Or the answer took a
+// path forward when it should have undone it, and that leads to Working back.
 spec fn is_called_a_sign_error(question: Question, attempt: Attempt) -> Bool {
+  if goes_forward(question, attempt) and is_called(question, attempt, :not_undone, :working_back) {
+    return true
+  }
+
   slip_in(question, attempt) is some(slip)
     and slip is :wrong_way | :dropped_minus | :part_reversed | :negative_ratio
     and slip.remedy(question) == :signs
+}
+
+// The answer applies a path that it should have undone, with or without a level's minus.
+spec fn goes_forward(question: Question, attempt: Attempt) -> Bool {
+  match question {
+    :back(passage) => takes_the_path_for(question, attempt, -passage.path.change())
+      or (attempt is :said(value, :dbm)
+        and is_within_a_tenth(value, -(passage.reading().dbm + passage.path.change())))
+    :margin(passage, _) => takes_the_path_for(question, attempt, -passage.path.change())
+    else => false
+  }
 }
 
 // Whatever the question, a number that's only wrong in its sign is called a sign error, unless it's
@@ -31,17 +47,23 @@ pub proof fn a_wrong_sign_is_spotted(
   require question.accepts(:said(right, unit)) and not question.accepts(:said(given, unit))
   require not (question is :gap_as_ratio(_, to) and is_within_a_tenth(given, to.dbm))
   claim is_called_a_sign_error(question, :said(given, unit))
+
+  prove telling_slip_in(question, :said(given, unit)) is not none
 }
 
 pub proof fn a_ratio_upside_down_is_spotted(question: Question, right: Fraction, given: Fraction) {
   require given.top == right.bottom and given.bottom == right.top
   require question.accepts(:said(right, :times)) and not question.accepts(:said(given, :times))
   claim is_called_a_sign_error(question, :said(given, :times))
+
+  prove telling_slip_in(question, :said(given, :times)) is not none
 }
 
 pub proof fn going_the_wrong_way_is_spotted(question: Question, attempt: Attempt) {
   require question.change() != 0 and moves_by(question, attempt, -question.change())
   claim is_called_a_sign_error(question, attempt)
+
+  prove telling_slip_in(question, attempt) is not none
 }
 
 pub proof fn a_reversed_stage_is_spotted(question: Question, attempt: Attempt) {
@@ -50,6 +72,8 @@ pub proof fn a_reversed_stage_is_spotted(question: Question, attempt: Attempt) {
     and second != 0
     and (moves_by(question, attempt, first - second) or moves_by(question, attempt, second - first))
   claim is_called_a_sign_error(question, attempt)
+
+  prove telling_slip_in(question, attempt) is not none
 }
 
 // Leaving the minus off a level never hides another sign error in it, though the number can happen
@@ -67,11 +91,18 @@ pub proof fn a_lost_minus_hides_no_sign_error(
     or question.accepts(attempt)
     or is_within_a_tenth(given, question.change())
     or is_called(question, attempt, :multiplied_decibels, :adding)
+
+  only_a_product_is_above_zero(question, given)
+  prove telling_slip_in(question, :said(meant, :dbm)) is not none
+  prove sign_error_in(question, :said(meant, :dbm)) is not none or question.accepts(attempt)
+  prove question.accepts(attempt) or telling_slip_in(question, attempt) is not none
 }
 
 pub proof fn a_reversed_hop_is_spotted(question: Question, chain: Chain) {
   require is_right_but_for_one_hop(question, chain)
   claim is_called_a_sign_error(question, :hopped(chain))
+
+  prove telling_slip_in(question, :hopped(chain)) is not none
 }
 
 // The chain is as short as the worked one, and would be right if one of its hops were turned round.
@@ -112,6 +143,7 @@ pub proof fn multiplied_stages_are_spotted(question: Question, attempt: Attempt)
     moved = if moves_by(question, attempt, product) { product } else { -product }
     nothing_comes_first(question, attempt, moved)
     prove product_in(question, attempt) == :multiplied_decibels
+    prove telling_slip_in(question, attempt) == :multiplied_decibels
   }
 }
 
@@ -143,6 +175,8 @@ pub proof fn multiplied_hops_are_spotted(question: Question, value: Fraction, un
       and (moves_by(question, attempt, product) or moves_by(question, attempt, -product))
       and not has_a_likelier_cause(question, attempt) {
     is_called(question, attempt, :multiplied_decibels, :adding)
+  } by {
+    prove telling_slip_in(question, attempt) == :multiplied_decibels
   }
 }
 
@@ -155,4 +189,6 @@ pub proof fn mixed_up_units_are_spotted(question: Question, value: Fraction, uni
   claim if question.unit() != :dbm and unit == :dbm {
     is_called(question, :said(value, unit), :level_for_ratio, :levels)
   }
+
+  prove unit == question.unit() or telling_slip_in(question, :said(value, unit)) is not none
 }

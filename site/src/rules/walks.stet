@@ -1,5 +1,6 @@
 // The part of a worked answer that comes before the hops. It walks through a question's parts, one
 // at a time.
+import ./hops { total }
 import ./questions { Question }
 
 // `moves` has the decibels that each part adds, in the order that they're taken. `landings` has the
@@ -23,5 +24,25 @@ pub fn walk_through(question: Question) -> Walk? {
     }
     :to_ratio(_) | :to_decibels(_) | :gap(_, _) | :gap_as_ratio(_, _) => none
     :after_stage(_, _) | :after_ratio(_, _) | :together(_, _) => none
+  }
+}
+
+// Each landing is the last one plus its move, and the walk ends where the worked hops do. For a
+// margin that's the level outside, which the walk reaches from the meter and the hops from the
+// mark.
+pub proof fn the_walk_and_the_hops_agree(question: Question) {
+  spec has_parts =
+    question.passage() is not none or question is :two_stages(_, _) | :after_two_stages(_, _, _)
+  spec start = if question.start() is some(level) { level.dbm } else { 0 }
+  claim (walk_through(question) is not none) == has_parts
+  claim if walk_through(question) is some(walk) {
+    walk.landings.size == walk.moves.size + 1
+      and walk.landings[0]
+        == if question is :margin(passage, _) { passage.reading().dbm } else { start }
+      and (every at in 0..walk.moves.size {
+        walk.landings[at + 1] == walk.landings[at] + walk.moves[at]
+      })
+      and walk.landings[walk.moves.size] == walk.landings[0] + walk.moves.sum()
+      and walk.landings[walk.moves.size] == start + total(question.worked_hops())
   }
 }

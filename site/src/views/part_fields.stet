@@ -14,7 +14,9 @@ pub view PartFields(number: Int, edit row: Row, on.remove) {
     <b class="place">"Part {number}"</b>
     <select aria-label="Part {number}, kind" value={@row.device} on.change={choose(value)}>
       <option value="">"Cable"</option>
-      for device in Device.all { <option value={device.name}>{capitalized(device.name)}</option> }
+      for device in Device.all {
+        <option value={device.name}>{capitalized(device.name)}</option>
+      }
     </select>
     <div class="figures">
       if @row.device is none {
@@ -27,7 +29,12 @@ pub view PartFields(number: Int, edit row: Row, on.remove) {
         <Figure name="Part {number}, dB" unit="dB" text={edit @row.decibels}/>
       }
     </div>
-    <button type="button" class="ghost icon" aria-label="Remove part {number}" on.click={on.remove()}>
+    <button
+      type="button"
+      class="ghost icon"
+      aria-label="Remove part {number}"
+      on.click={on.remove()}
+    >
       <Icon name={icons.x}/>
     </button>
   </li>

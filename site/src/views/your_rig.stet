@@ -50,7 +50,9 @@ fn outcome_of(entered: [Row], reading_text: Str, mark_text: Str) -> Outcome {
   {
     level = read_level(mark_text, "pass mark")
     Outcome.worked(:margin(work_back(path, read_level(reading_text, "reading")), level))
-  } catch refusal { :bad_level(refusal) }
+  } catch refusal {
+    :bad_level(refusal)
+  }
 }
 
 pub view YourRig() {
@@ -64,12 +66,16 @@ pub view YourRig() {
           <PartFields number={at + 1} row={edit @rows[at]} on.remove={remove_part(at)}/>
         }
       </ol>
-      <p class="refusal" role="status">if @outcome is :bad_rig(refusal) { {refusal.why} }</p>
+      <p class="refusal" role="status">
+        if @outcome is :bad_rig(refusal) { {refusal.why} }
+      </p>
       <div class="row">
         <button disabled={@rows.size >= max_parts} on.click={@rows.push(Row {})}>
           <Icon name={icons.plus}/>"Add a part"
         </button>
-        if @rows.size >= max_parts { <span class="muted">"A rig has {max_parts} parts at most."</span> }
+        if @rows.size >= max_parts {
+          <span class="muted">"A rig has {max_parts} parts at most."</span>
+        }
       </div>
       <div class="levels">
         <LevelField id="reading" name="Reading" text={edit @reading} on.flip={settle()}/>
@@ -132,6 +138,7 @@ view LevelField(id: HtmlName, name: Str, edit text: Text, on.flip) {
 view Finding(question: Question) {
   outside = question.passage()?.outside else return
   margin = question.change()
+
   <h3 class={if passes(margin) { "passing" } else { "failing" }}>
     <Icon name={if passes(margin) { icons.circle_check } else { icons.triangle_alert }}/>
     {pass_or_fail(margin)}
