@@ -148,20 +148,7 @@ proof fn no_other_gain_fits(
     right = question.answer_in_decibels()
     spec given = right + if question is :along(_) { made } else { -made }
     prove is_within_a_tenth(value, given)
-    is_near_one_whole(value, given, right)
-    is_near_one_whole(value, given, right + as_applied(question, error))
-    rounds_near_the_whole(value, given, 10 * right + as_applied(question, error))
   }
-}
-
-proof fn is_near_one_whole(value: Fraction, whole: Int, other: Int) {
-  require is_within_a_tenth(value, whole) and other.abs() <= 5_000_000
-  claim value.is_within_a_tenth_of(other) == (other == whole)
-}
-
-proof fn rounds_near_the_whole(value: Fraction, whole: Int, tenths: Int) {
-  require is_within_a_tenth(value, whole) and tenths.abs() <= 5_000_000
-  claim if value.rounds_to_tenths(tenths) { (tenths - 10 * whole).abs() <= 1 }
 }
 
 // With a part or the whole path uncounted, a level is still below zero.
@@ -172,7 +159,6 @@ proof fn only_a_product_is_above_zero(question: Question, value: Fraction) {
   if question is :along(passage) | :back(passage) {
     attempt = Attempt.said(value, :dbm)
     prove question.answer_in_decibels() <= -40
-    prove not miscounts_by_tenths(question, attempt, -10 * passage.path.change())
     prove left_out_part(question, attempt) is none
     prove unmeasured_cable(question, attempt) is none
   }
