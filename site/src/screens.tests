@@ -3,8 +3,9 @@ import json
 import test_tabs { BrowserTab, css, open_tab }
 import ./driving { enter, hop, open_drive }
 import ./rules/drive { Card, Detour, Drive, Stop }
-import ./rules/examples { cable }
+import ./rules/examples { cable, level, said, through }
 import ./rules/paths { Part, Path }
+import ./rules/questions { Question }
 import ./rules/rig { Rig }
 import ./rules/skills { Skill }
 
@@ -175,6 +176,17 @@ test "on a phone, the longest path is in sight, with every other skill waiting" 
       expect not tab.overflows_horizontally(css(target))
     }
   }
+}
+
+test "a long path in the log leaves its finding in sight" {
+  set_time_limit(120s)
+  question =
+    Question.margin(through(Path { parts: List.filled(5, cable(10, 3)) }, -100), level(-104))
+  stop = Stop { card: Card { question, skill: :pass_or_fail }, attempt: said("-26 dB") }
+  tab = open_drive(Drive { phase: :finished, stops: [stop] })
+  tab.resize(each(1280, 800, 320), 800)
+  (finding, panel) = (tab.bounding_box(css(".badge")), tab.bounding_box(css(".panel:has(.sign)")))
+  expect finding.x + finding.width <= panel.x + panel.width
 }
 
 test "nothing that's done at random breaks the page" {

@@ -50,6 +50,8 @@ pub view DriveLog(trip: Drive, on.next) {
             <span class="badge" class.success={line.is_right} class.danger={not line.is_right}>
               {line.finding}
             </span>
+          } else if field == "question" {
+            <span class="asked">{line.question}</span>
           } else {
             {@table.cell_text(line, field)}
           }
