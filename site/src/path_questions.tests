@@ -182,6 +182,7 @@ test "slips in a margin are named" {
     ("−1 dB", "Ignored the path", "lies between them", "Pass or fail"),
     ("−191 dB", "Added levels together", "outside minus the mark", "Level or ratio"),
     ("−186 dB", "Added levels together", "outside minus the mark", "Level or ratio"),
+    ("−96 dB", "A level in place of a ratio", "how two powers compare", "Level or ratio"),
   ]
   expect_verdict(margin(), cases[each(0..cases.size)])
 }

@@ -81,7 +81,7 @@ fn Case.lines(self) -> List<Line> {
     }
   }
 
-  lines
+  lines + [Line { answer: @reading(), slip: :level_for_ratio, remedy: :levels }]
 }
 
 fn Line.fits(self, answer: Int) -> Bool {
@@ -103,7 +103,7 @@ fn expect_judged(question: Question, attempt: Attempt, line: Line?) {
     expect (slip, slip?.remedy(question)) == (fitting.slip, fitting.remedy)
     expect part_at_fault(question, attempt) == fitting.part
   } else {
-    expect slip is not none
+    expect slip is not none and slip != :level_for_ratio
     expect slip is not some(:ignored_path | :left_out_part | :forgot_length | :multiplied_decibels)
   }
 }
@@ -124,11 +124,14 @@ fn expect_the_lines_are_kept(case: Case) {
       is_early = fitting is some(early) and early.remedy is none | some(:signs)
         or fitting?.slip == :not_undone
       reversed = Line { answer, slip: :part_reversed, remedy: :signs }
-      if fitting?.slip == :dropped_minus { continue }  // Only a typed level has a minus to lose.
+
+      // Only a typed answer has a minus to lose, or can be a copy of the reading.
+      if fitting?.slip == :dropped_minus { continue }
+      hopped = if fitting?.slip == :level_for_ratio { none } else { fitting }
       expect_judged(
         question,
         :hopped(chain),
-        if is_reversed and not is_early { reversed } else { fitting },
+        if is_reversed and not is_early { reversed } else { hopped },
       )
     }
   }

@@ -186,7 +186,11 @@ fn mix_up_in(question: Question, attempt: Attempt) -> Slip? {
 }
 
 fn is_second_reading(question: Question, value: Fraction) -> Bool {
-  question is :gap(_, to) | :gap_as_ratio(_, to) and value.is_within_a_tenth_of(to.dbm)
+  match question {
+    :gap(_, to) | :gap_as_ratio(_, to) => value.is_within_a_tenth_of(to.dbm)
+    :margin(passage, _) => value.is_within_a_tenth_of(passage.reading().dbm)
+    else => false
+  }
 }
 
 fn product_in(question: Question, attempt: Attempt) -> Slip? {

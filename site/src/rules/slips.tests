@@ -219,6 +219,16 @@ test "a reversed hop on a path blames no part, unless one fits" {
   expect part_at_fault(:along(through(van(), -80)), one_short) == 2
 }
 
+test "a margin that copies the reading is a level in place of a ratio, unless a line fits first" {
+  expect spotted(:margin(through(van(), -91), level(-95)), "-96 dB") == :level_for_ratio
+
+  // The margin is +65 dB here, and the reading is -65 dBm.
+  expect spotted(:margin(through(van(), -60), level(-125)), "-65 dB") == :wrong_way
+
+  // And here 4 × 6 × 3 is taken for the path's gain.
+  expect spotted(:margin(through(van(), -91), level(-72)), "-96 dB") == :multiplied_decibels
+}
+
 test "any answer to any question can be judged" (question: Question, attempt: Attempt) {
   _ = slip_in(question, attempt)?.remedy(question)
 }
