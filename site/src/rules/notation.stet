@@ -1,4 +1,5 @@
 // How levels, changes and ratios are written.
+import ./decibels { Decibels }
 import ./hops { Change, Hop }
 import ./ratios { Fraction, taught_ratio }
 
@@ -15,8 +16,21 @@ pub fn dbm(level: Int) -> Text { "{number(level)} dBm" }
 
 pub fn db(change: Int) -> Text { "{signed(change)} dB" }
 
+// These write a tenth where there is one, as in −92.4, and otherwise just −92.
+pub fn fine_number(value: Decibels) -> Text {
+  if value < 0 { "−{in_tenths(-value.units)}" } else { in_tenths(value.units) }
+}
+
+pub fn fine_dbm(level: Decibels) -> Text { "{fine_number(level)} dBm" }
+
+pub fn fine_db(change: Decibels) -> Text {
+  "{if change > 0 { "+" } else { "" }}{fine_number(change)} dB"
+}
+
 // A count of tenths, as in 0.5 or 2.
-pub fn in_tenths(count: Int) -> Text { decimal(F64(count) / 10.0) }
+pub fn in_tenths(count: Int) -> Text {
+  "{Decibels.units(count)}".without_trailing_zeros().with_commas()
+}
 
 // A size such as 6.25, 40 or 20,000.
 fn decimal(size: F64) -> Text {
@@ -36,12 +50,12 @@ pub fn factor(ratio: Fraction) -> Text {
 pub fn hop_factor(hop: Hop) -> Text { factor(ratios.ratio_of([hop])) }
 
 // The hops' decibels as a sum, as in "−10 − 3 − 3".
-pub fn sum_of(chain: [Hop]) -> Text { as_sum(chain.map(hop => hop.decibels)) }
+pub fn sum_of(chain: [Hop]) -> Text { as_sum(chain.map(hop => Decibels(hop.decibels))) }
 
-pub fn as_sum(terms: [Int]) -> Text {
+pub fn as_sum(terms: [Decibels]) -> Text {
   first = terms.first() else return "0"
-  rest = terms[1..].map(term => " {if term < 0 { "−" } else { "+" }} {term.abs()}")
-  number(first) + rest.join("")
+  rest = terms[1..].map(term => " {if term < 0 { "−" } else { "+" }} {fine_number(term.abs())}")
+  fine_number(first) + rest.join("")
 }
 
 pub fn product_of(chain: [Hop]) -> Text { chain.map(hop_factor).join(" ") }

@@ -8,3 +8,14 @@ expect meaning(20) == "100 times stronger"
 expect meaning(43) == "20,000 times stronger"
 expect meaning(0) == "the same power"
 expect [exact_times(-16), exact_times(7), exact_times(33)] == ["39.81", "5.012", "1,995"]
+
+expect [fine_dbm(-92.4), fine_dbm(-92), fine_dbm(-100)] == ["−92.4 dBm", "−92 dBm", "−100 dBm"]
+expect [fine_db(-0.4), fine_db(0), fine_db(0.1)] == ["−0.4 dB", "0 dB", "+0.1 dB"]
+expect as_sum([-0.4, 3.6, -2.5, 10]) == "−0.4 + 3.6 − 2.5 + 10"
+expect in_tenths(10_005) == "1,000.5"
+
+test "a whole number is written the same either way" {
+  for whole in -200..=200 {
+    expect fine_dbm(Decibels(whole)) == dbm(whole) and fine_db(Decibels(whole)) == db(whole)
+  }
+}

@@ -1,4 +1,5 @@
 // A question's whole working: part by part if it has parts, and then in hops.
+import ../rules/decibels { Decibels }
 import ../rules/notation { as_sum, db, dbm, number }
 import ../rules/questions { Question }
 import ../rules/walks { walk_through }
@@ -21,7 +22,7 @@ pub view WorkedAnswer(question: Question) {
             </li>
           }
         </ol>
-        <p class="total">"{as_sum(walk.moves)} = " <b>{db(walk.moves.sum())}</b> "."</p>
+        <p class="total">"{as_sum(walk.moves.map(move => Decibels(move)))} = " <b>{db(walk.moves.sum())}</b> "."</p>
         if question is :margin(passage, mark) {
           <p class="total">
             "Outside minus the mark is {number(passage.outside.dbm)} − ({number(mark.dbm)}) = "
