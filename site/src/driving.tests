@@ -72,6 +72,20 @@ pub fn pick(tab: BrowserTab, skill: Skill) {
   tab.click(css("aside button:nth-of-type({Int(skill) + 1})"))
 }
 
+// These three are for Your rig.
+pub fn finding(tab: BrowserTab) -> List<Text> { tab.texts(css(".findings h3, .finding")) }
+
+pub fn refusals(tab: BrowserTab) -> List<Text> {
+  tab.texts(css(".refusal")).filter(why => why != "")
+}
+
+pub fn come_back(tab: BrowserTab) {
+  tab.reload()
+  tab.click("Your rig")
+}
+
+pub fn parts_on_the_sign(tab: BrowserTab) -> Text { tab.texts(css(".part b")).join(", ") }
+
 // The levels that a story gives, and the change in dB that it describes.
 fn figures_in(words: [Str]) -> (List<F64>, F64) {
   var levels = List<F64>(), change = 0.0

@@ -1,6 +1,9 @@
 // Page tests of the screen where the driver builds his own path.
 import test_tabs { BrowserTab, css, open_tab }
-import ./driving { answer_from_the_sign, drive_rightly, enter, pick, verdict }
+import ./driving {
+  answer_from_the_sign, come_back, drive_rightly, enter, finding, parts_on_the_sign, pick, refusals,
+  verdict,
+}
 
 with test_tabs
 
@@ -20,10 +23,6 @@ fn open_van() -> BrowserTab {
   tab
 }
 
-fn finding(tab: BrowserTab) -> List<Text> { tab.texts(css(".findings h3, .finding")) }
-
-fn refusals(tab: BrowserTab) -> List<Text> { tab.texts(css(".refusal")).filter(why => why != "") }
-
 fn expect_the_van(tab: BrowserTab) {
   tab.type("Reading", "-96")
   expect finding(tab)
@@ -42,11 +41,6 @@ fn expect_the_van(tab: BrowserTab) {
   ]
 }
 
-fn come_back(tab: BrowserTab) {
-  tab.reload()
-  tab.click("Your rig")
-}
-
 test "a rig gives the level outside and the margin, and it and the mark outlast a reload" {
   tab = open_van()
   expect_the_van(tab)
@@ -60,8 +54,8 @@ test "a rig gives the level outside and the margin, and it and the mark outlast 
 
 test "an entry that breaks the limits gets its reason and no answer, and isn't kept" {
   cases: List<(Text, Text, Text)> = [
-    ("Part 2, meters", "7", "7 × 0.5 = 3.5 dB, which isn’t a whole number of decibels."),
-    ("Part 1, dB", "21", "Part 1 has to gain or lose a whole number of decibels, from 1 to 20."),
+    ("Part 2, meters", "7.5", "Part 2 needs its length in whole meters"),
+    ("Part 1, dB", "21", "Part 1 has to gain or lose from 0.1 to 20 dB."),
     ("Reading", "", "Type a reading, in whole dBm."),
     ("Reading", "−44", "A reading of −44 dBm would be −35 dBm before the cable"),
     ("Pass mark", "91", "The pass mark has to be from −140 to −40 dBm."),
@@ -134,8 +128,6 @@ test "a damaged rig starts afresh, and leaves the drive alone" {
   tab.click("Drill")
   expect tab.texts(css(".answer")) == ["It’s 40 times weaker."]
 }
-
-fn parts_on_the_sign(tab: BrowserTab) -> Text { tab.texts(css(".part b")).join(", ") }
 
 fn van_with(antenna: Int) -> Text { "gains {antenna} dB, 12 m at 0.5 dB/m, loses 3 dB" }
 

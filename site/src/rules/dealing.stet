@@ -9,7 +9,10 @@ import ./skills { Skill }
 
 pub fn deal(edit rng: Rng, skill: Skill, is_hard: Bool, rig: Path? = none) -> Question {
   claim if result.passage() is some(passage) { not passage.path.cancels() and result.change() != 0 }
-  claim if result.passage() is some(passage) and rig is some(own) and not own.cancels() {
+  claim if result.passage() is some(passage)
+      and rig is some(own)
+      and not own.cancels()
+      and (own.is_whole() or result is :margin(_, _)) {
     passage.path == own
   }
 
@@ -18,6 +21,9 @@ pub fn deal(edit rng: Rng, skill: Skill, is_hard: Bool, rig: Path? = none) -> Qu
   (from, to) = deal_readings(edit rng, stage)
   gain = one_of(edit rng, if is_hard { [8, 12, 15] } else { [9, 10, 20] })
   loss = -one_of(edit rng, if is_hard { [4, 7, 13] } else { [2, 3, 6] })
+
+  // No hops add up to a sum that has a tenth, so such a rig only suits a margin.
+  whole_rig = if rig is some(own) and own.is_whole() { rig } else { none }
 
   var choices: List<Question> = match skill {
     :tens | :threes | :mixing | :hopping_back => [
@@ -37,8 +43,8 @@ pub fn deal(edit rng: Rng, skill: Skill, is_hard: Bool, rig: Path? = none) -> Qu
       ]
     }
     :powers => [:together(from, if is_hard { one_of(edit rng, Signals.all) } else { :two })]
-    :along_path => [:along(deal_passage(edit rng, is_hard, rig))]
-    :working_back => [:back(deal_passage(edit rng, is_hard, rig))]
+    :along_path => [:along(deal_passage(edit rng, is_hard, whole_rig))]
+    :working_back => [:back(deal_passage(edit rng, is_hard, whole_rig))]
     :pass_or_fail => {
       passage = deal_passage(edit rng, is_hard, rig)
       [deal_margin(edit rng, passage, is_hard)]
@@ -61,7 +67,7 @@ pub fn deal_ratio_like(edit rng: Rng, missed: Question, is_hard: Bool) -> Questi
   stage = if missed.change() < 0 { -size } else { size }
   (from, to) = deal_readings(edit rng, stage)
   gap = Question.gap_as_ratio(from, to)
-  is_fresh = not missed.levels().has(from) and not missed.levels().has(to)
+  is_fresh = not missed.levels().has(from.fine()) and not missed.levels().has(to.fine())
   if is_fresh and not rewards_a_mix_up(gap) and rng.chance(0.5) { gap } else { :to_ratio(stage) }
 }
 
@@ -76,8 +82,10 @@ fn deal_readings(edit rng: Rng, stage: Stage) -> (Level, Level) {
 // From -77 to -97 dBm is 100 times weaker, so a driver who just copied the 97 would be marked
 // right.
 fn rewards_a_mix_up(question: Question) -> Bool {
-  readings = question.levels().map(level => Int(-level.dbm))
-  (readings + [readings.sum()]).any(top => question.accepts(:said(Fraction { top }, :times)))
+  readings = question.levels().map(level => -level.units)
+  (readings + [readings.sum()]).any(
+    top => question.accepts(:said(Fraction { top, bottom: 10 }, :times))
+  )
 }
 
 // The sizes of change that a skill's questions ask about, in dB.

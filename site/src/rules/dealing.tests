@@ -1,3 +1,4 @@
+import ./decibels { Decibels }
 import ./examples { level, said }
 import ./paths
 import ./ratios { taught_ratio }
@@ -56,7 +57,7 @@ test "a path has two or three parts, or four or five when it's hard, and they ne
   for count, question in many(each(Skill.along_path, Skill.working_back, Skill.pass_or_fail)) {
     parts = question.passage()?.path.parts else panic("there's no path")
     _ = sizes_dealt[count % 2].add(parts.size)
-    decibels = parts.map(part => Int(part.decibels()))
+    decibels = parts.map(part => part.decibels().whole())
     expect decibels.sum() != 0 and question.change() != 0
 
     // Nor would multiplying them pass for adding.
@@ -74,11 +75,11 @@ fn answer_without(idea: Skill, question: Question) -> Text {
   (change, right, unit) = (question.change(), question.answer_in_decibels(), question.unit())
   match (idea, question) {
     (:signs, _) => "{right - 2 * change} {unit.symbol}"
-    (:levels, _) => if unit == :dbm { "{change} dB" } else { "{question.levels()[1].dbm} dBm" }
+    (:levels, _) => if unit == :dbm { "{change} dB" } else { "{question.levels()[1]} dBm" }
     (:adding, :two_stages(first, second)) => "{first * second} dB"
     (:adding, :after_ratio(start, _)) => "{F64(start.dbm) * times_for(change)} dBm"
     (:adding, _) => "{question.worked_hops().sum(hop => times_for(hop.decibels))} times"
-    (:powers, _) => "{question.levels().sum(one => Int(one.dbm))} dBm"
+    (:powers, _) => "{question.levels().sum()} dBm"
     else => panic("that's a hop, and not an idea")
   }
 }
@@ -95,8 +96,28 @@ test "a driver who hasn't got an idea is sent back to it by every question that 
 test "a driver who doesn't undo a path is sent to Working back by every question that needs it" {
   for question in Set.of(many(each(Skill.working_back, Skill.pass_or_fail))) {
     gain = question.passage()?.path.change() else panic("there's no path")
-    answer = said("{question.answer_in_decibels() + 2 * gain} {question.unit().symbol}")
+    answer = said("{question.answer_in_decibels() + 2 * gain.whole()} {question.unit().symbol}")
     expect slip_in(question, answer)?.remedy(question) == :working_back
+  }
+}
+
+test "so is one whose rig has a tenth, and one who ignores it is told so" {
+  var rng = random.new(1)
+  for tenths in -199..=199 {
+    // Ignoring a mere tenth is near enough to be right.
+    if tenths.abs() < 2 { continue }
+    gain = Decibels.units(tenths)
+    spare = if tenths < 0 { Decibels(-20) } else { Decibels(20) }
+    rig = Path {
+      parts: [:device(:antenna, spare), :device(:filter, gain), :device(:filter, -spare)],
+    }
+
+    for count in 0..40 {
+      question = deal(edit rng, :pass_or_fail, is_hard: count % 2 == 0, rig)
+      margin = Decibels(question.change())
+      expect slip_in(question, said("{margin + 2 * gain} dB")) == :not_undone
+      expect slip_in(question, said("{margin + gain} dB")) == :ignored_path
+    }
   }
 }
 
@@ -105,16 +126,17 @@ test "every question has something to work out" (seed: u32, skill: Skill, is_har
   expect deal(edit rng, skill, is_hard).change() != 0
 }
 
-test "any rig is drilled whatever the bars, unless its parts cancel" (
+test "any rig is drilled whatever the bars, unless its parts cancel or no hops would add up" (
   seed: u32,
   rig: Path,
   is_hard: Bool,
 ) {
   var rng = random.new(seed)
-  question =
-    deal(edit rng, each(Skill.along_path, Skill.working_back, Skill.pass_or_fail), is_hard, rig)
+  skill = each(Skill.along_path, Skill.working_back, Skill.pass_or_fail)
+  question = deal(edit rng, skill, is_hard, rig)
   path = question.passage()?.path else panic("there's no path")
-  expect (path == rig) == (rig.change() != 0)
+  tenths = rig.change().units
+  expect (path == rig) == (tenths != 0 and (tenths % 10 == 0 or skill == :pass_or_fail))
   expect path.change() != 0 and question.change() != 0
   expect_no_misused_reading_passes(question)
 }
@@ -122,7 +144,7 @@ test "any rig is drilled whatever the bars, unless its parts cancel" (
 test "a rig that swings as far as any can still has levels and margins to ask about" {
   (way, skill) = (each(1, -1), each(Skill.along_path, Skill.working_back, Skill.pass_or_fail))
   swings: List<Int> = each([20, 20, 20, -10, -10], [-20, 20, 20, 20, -19], [-20, -20, 20, 20, 20])
-  rig = Path { parts: swings.map(gain => paths.Part.device(:filter, way * gain)) }
+  rig = Path { parts: swings.map(gain => paths.Part.device(:filter, Decibels(way * gain))) }
   var rng = random.new(1)
   for count in 0..500 {
     question = deal(edit rng, skill, is_hard: count % 2 == 0, rig)
@@ -138,7 +160,7 @@ test "-86 to -109 dBm isn't asked as a ratio, since 86 + 109 would pass for its 
 }
 
 fn expect_no_misused_reading_passes(question: Question) {
-  readings = question.levels().map(one => F64(one.dbm))
+  readings = question.levels().map(one => F64(one))
   var numbers = readings + [readings.sum()]
   if readings is [first, second] { numbers.extend([first / second, second / first]) }
   for number in numbers {

@@ -27,9 +27,10 @@ pub fn deal_margin(edit rng: Rng, passage: Passage, is_hard: Bool) -> Question {
   claim result is :margin(asked, mark) and asked == passage and mark != passage.outside
 
   sizes: List<Int> = if is_hard { [4, 7, 9, 13, 16] } else { [3, 6, 10] }
-  change = passage.path.change()
+  tenths = passage.path.change().units
   margins = sizes + sizes.map(size => -size)
-  margin = one_of(edit rng, margins.filter(one => change != -one and change != -2 * one))
+  margin =
+    one_of(edit rng, margins.filter(one => tenths != -10 * one and (tenths + 20 * one).abs() > 1))
   :margin(passage, Level { dbm: passage.outside.dbm - margin })
 }
 

@@ -2,11 +2,16 @@
 // wouldn't do, since 0.3 - 0.1 - 0.2 has to be exactly 0.
 pub type Decibels = Decimal(1)
 
-pub fn Decibels.is_whole(self) -> Bool { self.units % 10 == 0 }
+pub fn Decibels.is_whole(self) -> Bool { @units % 10 == 0 }
 
 pub fn Decibels.whole(self) -> Int {
   require @is_whole()
-  claim 10 * result == self.units
+  claim 10 * result == @units
 
-  self.units / 10
+  @units / 10
 }
+
+// Five places hold the product of five parts that each have a tenth.
+pub type Exact = Decimal(5)
+
+pub fn Decibels.exact(self) -> Exact { Exact.units(10_000 * @units) }

@@ -35,7 +35,7 @@ const first_card = Card {
 
 pub type Phase = asking(Card) | reviewing(Stop) | finished
 
-pub data Drive is Json {
+pub data Drive {
   phase: Phase = :asking(first_card),
   stops: List<Stop> = [],
   detour: Detour? = none,
@@ -48,6 +48,8 @@ pub data Drive is Json {
   // Whether a hop has been laid, in any tab, since the card on the sign was asked.
   is_helped: Bool = false,
 }
+
+pub Drive is Json { is_saved = true }
 
 pub fn Stop.is_right(self) -> Bool {
   claim result == (@attempt is not none and @slip() is none)

@@ -24,4 +24,16 @@ pub fn van(antenna: Gain = 4) -> Path {
   Path { parts: [:device(:antenna, antenna), cable(12, 5), :device(:splitter, -3)] }
 }
 
+// The same van by its data sheets, whose parts come to 5 dB lost.
+pub fn rig_q(antenna: Gain = 2.5) -> Path {
+  Path {
+    parts: [
+      :device(:antenna, antenna),
+      cable(7, 5),
+      :device(:connector, -0.4),
+      :device(:splitter, -3.6),
+    ],
+  }
+}
+
 pub fn through(path: Path, outside: Dbm) -> Passage { Passage { path, outside: level(outside) } }

@@ -1,9 +1,9 @@
 // A slow, plain model of the lines that judge an answer on a path. It makes each slip as a driver
-// would, and shares no arithmetic with the code. All its numbers are in tenths of a decibel.
+// would, and shares no arithmetic with the code. Its numbers are in tenths of a decibel.
 import ./examples { cable, level, through }
 import ./hops { Change, hops_for }
 import ./levels { Level }
-import ./paths { Part, Passage, Path }
+import ./paths { Part, Passage, Path, WholePassage }
 import ./questions { Attempt, Question }
 import ./ratios { Fraction }
 import ./skills { Skill }
@@ -12,12 +12,13 @@ import ./slips { Slip, part_at_fault, slip_in }
 type Ask = along | back | margin
 data Case { ask: Ask, passage: Passage, mark: Level }
 
-// An answer, and what's said of it. The right answer has no slip.
-data Line { answer: Int, slip: Slip?, remedy: Skill?, part: Int? = none }
+// An answer, and what's said of it. The right answer has no slip. A product may be finer than a
+// tenth, so it counts `per_tenth` to each.
+data Line { answer: Int, per_tenth: Int = 1, slip: Slip?, remedy: Skill?, part: Int? = none }
 
 fn tenths_of(part: Part) -> Int {
   match part {
-    :device(_, gain) => 10 * gain
+    :device(_, gain) => gain.units
     :cable(one) => -one.meters * one.tenths
   }
 }
@@ -67,11 +68,13 @@ fn Case.lines(self) -> List<Line> {
     lines.push(Line { answer, slip: :forgot_length, remedy: :along_path, part: at })
   }
 
-  var product = 10
-  for part in parts { product *= tenths_of(part) / 10 }
+  var product = 1
+  for part in parts { product *= tenths_of(part) }
 
+  per_tenth = 10.pow(parts.size - 1)
   for signed in [product, -product] {
-    lines.push(Line { answer: @answer_for(signed), slip: :multiplied_decibels, remedy: :adding })
+    answer = @answer_for(0) * per_tenth + if @ask == :along { signed } else { -signed }
+    lines.push(Line { answer, per_tenth, slip: :multiplied_decibels, remedy: :adding })
   }
 
   if @ask != :margin { return lines }
@@ -86,7 +89,12 @@ fn Case.lines(self) -> List<Line> {
 
 fn Line.fits(self, answer: Int) -> Bool {
   leeway = if @slip is some(:ignored_path | :left_out_part | :forgot_length) { 0 } else { 1 }
-  (@answer - answer).abs() <= leeway
+  (@answer - answer * @per_tenth).abs() <= leeway * @per_tenth
+}
+
+// Hops get no leeway, and can neither lose a minus nor copy the reading.
+fn Line.is_hopped_to(self, answer: Int) -> Bool {
+  @answer == answer * @per_tenth and @slip is not some(:dropped_minus | :level_for_ratio)
 }
 
 fn Case.question(self) -> Question {
@@ -112,7 +120,8 @@ fn expect_the_lines_are_kept(case: Case) {
   (question, lines) = (case.question(), case.lines())
   start = case.answer_for(case.gain()) - 10 * question.change()
   for line in lines {
-    for answer in line.answer - 2..=line.answer + 2 {
+    nearby = line.answer / line.per_tenth
+    for answer in nearby - 2..=nearby + 2 {
       fitting = lines.first_where(other => other.fits(answer))
       expect_judged(question, :said(Fraction { top: answer, bottom: 10 }, question.unit()), fitting)
       if answer % 10 != 0 { continue }
@@ -121,13 +130,10 @@ fn expect_the_lines_are_kept(case: Case) {
       chain = hops_for(Change.of((answer - start) / 10) else continue)
       is_reversed = chain.size == question.worked_hops().size
         and chain.any(hop => (answer - start) / 10 - 2 * hop.decibels == question.change())
-      is_early = fitting is some(early) and early.remedy is none | some(:signs)
-        or fitting?.slip == :not_undone
+      hopped = lines.first_where(other => other.is_hopped_to(answer))
+      is_early =
+        hopped is some(early) and early.remedy is none | some(:signs) or hopped?.slip == :not_undone
       reversed = Line { answer, slip: :part_reversed, remedy: :signs }
-
-      // Only a typed answer has a minus to lose, or can be a copy of the reading.
-      if fitting?.slip == :dropped_minus { continue }
-      hopped = if fitting?.slip == :level_for_ratio { none } else { fitting }
       expect_judged(
         question,
         :hopped(chain),
@@ -137,8 +143,18 @@ fn expect_the_lines_are_kept(case: Case) {
   }
 }
 
-test "on any path, the first line that fits wins, and so does the first part" (case: Case) {
-  expect_the_lines_are_kept(case)
+test "on any path, the first line that fits wins, and so does the first part" (
+  passage: WholePassage,
+  mark: Level,
+) {
+  expect_the_lines_are_kept(Case { ask: each(Ask.all), passage, mark })
+}
+
+test "the same goes for a margin through a path whose sum has a tenth" (
+  passage: Passage,
+  mark: Level,
+) {
+  expect_the_lines_are_kept(Case { ask: :margin, passage, mark })
 }
 
 // Small parts make the lines tie with each other.
@@ -151,6 +167,23 @@ test "the same goes for every path of a few small parts" {
     for second in small {
       for third in small {
         passage = through(Path { parts: [first, second, third] }, -80)
+        expect_the_lines_are_kept(Case { ask, passage, mark: level(-83) })
+      }
+    }
+  }
+}
+
+test "and for every path of a few parts that are only tenths" {
+  ask = each(Ask.all)
+  tiny: List<Part> = [
+    :device(:antenna, 0.3), :device(:antenna, 1.4), :device(:adapter, -0.1),
+    :device(:connector, -0.2), :device(:connector, -0.4), cable(3, 1), cable(1, 5),
+  ]
+  for first in tiny {
+    for second in tiny {
+      for third in tiny {
+        passage = through(Path { parts: [first, second, third] }, -80)
+        if ask != :margin and not passage.path.is_whole() { continue }
         expect_the_lines_are_kept(Case { ask, passage, mark: level(-83) })
       }
     }

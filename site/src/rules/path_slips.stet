@@ -13,38 +13,41 @@ pub fn part_at_fault(question: Question, attempt: Attempt) -> Size? {
 }
 
 fn is_not_undone(question: Question, attempt: Attempt) -> Bool {
-  question is :back(passage) | :margin(passage, _)
-    and miscounts_by(question, attempt, -2 * passage.path.change())
+  question is not :along(_)
+    and question.passage() is some(passage)
+    and miscounts_by(question, attempt, -2 * passage.path.change().exact())
 }
 
 fn reversed_part(question: Question, attempt: Attempt) -> Size? {
   parts = (try question.passage()).path.parts
-  parts.find_where(part => miscounts_by(question, attempt, -2 * part.decibels()))
+  parts.find_where(part => miscounts_by(question, attempt, -2 * part.decibels().exact()))
 }
 
 // Any slip in a path but a sign error.
 fn path_slip_in(question: Question, attempt: Attempt) -> Slip? {
   passage = try question.passage()
   gain = passage.path.change()
-  if miscounts_by_tenths(question, attempt, -10 * gain) { return :ignored_path }
+  if miscounts_by_tenths(question, attempt, -gain.units) { return :ignored_path }
   if left_out_part(question, attempt) is not none { return :left_out_part }
   if unmeasured_cable(question, attempt) is not none { return :forgot_length }
 
   product = product_of_parts(passage.path)
-  if miscounts_by(question, attempt, product - gain)
-      or miscounts_by(question, attempt, -product - gain) {
+  if miscounts_by(question, attempt, product - gain.exact())
+      or miscounts_by(question, attempt, -product - gain.exact()) {
     return :multiplied_decibels
   }
 
   :margin(_, mark) = question else return none
-  is_sum = comes_to_either_way(question, attempt, mark.dbm + passage.reading().dbm)
+  (sum, margin) = ((mark.fine() + passage.reading()).exact(), Exact(question.change()))
+  is_sum = is_out_by(question, attempt, sum - margin)
+    or is_out_by(question, attempt, -sum - margin)
     or comes_to_either_way(question, attempt, mark.dbm + passage.outside.dbm)
   if is_sum { :added_levels } else { none }
 }
 
 fn left_out_part(question: Question, attempt: Attempt) -> Size? {
   parts = (try question.passage()).path.parts
-  parts.find_where(part => miscounts_by_tenths(question, attempt, -10 * part.decibels()))
+  parts.find_where(part => miscounts_by_tenths(question, attempt, -part.decibels().units))
 }
 
 // The first cable that may have been counted as one meter.
@@ -52,18 +55,28 @@ fn unmeasured_cable(question: Question, attempt: Attempt) -> Size? {
   parts = (try question.passage()).path.parts
   parts.find_where(
     part => part is :cable(cable)
-      and miscounts_by_tenths(question, attempt, -10 * part.decibels() - cable.tenths)
+      and miscounts_by_tenths(question, attempt, -part.decibels().units - cable.tenths)
   )
 }
 
-// Whether the answer would have been accepted, had the path gained this much more.
-fn miscounts_by(question: Question, attempt: Attempt, decibels: Int) -> Bool {
-  comes_to(question, attempt, question.change() + as_applied(question, decibels))
+// Whether the answer would have been accepted, had the path gained this much more. A path's gain is
+// added on the way to the meter, and taken off on the way back.
+fn miscounts_by(question: Question, attempt: Attempt, gain: Exact) -> Bool {
+  is_out_by(question, attempt, if question is :along(_) { gain } else { -gain })
+}
+
+// Hops have to be out by just this much, and a number by this much to within a tenth.
+fn is_out_by(question: Question, attempt: Attempt, error: Exact) -> Bool {
+  match attempt {
+    :hopped(chain) => Exact(total(chain) - question.change()) == error
+    :said(value, unit) => unit == question.unit()
+      and value.is_within_a_tenth_of_exact(Exact(question.answer_in_decibels()) + error)
+  }
 }
 
 // This goes by the nearest tenth, since a meter of cable may lose as little as a tenth.
 fn miscounts_by_tenths(question: Question, attempt: Attempt, tenths: Int) -> Bool {
-  error = as_applied(question, tenths)
+  error = if question is :along(_) { tenths } else { -tenths }
   match attempt {
     :hopped(chain) => 10 * total(chain) == 10 * question.change() + error
     :said(value, unit) =>
@@ -71,20 +84,17 @@ fn miscounts_by_tenths(question: Question, attempt: Attempt, tenths: Int) -> Boo
   }
 }
 
-// A path's gain is added on the way to the meter, and taken off on the way back.
-fn as_applied(question: Question, gain: Int) -> Int {
-  if question is :along(_) { gain } else { -gain }
-}
-
-fn product_of_parts(path: Path) -> Int {
-  claim result == parts_multiplied_out(path.parts) and result <= 3_200_000
+fn product_of_parts(path: Path) -> Exact {
+  claim result.units == parts_multiplied_out(path.parts) * 10.pow(5 - path.parts.size)
+  claim result <= 3_200_000
 
   var product = 1
   for at, part in path.parts {
-    invariant product == parts_multiplied_out(path.parts[..at]) and product <= 20.pow(at)
+    invariant product == parts_multiplied_out(path.parts[..at]) and product <= 200.pow(at)
 
-    product *= part.decibels().abs()
+    product *= part.decibels().units.abs()
   }
 
-  product
+  // Each part's tenths have taken up one of the places.
+  Exact.units(product * 10.pow(Exact.places - path.parts.size))
 }

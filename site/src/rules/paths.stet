@@ -1,7 +1,10 @@
 // A signal path: the parts that lie between the air outside and the meter.
+import json { Json }
+import ./decibels { Decibels }
 import ./hops { Change }
-import ./levels { Dbm, Level }
-import ./questions { Stage }
+import ./levels { Level, is_in_range }
+
+part whole_paths
 
 pub const min_parts = 2
 pub const max_parts = 5
@@ -20,72 +23,86 @@ pub table Device | usually_gains: Bool {
 }
 
 // What one part gains, or loses if it's negative.
-pub type Gain = Int where -max_part_size <= it <= max_part_size and it != 0
+pub type Gain = Decibels
+  where -10 * max_part_size <= it.units <= 10 * max_part_size and it.units != 0
 
 // A cable's length in meters, or its loss per meter in tenths of a decibel. With more of either, it
 // would lose too much.
 pub type Measure = Int where 1 <= it <= 10 * max_part_size
 
-pub data Cable { meters: Measure, tenths: Measure }
-  where meters * tenths % 10 == 0 and meters * tenths <= 10 * max_part_size
+pub data Cable { meters: Measure, tenths: Measure } where meters * tenths <= 10 * max_part_size
 
 pub type Part = device(Device, Gain) | cable(Cable)
 
 pub fn Part.decibels(self) -> Gain {
   claim match self {
     :device(_, gain) => result == gain
-    :cable(cable) => 10 * result == -(cable.meters * cable.tenths)
+    :cable(cable) => result.units == -(cable.meters * cable.tenths)
   }
 
   match self {
     :device(_, gain) => gain
-    :cable(cable) => -(cable.meters * cable.tenths / 10)
+    :cable(cable) => Decibels.units(-(cable.meters * cable.tenths))
   }
 }
 
-pub fn sum_of_parts(parts: [Part]) -> Int { parts.sum(part => part.decibels()) }
+pub fn sum_of_parts(parts: [Part]) -> Decibels {
+  Decibels.units(parts.sum(part => part.decibels().units))
+}
 
 // The parts are in order, from outside to the meter.
 pub data Path { parts: List<Part> }
-  where min_parts <= parts.size <= max_parts and sum_of_parts(parts).abs() <= max_path_size
+  where min_parts <= parts.size <= max_parts
+    and sum_of_parts(parts).units.abs() <= 10 * max_path_size
+
+pub Path is Json {
+  version = 2
+  fn upgrade(take old: PathV1) -> Path { old.in_tenths() }
+}
 
 // How far the reading is above the level outside.
-pub fn Path.change(self) -> Stage { sum_of_parts(@parts) }
+pub fn Path.change(self) -> Decibels { sum_of_parts(@parts) }
 
 pub fn Path.cancels(self) -> Bool { @change() == 0 }
 
+// Whether the parts come to a whole number of decibels, which is all that hops can reach.
+pub fn Path.is_whole(self) -> Bool { @change().is_whole() }
+
 // The level outside, and then the level after each part.
-pub fn Path.forward(self, outside: Level) -> List<Int> {
-  List.filled_by(@parts.size + 1, passed => outside.dbm + sum_of_parts(@parts[..passed]))
+pub fn Path.forward(self, outside: Decibels) -> List<Decibels> {
+  List.filled_by(@parts.size + 1, passed => outside + sum_of_parts(@parts[..passed]))
 }
 
 // The reading, and then the level before each part, from the last part to the first.
-pub fn Path.back(self, reading: Level) -> List<Int> {
+pub fn Path.back(self, reading: Decibels) -> List<Decibels> {
   size = @parts.size
-  List.filled_by(size + 1, undone => reading.dbm - sum_of_parts(@parts[size - undone..]))
+  List.filled_by(size + 1, undone => reading - sum_of_parts(@parts[size - undone..]))
 }
 
 pub fn Path.carries(self, outside: Level) -> Bool {
-  @forward(outside).all(dbm => Dbm.of(dbm) is not none)
+  @forward(outside.fine()).all(dbm => is_in_range(dbm))
 }
 
 // A signal on its way along a path, which keeps it in range all the way.
 pub data Passage { path: Path, outside: Level } where path.carries(outside)
 
-pub fn Passage.reading(self) -> Level { Level { dbm: @outside.dbm + @path.change() } }
+// One that hops can follow from end to end.
+pub type WholePassage = Passage where it.path.is_whole()
+
+pub fn Passage.reading(self) -> Decibels { @outside.fine() + @path.change() }
 
 pub fn Passage.margin_over(self, mark: Level) -> Change { mark.change_to(@outside) }
 
-pub fn passes(margin: Int) -> Bool { margin >= 0 }
+pub fn passes(margin: Decibels) -> Bool { margin >= 0 }
 
 // Working back from the reading passes through the same levels as working forward, and ends at the
 // level outside. None of them is out of range.
 pub proof fn working_back_undoes_working_forward(passage: Passage) {
   spec size = passage.path.parts.size
-  spec there = passage.path.forward(passage.outside)
+  spec there = passage.path.forward(passage.outside.fine())
   spec back = passage.path.back(passage.reading())
   claim there.size == size + 1 and back.size == size + 1
-  claim there[0] == passage.outside.dbm and there[size] == passage.reading().dbm
+  claim there[0] == passage.outside.fine() and there[size] == passage.reading()
   claim every at in 0..size {
     there[at + 1] == there[at] + passage.path.parts[at].decibels()
   }
@@ -95,5 +112,5 @@ pub proof fn working_back_undoes_working_forward(passage: Passage) {
 
 pub proof fn a_margin_passes_at_or_above_the_mark(passage: Passage, mark: Level) {
   claim passage.margin_over(mark) == passage.outside.dbm - mark.dbm
-  claim passes(passage.margin_over(mark)) == (passage.outside.dbm >= mark.dbm)
+  claim passes(Decibels(passage.margin_over(mark))) == (passage.outside.dbm >= mark.dbm)
 }

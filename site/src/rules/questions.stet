@@ -1,7 +1,8 @@
 // What the drill can ask, and which answers it accepts.
+import ./decibels { Decibels }
 import ./hops { Chain, Change, hops_for, total }
 import ./levels { Level }
-import ./paths { Passage, sum_of_parts }
+import ./paths { Passage, WholePassage, sum_of_parts }
 import ./ratios { Fraction, is_within, ratio_of, taught_ratio, true_ratio }
 import ./typed { Unit }
 
@@ -16,6 +17,8 @@ pub table Signals | count: Int | gain: Stage {
   ten             | 10         | 10
 }
 
+// Each asks about a whole number of decibels, so that hops can reach it. A margin is whole through
+// any path, since it's the reading that takes the tenth.
 pub type Question =
   | to_ratio(Stage)
   | to_decibels(Stage)
@@ -26,8 +29,8 @@ pub type Question =
   | two_stages(Stage, Stage)
   | after_two_stages(Level, Stage, Stage)
   | together(Level, Signals)
-  | along(Passage)
-  | back(Passage)
+  | along(WholePassage)
+  | back(WholePassage)
   | margin(Passage, mark: Level)
 
 // An answer is either a number with a unit, or a chain of hops.
@@ -41,41 +44,47 @@ pub fn Question.change(self) -> Change {
     :gap(from, to) | :gap_as_ratio(from, to) => from.change_to(to)
     :two_stages(first, second) | :after_two_stages(_, first, second) => first + second
     :together(_, signals) => signals.gain
-    :along(passage) => passage.path.change()
-    :back(passage) => -passage.path.change()
+    :along(passage) => passage.path.change().whole()
+    :back(passage) => -passage.path.change().whole()
     :margin(passage, mark) => passage.margin_over(mark)
   }
 }
 
 // The signal and its path, if the question is about one.
 pub fn Question.passage(self) -> Passage? {
-  if self is :along(passage) | :back(passage) | :margin(passage, _) { passage } else { none }
+  match self {
+    :along(passage) | :back(passage) => passage
+    :margin(passage, _) => passage
+    else => none
+  }
 }
 
 // Every level that the question states, with one for each signal. The claims about adding levels go
 // by this, so don't give it an `else`: a new kind of question has to say what its levels are.
-pub fn Question.levels(self) -> List<Level> {
+pub fn Question.levels(self) -> List<Decibels> {
   match self {
     :to_ratio(_) | :to_decibels(_) | :two_stages(_, _) => []
-    :after_stage(level, _) | :after_ratio(level, _) | :after_two_stages(level, _, _) => [level]
-    :gap(from, to) | :gap_as_ratio(from, to) => [from, to]
-    :together(level, signals) => List.filled(signals.count, level)
-    :along(passage) => [passage.outside]
+    :after_stage(level, _) | :after_ratio(level, _) | :after_two_stages(level, _, _) => [
+      level.fine(),
+    ]
+    :gap(from, to) | :gap_as_ratio(from, to) => [from.fine(), to.fine()]
+    :together(level, signals) => List.filled(signals.count, level.fine())
+    :along(passage) => [passage.outside.fine()]
     :back(passage) => [passage.reading()]
-    :margin(passage, mark) => [mark, passage.reading()]
+    :margin(passage, mark) => [mark.fine(), passage.reading()]
   }
 }
 
 // The level that the hops set out from, if the question has one.
 pub fn Question.start(self) -> Level? {
-  claim result == @levels().first()
+  claim result?.fine() == @levels().first()
 
   match self {
     :to_ratio(_) | :to_decibels(_) | :two_stages(_, _) => none
     :gap(level, _) | :gap_as_ratio(level, _) | :together(level, _) => level
     :after_stage(level, _) | :after_ratio(level, _) | :after_two_stages(level, _, _) => level
     :along(passage) => passage.outside
-    :back(passage) => passage.reading()
+    :back(passage) => Level { dbm: passage.reading().whole() }
     :margin(_, mark) => mark
   }
 }
@@ -128,10 +137,10 @@ pub proof fn worked_hops_add_up(question: Question) {
     :gap(from, to) | :gap_as_ratio(from, to) => from.dbm + hopped == to.dbm
     :two_stages(first, second) | :after_two_stages(_, first, second) => hopped == first + second
     :together(_, signals) => hopped == signals.gain
-    :along(passage) => hopped == sum_of_parts(passage.path.parts)
-    :back(passage) => hopped == -sum_of_parts(passage.path.parts)
+    :along(passage) => 10 * hopped == sum_of_parts(passage.path.parts).units
+    :back(passage) => 10 * hopped == -sum_of_parts(passage.path.parts).units
     :margin(passage, mark) =>
-      mark.dbm + hopped == passage.reading().dbm - sum_of_parts(passage.path.parts)
+      10 * (mark.dbm + hopped) == passage.reading().units - sum_of_parts(passage.path.parts).units
   }
 }
 
@@ -212,18 +221,21 @@ pub spec fn is_within_a_tenth(value: Fraction, whole: Int) -> Bool {
   (10 * whole - 1) * value.bottom <= 10 * value.top <= (10 * whole + 1) * value.bottom
 }
 
+// The same, for a number that's counted in tenths.
+pub spec fn is_next_to(value: Fraction, tenths: Int) -> Bool {
+  (tenths - 1) * value.bottom <= 10 * value.top <= (tenths + 1) * value.bottom
+}
+
 // In any question that has several levels, the sum of them all is never a right answer, and nor is
 // the sum of any two. Without its minus a sum can be a true ratio, which dealing.stet never asks.
 pub proof fn levels_are_never_added(question: Question, sum: Fraction, unit: Unit) {
   spec stated = question.levels()
   spec is_refused = not question.accepts(:said(sum, unit))
-  claim if stated.size >= 2 and is_within_a_tenth(sum, stated.sum(level => level.dbm)) {
-    is_refused
-  }
+  claim if stated.size >= 2 and is_next_to(sum, stated.sum(level => level.units)) { is_refused }
 
   claim every later in 0..stated.size {
     every earlier in 0..later {
-      if is_within_a_tenth(sum, stated[earlier].dbm + stated[later].dbm) { is_refused }
+      if is_next_to(sum, stated[earlier].units + stated[later].units) { is_refused }
     }
   }
 }
@@ -238,7 +250,7 @@ pub proof fn powers_are_added_or_compared(question: Question) {
   spec stated = question.levels()
   spec ratio = ratio_of(question.worked_hops())
   spec path_gain = if question is :margin(passage, _) {
-    sum_of_parts(passage.path.parts)
+    sum_of_parts(passage.path.parts).units
   } else {
     0
   }
@@ -246,6 +258,7 @@ pub proof fn powers_are_added_or_compared(question: Question) {
   claim if question.unit() == :dbm {
     ratio.top == stated.size * ratio.bottom and every level in stated { level == stated[0] }
   } else {
-    stated.size == 2 and stated[0].dbm + total(question.worked_hops()) == stated[1].dbm - path_gain
+    stated.size == 2
+      and stated[0].units + 10 * total(question.worked_hops()) == stated[1].units - path_gain
   }
 }

@@ -1,10 +1,10 @@
 // The driver's own path, and how it's read from what he types.
 import json { Json }
-import ./levels { Dbm, Level, strongest, weakest }
-import ./notation { db, dbm, in_tenths, number }
+import ./decibels { Decibels }
+import ./levels { Dbm, Level, is_in_range, strongest, weakest }
+import ./notation { dbm, fine_db, fine_dbm, fine_number, in_tenths, number }
 import ./paths {
-  Cable, Device, Part, Passage, Path, max_part_size, max_parts, max_path_size, min_parts,
-  sum_of_parts,
+  Cable, Device, Part, Path, max_part_size, max_parts, max_path_size, min_parts, sum_of_parts,
 }
 import ./typed { Unit }
 import ./wording { part_name }
@@ -12,11 +12,13 @@ import ./wording { part_name }
 // A first visit starts with this, so that there's something to change.
 const first_path = Path { parts: [:device(:antenna, 3), :cable(Cable { meters: 10, tenths: 5 })] }
 
-pub data Rig is Json {
+pub data Rig {
   path: Path = first_path,
   mark: Level = Level { dbm: -100 },
   is_drilled: Bool = false,
 }
+
+pub Rig is Json { is_saved = true }
 
 pub fn Rig.path_to_drill(self) -> Path? {
   if @is_drilled { @path } else { none }
@@ -41,7 +43,7 @@ pub fn Row.of(part: Part) -> Row {
     :device(device, gain) => Row {
       device,
       way: if gain < 0 { :loses } else { :gains },
-      decibels: "{gain.abs()}",
+      decibels: fine_number(gain.abs()),
     }
     :cable(cable) => Row {
       device: none,
@@ -60,9 +62,9 @@ pub fn read_path(rows: [Row]) -> Path {
   for at, row in rows { parts.push(read_part(row, "Part {at + 1}")) }
 
   sum = sum_of_parts(parts)
-  if sum.abs() > max_path_size {
+  if sum.abs() > Decibels(max_path_size) {
     fail Refusal {
-      why: "The parts come to {db(sum)}, and {max_path_size} dB is the most, either way.",
+      why: "The parts come to {fine_db(sum)}, and {max_path_size} dB is the most, either way.",
     }
   }
 
@@ -71,14 +73,13 @@ pub fn read_path(rows: [Row]) -> Path {
 
 fn read_part(row: Row, name: Str) -> Part {
   device = row.device else return :cable(read_cable(row, name))
-  size = counted(row.decibels, per_unit: 1, unit: :db) else 0
-  if not (1 <= size <= max_part_size) {
-    fail Refusal {
-      why: "{name} has to gain or lose a whole number of decibels, from 1 to {max_part_size}.",
-    }
+  tenths = counted(row.decibels, per_unit: 10, unit: :db)
+    else fail Refusal { why: "{name} needs its gain or loss in tenths of a decibel, such as 0.4." }
+  if not (1 <= tenths <= 10 * max_part_size) {
+    fail Refusal { why: "{name} has to gain or lose from 0.1 to {max_part_size} dB." }
   }
 
-  :device(device, if row.way == :gains { size } else { -size })
+  :device(device, Decibels.units(if row.way == :gains { tenths } else { -tenths }))
 }
 
 fn read_cable(row: Row, name: Str) -> Cable {
@@ -93,13 +94,9 @@ fn read_cable(row: Row, name: Str) -> Cable {
   }
 
   loss = meters * tenths
-  loses = "{name} loses {meters.with_commas()} × {in_tenths(tenths)} = {in_tenths(loss)} dB"
   if loss > 10 * max_part_size {
+    loses = "{name} loses {meters.with_commas()} × {in_tenths(tenths)} = {in_tenths(loss)} dB"
     fail Refusal { why: "{loses}, and {max_part_size} dB is the most for one part." }
-  }
-
-  if loss % 10 != 0 {
-    fail Refusal { why: "{loses}, which isn’t a whole number of decibels." }
   }
 
   Cable { meters, tenths }
@@ -123,18 +120,24 @@ fn counted(text: Str, per_unit: Int, unit: Unit?) -> Int? {
   if scaled % entry.value.bottom == 0 { scaled / entry.value.bottom } else { none }
 }
 
-// Finds the signal outside that gives this reading.
-pub fn work_back(path: Path, reading: Level) -> Passage {
-  claim succeeds == every level in path.back(reading) { -140 <= level <= -40 }
-  claim if succeeds { result.path == path and result.reading() == reading }
+// A real reading, and the level outside that gives it. Unlike a question's, that may have a tenth.
+pub data Measurement { path: Path, reading: Level, outside: Decibels }
 
-  levels = path.back(reading)
-  if levels.find_where(level => Dbm.of(level) is none) is some(undone) {
+pub fn Measurement.margin_over(self, mark: Level) -> Decibels { @outside - mark.fine() }
+
+// Finds the signal outside that gives this reading.
+pub fn work_back(path: Path, reading: Level) -> Measurement {
+  claim succeeds == every level in path.back(reading.fine()) { -140 <= level <= -40 }
+  claim if succeeds { result.path == path and result.reading == reading }
+  claim if succeeds { result.outside + sum_of_parts(path.parts) == reading.fine() }
+
+  levels = path.back(reading.fine())
+  if levels.find_where(level => not is_in_range(level)) is some(undone) {
     place = "before the {part_name(path.parts, path.parts.size - undone)}"
     fail Refusal {
-      why: "A reading of {dbm(reading.dbm)} would be {dbm(levels[undone])} {place}, and every level has to be {level_range}.",
+      why: "A reading of {dbm(reading.dbm)} would be {fine_dbm(levels[undone])} {place}, and every level has to be {level_range}.",
     }
   }
 
-  Passage { path, outside: Level { dbm: levels[path.parts.size] } }
+  Measurement { path, reading, outside: levels[path.parts.size] }
 }

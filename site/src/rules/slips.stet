@@ -1,9 +1,10 @@
 // Works out which mistake would lead to a wrong answer. Where several would, the most telling one
 // is tried first.
+import ./decibels { Decibels, Exact }
 import ./hops { Chain, Hop, total }
 import ./levels { Level }
 import ./paths { Part, Passage, Path }
-import ./questions { Attempt, Question, Stage, is_ratio_for, is_within_a_tenth }
+import ./questions { Attempt, Question, Stage, is_next_to, is_ratio_for, is_within_a_tenth }
 import ./ratios { Fraction, taught_ratio }
 import ./skills { Skill, skill_for }
 import ./typed { Unit }
@@ -188,7 +189,7 @@ fn mix_up_in(question: Question, attempt: Attempt) -> Slip? {
 fn is_second_reading(question: Question, value: Fraction) -> Bool {
   match question {
     :gap(_, to) | :gap_as_ratio(_, to) => value.is_within_a_tenth_of(to.dbm)
-    :margin(passage, _) => value.is_within_a_tenth_of(passage.reading().dbm)
+    :margin(passage, _) => value.is_within_a_tenth_of_exact(passage.reading().exact())
     else => false
   }
 }

@@ -27,10 +27,10 @@ spec fn is_called_a_sign_error(question: Question, attempt: Attempt) -> Bool {
 // The answer applies a path that it should have undone, with or without a level's minus.
 spec fn goes_forward(question: Question, attempt: Attempt) -> Bool {
   match question {
-    :back(passage) => takes_the_path_for(question, attempt, -passage.path.change())
+    :back(passage) => takes_the_path_for(question, attempt, -passage.path.change().units)
       or (attempt is :said(value, :dbm)
-        and is_within_a_tenth(value, -(passage.reading().dbm + passage.path.change())))
-    :margin(passage, _) => takes_the_path_for(question, attempt, -passage.path.change())
+        and is_next_to(value, -(passage.reading().units + passage.path.change().units)))
+    :margin(passage, _) => takes_the_path_for(question, attempt, -passage.path.change().units)
     else => false
   }
 }

@@ -1,21 +1,44 @@
 // Claims about the slips on a path. Each describes a mistake as the driver would make it.
 part of slips
 
-// The answer is the one that a driver would reach if he took the path to gain this much.
-spec fn takes_the_path_for(question: Question, attempt: Attempt, gain: Int) -> Bool {
-  match question {
-    :along(_) => moves_by(question, attempt, gain)
-    :back(_) => moves_by(question, attempt, -gain)
-    :margin(passage, mark) => moves_by(question, attempt, passage.reading().dbm - gain - mark.dbm)
-    else => false
+// The answer is the one that a driver would reach if he took the path to gain this many tenths.
+spec fn takes_the_path_for(question: Question, attempt: Attempt, tenths: Int) -> Bool {
+  is_reached(question, attempt, 10_000 * tenths, 10_000)
+}
+
+// Hops land just where taking the path for this gain would, or a number is within `leeway` of it.
+// Both are in hundred-thousandths of a decibel, which a product can need.
+spec fn is_reached(question: Question, attempt: Attempt, gain: Int, leeway: Int) -> Bool {
+  (start, answer) = match question {
+    :along(passage) => (100_000 * passage.outside.dbm, 100_000 * passage.outside.dbm + gain)
+    :back(passage) => (10_000 * passage.reading().units, 10_000 * passage.reading().units - gain)
+    :margin(passage, mark) => (0, 10_000 * passage.reading().units - gain - 100_000 * mark.dbm)
+    else => return false
   }
+
+  match attempt {
+    :hopped(chain) => start + 100_000 * total(chain) == answer
+    :said(value, unit) => unit == question.unit()
+      and (answer - leeway) * value.bottom <= 100_000 * value.top
+      and 100_000 * value.top <= (answer + leeway) * value.bottom
+  }
+}
+
+// Turning round a mere 0.1 dB puts an answer 0.2 dB out. A number that's just halfway is within a
+// tenth of both, and is right.
+spec fn is_halfway(question: Question, attempt: Attempt, path: Path, turned: Decibels) -> Bool {
+  turned.units.abs() == 1
+    and attempt is :said(_, _)
+    and is_reached(question, attempt, 10_000 * (path.change().units - turned.units), 0)
 }
 
 // It's named unless it's also the right margin with the wrong sign.
 pub proof fn a_path_not_undone_is_spotted(question: Question, attempt: Attempt) {
-  require question is :back(passage) | :margin(passage, _)
+  require question is :back(_) | :margin(_, _)
+    and question.passage() is some(passage)
     and not passage.path.cancels()
-    and takes_the_path_for(question, attempt, -passage.path.change())
+    and takes_the_path_for(question, attempt, -passage.path.change().units)
+    and not is_halfway(question, attempt, passage.path, passage.path.change())
   claim if question is :margin(_, _) and moves_by(question, attempt, -question.change()) {
     is_called(question, attempt, :wrong_way, :signs)
   } else {
@@ -25,7 +48,13 @@ pub proof fn a_path_not_undone_is_spotted(question: Question, attempt: Attempt) 
   prove telling_slip_in(question, attempt) is not none
 }
 
-// If it's put down to one step, the part that's named is this one or an earlier one like it.
+// The answer is the one that comes of reversing this part.
+spec fn reverses(question: Question, attempt: Attempt, path: Path, part: Part) -> Bool {
+  takes_the_path_for(question, attempt, path.change().units - 2 * part.decibels().units)
+}
+
+// If it's put down to one step, the part that's named is this one or an earlier one that fits too.
+// That's within a tenth of this one, and is just like it unless the answer is between the two.
 pub proof fn a_reversed_part_is_spotted(
   question: Question,
   attempt: Attempt,
@@ -33,16 +62,15 @@ pub proof fn a_reversed_part_is_spotted(
   at: Size,
 ) {
   require question.passage() == passage and at < passage.path.parts.size
-  require takes_the_path_for(
-    question,
-    attempt,
-    passage.path.change() - 2 * passage.path.parts[at].decibels(),
-  )
+  require reverses(question, attempt, passage.path, passage.path.parts[at])
+  require not is_halfway(question, attempt, passage.path, passage.path.parts[at].decibels())
   claim is_called_a_sign_error(question, attempt)
   claim if slip_in(question, attempt) == :part_reversed {
     part_at_fault(question, attempt) is some(named)
       and named <= at
-      and passage.path.parts[named].decibels() == passage.path.parts[at].decibels()
+      and reverses(question, attempt, passage.path, passage.path.parts[named])
+      and (passage.path.parts[named].decibels() - passage.path.parts[at].decibels()).units.abs()
+        <= 1
   }
 
   the_reversed_part_is_found(question, attempt, passage, at)
@@ -56,69 +84,45 @@ proof fn the_reversed_part_is_found(
   at: Size,
 ) {
   require question.passage() == passage and at < passage.path.parts.size
-  require takes_the_path_for(
-    question,
-    attempt,
-    passage.path.change() - 2 * passage.path.parts[at].decibels(),
-  )
+  require reverses(question, attempt, passage.path, passage.path.parts[at])
   claim reversed_part(question, attempt) is some(named)
     and named <= at
-    and passage.path.parts[named].decibels() == passage.path.parts[at].decibels()
+    and reverses(question, attempt, passage.path, passage.path.parts[named])
+    and (passage.path.parts[named].decibels() - passage.path.parts[at].decibels()).units.abs() <= 1
 
-  prove miscounts_by(question, attempt, -2 * passage.path.parts[at].decibels())
+  prove miscounts_by(question, attempt, -2 * passage.path.parts[at].decibels().exact())
 }
 
-// A driver who takes the path to gain this much is right, has turned it round or ignored it, or has
-// reversed a part, left one out or counted a meter of cable.
-spec fn comes_of_an_earlier_line(path: Path, gain: Int) -> Bool {
-  gain == 0 or gain.abs() == path.change().abs() or any part in path.parts {
-    without = path.change() - part.decibels()
-    gain == without
-      or gain == without - part.decibels()
-      or (part is :cable(cable) and (10 * (gain - without) + cable.tenths).abs() <= 1)
-  }
+// The answer is right, or comes of turning the path round or ignoring it, or of reversing a part,
+// leaving one out or counting a meter of cable. Three of those go by the nearest tenth.
+spec fn comes_of_an_earlier_line(question: Question, attempt: Attempt, path: Path) -> Bool {
+  takes_the_path_for(question, attempt, path.change().units)
+    or takes_the_path_for(question, attempt, -path.change().units)
+    or is_reached(question, attempt, 0, 5_000)
+    or any part in path.parts {
+      without = path.change().units - part.decibels().units
+      reverses(question, attempt, path, part)
+        or is_reached(question, attempt, 10_000 * without, 5_000)
+        or (part is :cable(cable)
+          and is_reached(question, attempt, 10_000 * (without - cable.tenths), 5_000))
+    }
 }
 
-// The product of the parts may have either sign.
+// The product of the parts may have either sign. `gain` is in hundred-thousandths of a decibel.
 pub proof fn multiplied_parts_are_spotted(
   question: Question,
   attempt: Attempt,
   passage: Passage,
   gain: Int,
 ) {
-  require question.passage() == passage and takes_the_path_for(question, attempt, gain)
-  require gain.abs() == parts_multiplied_out(passage.path.parts)
-  require not comes_of_an_earlier_line(passage.path, gain)
+  require question.passage() == passage and is_reached(question, attempt, gain, 10_000)
+  require gain.abs()
+    == parts_multiplied_out(passage.path.parts) * 10.pow(5 - passage.path.parts.size)
+  require not comes_of_an_earlier_line(question, attempt, passage.path)
   require not has_a_likelier_cause(question, attempt)
     and not moves_by(question, attempt, -question.change())
   claim is_called(question, attempt, :multiplied_decibels, :adding)
 
-  spec parts = passage.path.parts
-  no_other_gain_fits(question, attempt, passage, gain, -2 * passage.path.change())
-  no_other_gain_fits(question, attempt, passage, gain, -10 * passage.path.change())
-  prove every part in parts { not miscounts_by(question, attempt, -2 * part.decibels()) } by {
-    no_other_gain_fits(question, attempt, passage, gain, -2 * part.decibels())
-  }
-
-  prove every part in parts {
-    not miscounts_by_tenths(question, attempt, -10 * part.decibels())
-  } by {
-    no_other_gain_fits(question, attempt, passage, gain, -10 * part.decibels())
-  }
-
-  prove every part in parts {
-    if part is :cable(cable) {
-      not miscounts_by_tenths(question, attempt, -10 * part.decibels() - cable.tenths)
-    }
-  } by {
-    if part is :cable(cable) {
-      no_other_gain_fits(question, attempt, passage, gain, -10 * part.decibels() - cable.tenths)
-    }
-  }
-
-  product = product_of_parts(passage.path)
-  no_other_gain_fits(question, attempt, passage, gain, product - passage.path.change())
-  no_other_gain_fits(question, attempt, passage, gain, -product - passage.path.change())
   prove not question.accepts(attempt)
   prove reversed_part(question, attempt) is none
   prove sign_error_in(question, attempt) is none
@@ -126,29 +130,6 @@ pub proof fn multiplied_parts_are_spotted(
   prove unmeasured_cable(question, attempt) is none
   prove path_slip_in(question, attempt) == :multiplied_decibels
   prove telling_slip_in(question, attempt) == :multiplied_decibels
-}
-
-// An answer can only come of taking the path for one gain, give or take a tenth.
-proof fn no_other_gain_fits(
-  question: Question,
-  attempt: Attempt,
-  passage: Passage,
-  gain: Int,
-  error: Int,
-) {
-  require question.passage() == passage and takes_the_path_for(question, attempt, gain)
-  require error.abs() <= 4_000_000
-
-  spec made = gain - passage.path.change()
-  claim question.accepts(attempt) == (made == 0)
-  claim miscounts_by(question, attempt, error) == (made == error)
-  claim if miscounts_by_tenths(question, attempt, error) { (10 * made - error).abs() <= 1 }
-
-  if attempt is :said(value, _) {
-    right = question.answer_in_decibels()
-    spec given = right + if question is :along(_) { made } else { -made }
-    prove is_within_a_tenth(value, given)
-  }
 }
 
 // With a part or the whole path uncounted, a level is still below zero.
@@ -164,10 +145,10 @@ proof fn only_a_product_is_above_zero(question: Question, value: Fraction) {
   }
 }
 
-// What comes of multiplying the parts' decibels together, without their signs.
+// What comes of multiplying the parts' tenths together, without their signs.
 spec fn parts_multiplied_out(parts: [Part]) -> Int {
   claim result >= 1
 
   last = parts.last() else return 1
-  parts_multiplied_out(parts[..parts.size - 1]) * last.decibels().abs()
+  parts_multiplied_out(parts[..parts.size - 1]) * last.decibels().units.abs()
 }

@@ -1,5 +1,6 @@
 // Puts a question and its answer into words.
-import ./notation { db, dbm, direction, in_tenths, meaning }
+import ./decibels { Decibels }
+import ./notation { db, dbm, direction, fine_dbm, fine_number, in_tenths, meaning }
 import ./paths { Part, Path, passes }
 import ./questions { Question, Stage }
 
@@ -13,12 +14,12 @@ pub fn prompt(question: Question, scene: Size) -> Prompt {
 
 fn story(question: Question, scene: Size) -> Text {
   match question {
-    :to_ratio(stage) => "{cause(stage, scene)} {effect(stage)}."
+    :to_ratio(stage) => "{cause(stage, scene)} {effect(Decibels(stage))}."
     :to_decibels(stage) => "{place(scene)}, the signal gets {meaning(stage)}."
     :gap(from, to) | :gap_as_ratio(from, to) =>
       "{place(scene)}, the reading goes from {dbm(from.dbm)} to {dbm(to.dbm)}."
     :after_stage(level, stage) =>
-      "A signal arrives at {dbm(level.dbm)}. {cause(stage, scene)} {effect(stage)}."
+      "A signal arrives at {dbm(level.dbm)}. {cause(stage, scene)} {effect(Decibels(stage))}."
     :after_ratio(level, stage) =>
       "You read {dbm(level.dbm)}. {place(scene)}, the signal gets {meaning(stage)}."
     :two_stages(first, second) => in_line(first, second)
@@ -27,9 +28,9 @@ fn story(question: Question, scene: Size) -> Text {
     :together(level, signals) =>
       "Your scanner hears {signals.name} unrelated signals, each at {dbm(level.dbm)}."
     :along(passage) => "The level outside is {dbm(passage.outside.dbm)}."
-    :back(passage) => "The meter reads {dbm(passage.reading().dbm)}."
+    :back(passage) => "The meter reads {fine_dbm(passage.reading())}."
     :margin(passage, mark) =>
-      "The pass mark is {dbm(mark.dbm)} outside. The meter reads {dbm(passage.reading().dbm)}."
+      "The pass mark is {dbm(mark.dbm)} outside. The meter reads {fine_dbm(passage.reading())}."
   }
 }
 
@@ -50,7 +51,7 @@ fn ask(question: Question) -> Text {
 
 fn in_line(first: Stage, second: Stage) -> Text {
   (leading, following) = stage_names(first, second)
-  "{capitalized(leading)} {effect(first)}, and then {following} {effect(second)}."
+  "{capitalized(leading)} {effect(Decibels(first))}, and then {following} {effect(Decibels(second))}."
 }
 
 fn stage_names(first: Stage, second: Stage) -> (Str, Str) {
@@ -68,9 +69,11 @@ fn stage_names(first: Stage, second: Stage) -> (Str, Str) {
 
 pub fn capitalized(words: Str) -> Text { words[..1].upper_ascii() + words[1..] }
 
-pub fn effect(stage: Stage) -> Text {
-  if stage < 0 { "loses {-stage} dB" } else { "gains {stage} dB" }
+pub fn effect(gain: Decibels) -> Text {
+  if gain < 0 { "loses {size(gain)}" } else { "gains {size(gain)}" }
 }
+
+fn size(change: Decibels) -> Text { "{fine_number(change.abs())} dB" }
 
 // What a part is called, as in "splitter", or "second cable" if there's more than one.
 pub fn part_name(parts: [Part], at: Size) -> Text {
@@ -131,9 +134,9 @@ pub fn summary(question: Question) -> Text {
     :after_two_stages(level, first, second) => "{dbm(level.dbm)}, then {db(first)} and {db(second)}"
     :together(level, signals) => "{signals.count} signals at {dbm(level.dbm)}"
     :along(passage) => "Along from {dbm(passage.outside.dbm)}: {listed(passage.path)}"
-    :back(passage) => "Back from {dbm(passage.reading().dbm)}: {listed(passage.path)}"
+    :back(passage) => "Back from {fine_dbm(passage.reading())}: {listed(passage.path)}"
     :margin(passage, mark) =>
-      "Margin over {dbm(mark.dbm)}, reading {dbm(passage.reading().dbm)}: {listed(passage.path)}"
+      "Margin over {dbm(mark.dbm)}, reading {fine_dbm(passage.reading())}: {listed(passage.path)}"
   }
 }
 
@@ -145,9 +148,9 @@ pub fn answer(question: Question) -> Text {
   }
 }
 
-pub fn pass_or_fail(margin: Int) -> Text {
-  if not passes(margin) { return "Fails by {-margin} dB" }
-  if margin == 0 { "Passes, right on the mark" } else { "Passes by {margin} dB" }
+pub fn pass_or_fail(margin: Decibels) -> Text {
+  if not passes(margin) { return "Fails by {size(margin)}" }
+  if margin == 0 { "Passes, right on the mark" } else { "Passes by {size(margin)}" }
 }
 
 // A label for each landing of the question's walk.
@@ -155,26 +158,31 @@ pub fn walk_labels(question: Question) -> List<Text> {
   match question {
     :two_stages(first, second) | :after_two_stages(_, first, second) => {
       (leading, following) = stage_names(first, second)
-      ["Start", taken(leading, outcome(first)), taken(following, outcome(second))]
+      [
+        "Start",
+        taken(leading, outcome(Decibels(first))),
+        taken(following, outcome(Decibels(second))),
+      ]
     }
     :along(passage) => {
       parts = passage.path.parts
       ["Outside"] + List.filled_by(parts.size, at => taken(part_name(parts, at), worked(parts[at])))
     }
-    :back(passage) | :margin(passage, _) => {
-      parts = passage.path.parts
-      undone =
-        List.filled_by(parts.size, at => "Undo the {part_name(parts, at)}: {worked(parts[at])}")
-      ["At the meter"] + undone.reversed()
-    }
+    :back(passage) => labels_back(passage.path.parts)
+    :margin(passage, _) => labels_back(passage.path.parts)
     else => []
   }
 }
 
+pub fn labels_back(parts: [Part]) -> List<Text> {
+  undone = List.filled_by(parts.size, at => "Undo the {part_name(parts, at)}: {worked(parts[at])}")
+  ["At the meter"] + undone.reversed()
+}
+
 fn taken(name: Str, what_it_does: Str) -> Text { "{capitalized(name)}: {what_it_does}" }
 
-fn outcome(stage: Stage) -> Text {
-  if stage < 0 { "{-stage} dB lost" } else { "{stage} dB gained" }
+fn outcome(gain: Decibels) -> Text {
+  if gain < 0 { "{size(gain)} lost" } else { "{size(gain)} gained" }
 }
 
 fn worked(part: Part) -> Text {

@@ -1,4 +1,4 @@
-import ./examples { cable, level, through, van }
+import ./examples { cable, level, rig_q, through, van }
 import ./walks
 
 fn in_words(question: Question) -> List<Text> {
@@ -85,8 +85,13 @@ expect in_words(:margin(through(van(), -91), level(-95))) == [
   "+4 dB",
 ]
 
-expect [4, 0, -3].map(margin => pass_or_fail(margin))
+expect [4, 0, -3].map(margin => pass_or_fail(Decibels(margin)))
   == ["Passes by 4 dB", "Passes, right on the mark", "Fails by 3 dB"]
+
+expect [pass_or_fail(0.1), pass_or_fail(-3.4)] == ["Passes by 0.1 dB", "Fails by 3.4 dB"]
+
+expect summary(:margin(through(rig_q(antenna: 2.1), -80), level(-84)))
+  == "Margin over −84 dBm, reading −85.4 dBm: antenna gains 2.1 dB, cable 7 m at 0.5 dB/m, connector loses 0.4 dB, splitter loses 3.6 dB"
 
 expect listed(Path { parts: [cable(1, 20), :device(:connector, -1), cable(20, 1)] })
   == "first cable 1 m at 2 dB/m, connector loses 1 dB, second cable 20 m at 0.1 dB/m"
@@ -96,14 +101,14 @@ test "every landing of a walk has a label" (question: Question) {
 }
 
 // The levels that a reader finds in a story, where "four signals, each at" gives four of them.
-fn levels_read_from(text: Str) -> List<Int> {
+fn levels_read_from(text: Str) -> List<Decibels> {
   plain = text.replace("−", "-")
   words = plain.words().list()
-  var found = List<Int>(), copies = 1
+  var found = List<Decibels>(), copies = 1
   for at, word in words {
     if questions.Signals.from_name(word) is some(signals) { copies = signals.count }
     if word.starts_with("dBm") {
-      found.grow_by(copies, words[at - 1].to_int() else panic("not a level"))
+      found.grow_by(copies, Decibels.read(words[at - 1]) else panic("not a level"))
     }
   }
 
@@ -117,5 +122,5 @@ test "the road only shows a finish that the sign has stated" (question: Question
 // Questions are generated from their type, so a new kind is tried without being named here.
 test "the levels on a sign are the ones that the claims go by" (question: Question, scene: u8) {
   sign = prompt(question, scene)
-  expect levels_read_from("{sign.story} {sign.ask}") == question.levels().map(one => Int(one.dbm))
+  expect levels_read_from("{sign.story} {sign.ask}") == question.levels()
 }

@@ -1,6 +1,7 @@
 // What the drill makes of an answer.
 import icons { Icon }
 import ../rules/advice
+import ../rules/decibels { Decibels }
 import ../rules/drive { Stop }
 import ../rules/wording
 import ./onward { Onward }
@@ -22,7 +23,7 @@ pub view Verdict(stop: Stop, next_label: Str, on.next) {
         <p class="answer">
           "It’s " <b>{wording.answer(stop.card.question)}</b> "."
           if stop.card.question is :margin(_, _) {
-            " {wording.pass_or_fail(stop.card.question.change())}."
+            " {wording.pass_or_fail(Decibels(stop.card.question.change()))}."
           }
         </p>
         if stop.slip() is some(slip) and stop.attempt is some(attempt) {

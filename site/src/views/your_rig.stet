@@ -1,14 +1,14 @@
 // The driver builds his own van's path, and works a real reading back through it.
 import icons { Icon }
 import ../kept_rig
-import ../rules/notation { db, dbm }
+import ../rules/levels { Level }
+import ../rules/notation { fine_db, fine_dbm }
 import ../rules/paths { max_parts, passes }
-import ../rules/questions { Question }
-import ../rules/rig { Refusal, Rig, Row, read_level, read_path, work_back }
+import ../rules/rig { Measurement, Refusal, Rig, Row, read_level, read_path, work_back }
 import ../rules/typed { with_sign_flipped }
 import ../rules/wording { pass_or_fail }
 import ./part_fields { PartFields }
-import ./worked_answer { WorkedAnswer }
+import ./worked_answer { WorkedMeasurement }
 
 var rows: List<Row> = []
 var reading = ""
@@ -43,13 +43,13 @@ fn remove_part(at: Size) {
   Window.focus("parts")
 }
 
-type Outcome = worked(Question) | bad_rig(Refusal) | bad_level(Refusal)
+type Outcome = worked(Measurement, mark: Level) | bad_rig(Refusal) | bad_level(Refusal)
 
 fn outcome_of(entered: [Row], reading_text: Str, mark_text: Str) -> Outcome {
   path = read_path(entered) catch refusal { return :bad_rig(refusal) }
   {
     level = read_level(mark_text, "pass mark")
-    Outcome.worked(:margin(work_back(path, read_level(reading_text, "reading")), level))
+    Outcome.worked(work_back(path, read_level(reading_text, "reading")), level)
   } catch refusal {
     :bad_level(refusal)
   }
@@ -86,12 +86,14 @@ pub view YourRig() {
     <div class="findings">
       <div role="status">
         match @outcome {
-          :worked(question) => <Finding question={question}/>
+          :worked(measured, level) => <Finding measured={measured} pass_mark={level}/>
           :bad_level(refusal) => <p class="refusal">{refusal.why}</p>
           :bad_rig(_) => {}
         }
       </div>
-      if @outcome is :worked(question) { <WorkedAnswer question={question}/> }
+      if @outcome is :worked(measured, level) {
+        <WorkedMeasurement measured={measured} mark={level}/>
+      }
     </div>
   </div>
 }
@@ -135,15 +137,17 @@ view LevelField(id: HtmlName, name: Str, edit text: Text, on.flip) {
   </div>
 }
 
-view Finding(question: Question) {
-  outside = question.passage()?.outside else return
-  margin = question.change()
+view Finding(measured: Measurement, pass_mark: Level) {
+  margin = measured.margin_over(pass_mark)
 
   <h3 class={if passes(margin) { "passing" } else { "failing" }}>
     <Icon name={if passes(margin) { icons.circle_check } else { icons.triangle_alert }}/>
     {pass_or_fail(margin)}
   </h3>
   <p class="finding">
-    "It’s " <b>{dbm(outside.dbm)}</b> " outside, which is a margin of " <b>{db(margin)}</b> "."
+    "It’s "
+    <b>{fine_dbm(measured.outside)}</b>
+    " outside, which is a margin of "
+    <b>{fine_db(margin)}</b> "."
   </p>
 }

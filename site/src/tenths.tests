@@ -1,0 +1,108 @@
+// Page tests of a rig whose figures have tenths of a decibel.
+import test_tabs { BrowserTab, css, open_tab }
+import ./driving { come_back, finding, refusals }
+
+with test_tabs
+
+fn add_part(tab: BrowserTab, number: Int, kind: Str, decibels: Str) {
+  tab.click("Add a part")
+  tab.type("Part {number}, kind", kind)
+  tab.type("Part {number}, dB", decibels)
+}
+
+// Builds an antenna that gains 2.5 dB, 7 m of cable at 0.5 dB per meter, a connector that loses 0.4
+// and a splitter that loses 3.6.
+fn open_rig_q(antenna: Str = "2.5") -> BrowserTab {
+  tab = open_tab("/")
+  tab.click("Your rig")
+  tab.type("Part 1, dB", antenna)
+  tab.type("Part 2, meters", "7")
+  tab.type("Part 2, dB per meter", "0.5")
+  add_part(tab, 3, "Connector", "0.4")
+  add_part(tab, 4, "Splitter", "3.6")
+  tab.type("Reading", "−96")
+  tab.type("Pass mark", "−95")
+  tab.press("enter")
+  tab
+}
+
+fn expect_rig_q_is_kept(tab: BrowserTab) {
+  come_back(tab)
+  figures = ["Part 1, dB", "Part 2, meters", "Part 2, dB per meter", "Part 3, dB", "Part 4, dB"]
+  expect figures.map(field => tab.value(field)) == ["2.5", "7", "0.5", "0.4", "3.6"]
+  expect tab.value("Pass mark") == "−95"
+}
+
+test "a rig in tenths gives the level outside, the margin and the working, and is kept" {
+  tab = open_rig_q()
+  expect finding(tab) == ["Passes by 4 dB", "It’s −91 dBm outside, which is a margin of +4 dB."]
+  expect tab.texts(css(".step, .reached, .total")) == [
+    "At the meter",
+    "−96 dBm",
+    "Undo the splitter: 3.6 dB lost",
+    "−92.4 dBm",
+    "Undo the connector: 0.4 dB lost",
+    "−92 dBm",
+    "Undo the cable: 7 × 0.5 = 3.5 dB lost",
+    "−88.5 dBm",
+    "Undo the antenna: 2.5 dB gained",
+    "−91 dBm",
+    "3.6 + 0.4 + 3.5 − 2.5 = +5 dB.",
+    "Outside minus the mark is −91 − (−95) = +4 dB.",
+  ]
+  expect tab.texts(css(".landing")) == ["−95 dBm", "−85 dBm", "−88 dBm", "−91 dBm"]
+  expect_rig_q_is_kept(tab)
+}
+
+test "an entry that's too fine or out of range gets its reason and no answer" {
+  cases: List<(Text, Text, Text)> = [
+    ("Part 3, dB", "0.25", "Part 3 needs its gain or loss in tenths of a decibel, such as 0.4."),
+    ("Part 3, dB", "0", "Part 3 has to gain or lose from 0.1 to 20 dB."),
+    ("Part 4, dB", "20.1", "Part 4 has to gain or lose from 0.1 to 20 dB."),
+    ("Part 2, meters", "41", "Part 2 loses 41 × 0.5 = 20.5 dB, and 20 dB is the most"),
+    ("Reading", "−96.5", "The reading has to be a whole number of dBm"),
+    ("Reading", "−47", "A reading of −47 dBm would be −39.5 dBm before the cable"),
+    ("Pass mark", "−95.5", "The pass mark has to be a whole number of dBm"),
+  ]
+  (field, text, why) = cases[each(0..cases.size)]
+  tab = open_rig_q()
+  tab.type(field, text)
+  expect refusals(tab) is [only] and only.starts_with(why)
+  expect finding(tab).is_empty() and tab.count(css(".worked-answer")) == 0
+  expect_rig_q_is_kept(tab)
+}
+
+test "the strongest reading that stays in range all the way gets its answer" {
+  tab = open_rig_q()
+  tab.type("Reading", "−48")
+  expect finding(tab) == ["Passes by 52 dB", "It’s −43 dBm outside, which is a margin of +52 dB."]
+}
+
+test "a tenth either side of the mark decides it, and such a margin has no hops" {
+  cases: List<(Text, Text, Text, Text)> = [
+    ("6.4", "Passes by 0.1 dB", "−94.9", "+0.1"),
+    ("6.6", "Fails by 0.1 dB", "−95.1", "−0.1"),
+  ]
+  (antenna, headline, outside, margin) = cases[each(0..cases.size)]
+  tab = open_rig_q(antenna)
+  expect finding(tab) == [headline, "It’s {outside} dBm outside, which is a margin of {margin} dB."]
+  expect tab.count(css(".passing")) == if antenna == "6.4" { 1 } else { 0 }
+  expect tab.texts(css(".reached")).last() == "{outside} dBm"
+  expect tab.texts(css(".total"))[1] == "Outside minus the mark is {outside} − (−95) = {margin} dB."
+  expect tab.count(css(".landing")) == 0
+  expect tab.is_visible("Hops only reach whole decibels, so this margin has none.")
+}
+
+test "tenths that cancel do so exactly" {
+  tab = open_rig_q(antenna: "0.3")
+  for part in [4, 2] { tab.click("Remove part {part}") }
+
+  tab.type("Part 2, dB", "0.1")
+  add_part(tab, 3, "Adapter", "0.2")
+  tab.type("Reading", "−95")
+  expect finding(tab)
+    == ["Passes, right on the mark", "It’s −95 dBm outside, which is a margin of 0 dB."]
+  tab.click("Drill my rig")
+  expect tab.texts(css(".drilling"))
+    == ["The parts of this rig cancel, so the drill deals its own paths."]
+}
