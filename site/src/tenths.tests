@@ -1,6 +1,13 @@
 // Page tests of a rig whose figures have tenths of a decibel.
 import test_tabs { BrowserTab, css, open_tab }
-import ./driving { come_back, finding, refusals }
+import ./driving {
+  answer_from_the_sign, come_back, enter, finding, open_drive, open_question, parts_on_the_sign,
+  pick, refusals, verdict,
+}
+import ./rules/drive { Card, Drive, Stop }
+import ./rules/examples { level, rig_q, said, through }
+import ./rules/paths { Gain }
+import ./rules/skills { Skill }
 
 with test_tabs
 
@@ -105,4 +112,92 @@ test "tenths that cancel do so exactly" {
   tab.click("Drill my rig")
   expect tab.texts(css(".drilling"))
     == ["The parts of this rig cancel, so the drill deals its own paths."]
+}
+
+fn rig_q_with(antenna: Str) -> Text {
+  "gains {antenna} dB, 7 m at 0.5 dB/m, loses 0.4 dB, loses 3.6 dB"
+}
+
+test "every path skill drills a rig in tenths whose sum is whole" {
+  tab = open_rig_q()
+  tab.click("Drill my rig")
+  expect tab.texts(css(".drilling")) == ["Every new path question uses this rig."]
+  tab.click("Drill")
+  pick(tab, each(Skill.along_path, Skill.working_back, Skill.pass_or_fail))
+  tab.reload()
+  expect parts_on_the_sign(tab) == rig_q_with("2.5")
+  answer_from_the_sign(tab)
+  expect verdict(tab) == ["Right"]
+}
+
+test "if a rig's sum has a tenth, only Pass or fail drills it, and the screen says why" {
+  tab = open_rig_q(antenna: "2.1")
+  tab.click("Drill my rig")
+  expect tab.texts(css(".drilling")) == [
+    "The parts of this rig come to −5.4 dB, and hops only reach whole decibels. So Pass or fail uses it, but Along the path and Working back deal their own paths.",
+  ]
+  tab.click("Drill")
+  for skill in [Skill.along_path, :working_back, :pass_or_fail] {
+    pick(tab, skill)
+    expect tab.count(css(".part")) >= 2
+    expect (parts_on_the_sign(tab) == rig_q_with("2.1")) == (skill == :pass_or_fail)
+    answer_from_the_sign(tab)
+    expect verdict(tab) == ["Right"]
+    expect tab.texts(css(".landing")).last() == tab.texts(css(".reached")).last()
+    tab.click("Drive on")
+  }
+}
+
+test "along a rig in tenths, the working gives each level's tenth" {
+  tab = open_question(:along(through(rig_q(), -80)))
+  enter(tab, "−85 dBm")
+  expect verdict(tab) == ["Right"]
+  expect tab.texts(css(".reached")) == ["−80 dBm", "−77.5 dBm", "−81 dBm", "−81.4 dBm", "−85 dBm"]
+  expect tab.texts(css(".total")) == ["2.5 − 3.5 − 0.4 − 3.6 = −5 dB."]
+}
+
+test "slips along a rig in tenths are named, with its own figures" {
+  cases: List<(Text, Text, Text)> = [
+    ("−84.6 dBm", "Left out a part", "leaves out the connector, which loses 0.4 dB."),
+    ("−81.4 dBm", "Left out a part", "leaves out the splitter"),
+    ("−81.5 dBm", "Left out a part", "leaves out the cable"),
+    (
+      "−77.8 dBm",
+      "Sign error: one step reversed",
+      "The splitter went the wrong way. It loses 3.6 dB, so it counts as −3.6 dB.",
+    ),
+    ("−82 dBm", "Forgot the cable’s length", "All 7 m lose 7 × 0.5 = 3.5 dB."),
+    ("−92.6 dBm", "Multiplied decibels", "add up to −5 dB."),
+  ]
+  (answer, slip, advice) = cases[each(0..cases.size)]
+  tab = open_question(:along(through(rig_q(), -80)))
+  enter(tab, answer)
+  expect verdict(tab) == [slip] and tab.has_text(css(".advice"), advice)
+}
+
+test "a margin through a rig in tenths is marked, and a copy of its reading is a level" {
+  (antenna, reading) = each((Gain(2.5), "−96"), (Gain(2.1), "−96.4"))
+  tab = open_question(:margin(through(rig_q(antenna), -91), level(-95)))
+  expect tab.texts(css(".story b")) == ["−95 dBm", "{reading} dBm"]
+  if each(true, false) {
+    enter(tab, "4 dB")
+    expect verdict(tab) == ["Right"]
+  } else {
+    enter(tab, "{reading} dB")
+    expect verdict(tab) == ["A level in place of a ratio"]
+    expect tab.is_visible("Take a detour: Level or ratio")
+  }
+
+  expect tab.texts(css(".answer")) == ["It’s +4 dB. Passes by 4 dB."]
+}
+
+test "the log gives a rig's figures as they were entered" {
+  card = Card { question: :along(through(rig_q(), -80)), skill: :along_path }
+  tab = open_drive(Drive { phase: :finished, stops: [Stop { card, attempt: said("-84.6 dBm") }] })
+  expect tab.texts(css("tbody td")) == [
+    "Along from −80 dBm: antenna gains 2.5 dB, cable 7 m at 0.5 dB/m, connector loses 0.4 dB, splitter loses 3.6 dB",
+    "−85 dBm",
+    "−84.6 dBm",
+    "Left out a part",
+  ]
 }

@@ -110,8 +110,14 @@ view DrillSwitch(is_rig_bad: Bool) {
   <p class="drilling" role="status">
     if kept_rig.current.is_drilled {
       which = if is_rig_bad { "your last good rig" } else { "this rig" }
-      if kept_rig.current.path.cancels() {
+      path = kept_rig.current.path
+      if path.cancels() {
         <b>"The parts of {which} cancel, so the drill deals its own paths."</b>
+      } else if not path.is_whole() {
+        <b>
+          "The parts of {which} come to {fine_db(path.change())}, and hops only reach whole decibels."
+          " So Pass or fail uses it, but Along the path and Working back deal their own paths."
+        </b>
       } else {
         "Every new path question uses {which}."
       }
