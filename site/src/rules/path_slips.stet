@@ -38,9 +38,9 @@ fn path_slip_in(question: Question, attempt: Attempt) -> Slip? {
   }
 
   :margin(_, mark) = question else return none
-  (sum, margin) = ((mark.fine() + passage.reading()).exact(), Exact(question.change()))
-  is_sum = is_out_by(question, attempt, sum - margin)
-    or is_out_by(question, attempt, -sum - margin)
+  sum = (mark.fine() + passage.reading()).exact()
+  is_sum = comes_to_exact(question, attempt, sum)
+    or comes_to_exact(question, attempt, -sum)
     or comes_to_either_way(question, attempt, mark.dbm + passage.outside.dbm)
   if is_sum { :added_levels } else { none }
 }
@@ -62,25 +62,26 @@ fn unmeasured_cable(question: Question, attempt: Attempt) -> Size? {
 // Whether the answer would have been accepted, had the path gained this much more. A path's gain is
 // added on the way to the meter, and taken off on the way back.
 fn miscounts_by(question: Question, attempt: Attempt, gain: Exact) -> Bool {
-  is_out_by(question, attempt, if question is :along(_) { gain } else { -gain })
+  error = if question is :along(_) { gain } else { -gain }
+  comes_to_exact(question, attempt, Exact(question.change()) + error)
 }
 
-// Hops have to be out by just this much, and a number by this much to within a tenth.
-fn is_out_by(question: Question, attempt: Attempt, error: Exact) -> Bool {
+// This is `comes_to` for a change that may not be whole, which no hops can then make.
+fn comes_to_exact(question: Question, attempt: Attempt, change: Exact) -> Bool {
   match attempt {
-    :hopped(chain) => Exact(total(chain) - question.change()) == error
+    :hopped(chain) => Exact(total(chain)) == change
     :said(value, unit) => unit == question.unit()
-      and value.is_within_a_tenth_of_exact(Exact(question.answer_in_decibels()) + error)
+      and value.is_within_a_tenth_of_exact(Exact(question.origin()) + change)
   }
 }
 
 // This goes by the nearest tenth, since a meter of cable may lose as little as a tenth.
 fn miscounts_by_tenths(question: Question, attempt: Attempt, tenths: Int) -> Bool {
-  error = if question is :along(_) { tenths } else { -tenths }
+  change = 10 * question.change() + if question is :along(_) { tenths } else { -tenths }
   match attempt {
-    :hopped(chain) => 10 * total(chain) == 10 * question.change() + error
+    :hopped(chain) => 10 * total(chain) == change
     :said(value, unit) =>
-      unit == question.unit() and value.rounds_to_tenths(10 * question.answer_in_decibels() + error)
+      unit == question.unit() and value.rounds_to_tenths(10 * question.origin() + change)
   }
 }
 

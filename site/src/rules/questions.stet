@@ -102,10 +102,13 @@ pub fn Question.unit(self) -> Unit {
   }
 }
 
-// The answer as a level if one is asked for, and otherwise as a change.
-pub fn Question.answer_in_decibels(self) -> Int {
-  if @unit() == :dbm and @start() is some(level) { level.dbm + @change() } else { @change() }
+// What the answer would be if nothing changed.
+pub fn Question.origin(self) -> Int {
+  if @unit() == :dbm and @start() is some(level) { level.dbm } else { 0 }
 }
+
+// The answer as a level if one is asked for, and otherwise as a change.
+pub fn Question.answer_in_decibels(self) -> Int { @origin() + @change() }
 
 pub fn Question.worked_hops(self) -> Chain {
   claim total(result) == @change()
@@ -238,6 +241,18 @@ pub proof fn levels_are_never_added(question: Question, sum: Fraction, unit: Uni
       if is_next_to(sum, stated[earlier].units + stated[later].units) { is_refused }
     }
   }
+
+  if question is :margin(passage, mark) {
+    spec tenths = 10 * mark.dbm + passage.reading().units
+    prove stated.sum(level => level.units) == tenths
+    prove tenths <= 10 * question.change() - 400
+    far_apart(sum, tenths, question.change())
+  }
+}
+
+proof fn far_apart(value: Fraction, tenths: Int, whole: Int) {
+  require tenths + 2 < 10 * whole
+  claim not (is_next_to(value, tenths) and is_within_a_tenth(value, whole))
 }
 
 // A question does one of two things with several levels. If it asks for a level, they're equal

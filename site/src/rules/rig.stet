@@ -4,10 +4,12 @@ import ./decibels { Decibels }
 import ./levels { Dbm, Level, is_in_range, strongest, weakest }
 import ./notation { dbm, fine_db, fine_dbm, fine_number, in_tenths, number }
 import ./paths {
-  Cable, Device, Part, Path, max_part_size, max_parts, max_path_size, min_parts, sum_of_parts,
+  Cable, Device, Part, Path, max_part_size, max_parts, max_path_size, min_parts, passes,
+  sum_of_parts,
 }
 import ./typed { Unit }
-import ./wording { part_name }
+import ./walks { walk_back }
+import ./wording { part_name, pass_or_fail }
 
 // A first visit starts with this, so that there's something to change.
 const first_path = Path { parts: [:device(:antenna, 3), :cable(Cable { meters: 10, tenths: 5 })] }
@@ -122,6 +124,7 @@ fn counted(text: Str, per_unit: Int, unit: Unit?) -> Int? {
 
 // A real reading, and the level outside that gives it. Unlike a question's, that may have a tenth.
 pub data Measurement { path: Path, reading: Level, outside: Decibels }
+  where is_in_range(outside) and outside + path.change() == reading.fine()
 
 pub fn Measurement.margin_over(self, mark: Level) -> Decibels { @outside - mark.fine() }
 
@@ -129,7 +132,6 @@ pub fn Measurement.margin_over(self, mark: Level) -> Decibels { @outside - mark.
 pub fn work_back(path: Path, reading: Level) -> Measurement {
   claim succeeds == every level in path.back(reading.fine()) { -140 <= level <= -40 }
   claim if succeeds { result.path == path and result.reading == reading }
-  claim if succeeds { result.outside + sum_of_parts(path.parts) == reading.fine() }
 
   levels = path.back(reading.fine())
   if levels.find_where(level => not is_in_range(level)) is some(undone) {
@@ -140,4 +142,27 @@ pub fn work_back(path: Path, reading: Level) -> Measurement {
   }
 
   Measurement { path, reading, outside: levels[path.parts.size] }
+}
+
+// Your rig's words say that a reading passes just when it's at least what the meter would read with
+// the level outside right on the mark.
+pub proof fn a_reading_passes_at_or_above_the_mark(measured: Measurement, mark: Level) {
+  spec margin = measured.margin_over(mark)
+  spec gain = measured.path.parts.sum(part => part.decibels().units)
+  spec is_enough = 10 * measured.reading.dbm >= 10 * mark.dbm + gain
+  claim is_enough == (measured.outside >= mark.fine())
+  claim passes(margin) == is_enough
+  claim pass_or_fail(margin).starts_with(if is_enough { "Passes" } else { "Fails" })
+}
+
+// Working forward from the level that Your rig finds gives the reading, through the levels that its
+// working shows.
+pub proof fn working_forward_gives_the_reading(measured: Measurement) {
+  spec size = measured.path.parts.size
+  spec there = measured.path.forward(measured.outside)
+  spec walk = walk_back(measured.path, measured.reading.fine())
+  claim there[size] == measured.reading.fine() and walk.landings[size] == measured.outside
+  claim every at in 0..=size { walk.landings[size - at] == there[at] }
+  claim every at in 0..size { walk.landings[at + 1] == walk.landings[at] + walk.moves[at] }
+  claim measured.reading.fine() + walk.moves.sum() == measured.outside
 }

@@ -3,7 +3,7 @@
 import ./decibels { Decibels, Exact }
 import ./hops { Chain, Hop, total }
 import ./levels { Level }
-import ./paths { Part, Passage, Path }
+import ./paths { Gain, Part, Passage, Path }
 import ./questions { Attempt, Question, Stage, is_next_to, is_ratio_for, is_within_a_tenth }
 import ./ratios { Fraction, taught_ratio }
 import ./skills { Skill, skill_for }
@@ -117,8 +117,7 @@ fn comes_to(question: Question, attempt: Attempt, change: Int) -> Bool {
   match attempt {
     :hopped(chain) => total(chain) == change
     :said(_, unit) if unit == :times or unit != question.unit() => false
-    :said(value, _) =>
-      value.is_within_a_tenth_of(question.answer_in_decibels() - question.change() + change)
+    :said(value, _) => value.is_within_a_tenth_of(question.origin() + change)
   }
 }
 

@@ -154,6 +154,14 @@ proof fn nothing_comes_first(question: Question, attempt: Attempt, moved: Int) {
     and moved.abs() != (first - second).abs()
   claim not question.accepts(attempt)
   claim sign_error_in(question, attempt) is none and mix_up_in(question, attempt) is none
+
+  prove not is_not_undone(question, attempt) and reversed_part(question, attempt) is none
+  prove not comes_to(question, attempt, -question.change())
+
+  if question is :two_stages(first, second) | :after_two_stages(_, first, second) {
+    prove not comes_to(question, attempt, first - second)
+    prove not comes_to(question, attempt, second - first)
+  }
 }
 
 proof fn a_product_is_no_sum(first: Stage, second: Stage) {

@@ -24,12 +24,50 @@ spec fn is_reached(question: Question, attempt: Attempt, gain: Int, leeway: Int)
   }
 }
 
+// The code counts from the right answer, and these claims from the question's own figures.
+proof fn miscounts_as_a_driver_would(
+  question: Question,
+  attempt: Attempt,
+  passage: Passage,
+  error: Exact,
+) {
+  require question.passage() == passage and error.units.abs() <= 400_000_000_000
+  claim miscounts_by(question, attempt, error)
+    == is_reached(question, attempt, 10_000 * passage.path.change().units + error.units, 10_000)
+}
+
+proof fn miscounts_tenths_as_a_driver_would(
+  question: Question,
+  attempt: Attempt,
+  passage: Passage,
+  error: Int,
+) {
+  require question.passage() == passage and error.abs() <= 1_000
+  claim if miscounts_by_tenths(question, attempt, error) {
+    is_reached(question, attempt, 10_000 * (passage.path.change().units + error), 5_000)
+  }
+}
+
 // Turning round a mere 0.1 dB puts an answer 0.2 dB out. A number that's just halfway is within a
 // tenth of both, and is right.
 spec fn is_halfway(question: Question, attempt: Attempt, path: Path, turned: Decibels) -> Bool {
   turned.units.abs() == 1
     and attempt is :said(_, _)
     and is_reached(question, attempt, 10_000 * (path.change().units - turned.units), 0)
+}
+
+proof fn only_halfway_is_right(
+  question: Question,
+  attempt: Attempt,
+  passage: Passage,
+  turned: Gain,
+) {
+  require question.passage() == passage
+  require takes_the_path_for(question, attempt, passage.path.change().units - 2 * turned.units)
+  claim if question.accepts(attempt) { is_halfway(question, attempt, passage.path, turned) }
+
+  miscounts_as_a_driver_would(question, attempt, passage, 0)
+  prove question.accepts(attempt) == miscounts_by(question, attempt, 0)
 }
 
 // It's named unless it's also the right margin with the wrong sign.
@@ -45,6 +83,12 @@ pub proof fn a_path_not_undone_is_spotted(question: Question, attempt: Attempt) 
     is_called(question, attempt, :not_undone, :working_back)
   }
 
+  if question.passage() is some(passage) {
+    miscounts_as_a_driver_would(question, attempt, passage, -2 * passage.path.change().exact())
+  }
+
+  prove not question.accepts(attempt)
+  prove is_not_undone(question, attempt)
   prove telling_slip_in(question, attempt) is not none
 }
 
@@ -74,6 +118,11 @@ pub proof fn a_reversed_part_is_spotted(
   }
 
   the_reversed_part_is_found(question, attempt, passage, at)
+  only_halfway_is_right(question, attempt, passage, passage.path.parts[at].decibels())
+  prove not question.accepts(attempt)
+  miscounts_as_a_driver_would(question, attempt, passage, -2 * passage.path.change().exact())
+  prove if is_not_undone(question, attempt) { goes_forward(question, attempt) }
+  prove sign_error_in(question, attempt) is not none
   prove telling_slip_in(question, attempt) is not none
 }
 
@@ -90,7 +139,12 @@ proof fn the_reversed_part_is_found(
     and reverses(question, attempt, passage.path, passage.path.parts[named])
     and (passage.path.parts[named].decibels() - passage.path.parts[at].decibels()).units.abs() <= 1
 
-  prove miscounts_by(question, attempt, -2 * passage.path.parts[at].decibels().exact())
+  prove every part in passage.path.parts {
+    miscounts_by(question, attempt, -2 * part.decibels().exact())
+      == reverses(question, attempt, passage.path, part)
+  } by {
+    miscounts_as_a_driver_would(question, attempt, passage, -2 * part.decibels().exact())
+  }
 }
 
 // The answer is right, or comes of turning the path round or ignoring it, or of reversing a part,
@@ -123,6 +177,40 @@ pub proof fn multiplied_parts_are_spotted(
     and not moves_by(question, attempt, -question.change())
   claim is_called(question, attempt, :multiplied_decibels, :adding)
 
+  spec parts = passage.path.parts
+  change = passage.path.change()
+  miscounts_as_a_driver_would(question, attempt, passage, -2 * change.exact())
+  miscounts_tenths_as_a_driver_would(question, attempt, passage, -change.units)
+  prove every part in parts {
+    not miscounts_by(question, attempt, -2 * part.decibels().exact())
+  } by {
+    miscounts_as_a_driver_would(question, attempt, passage, -2 * part.decibels().exact())
+  }
+
+  prove every part in parts {
+    not miscounts_by_tenths(question, attempt, -part.decibels().units)
+  } by {
+    miscounts_tenths_as_a_driver_would(question, attempt, passage, -part.decibels().units)
+  }
+
+  prove every part in parts {
+    if part is :cable(cable) {
+      not miscounts_by_tenths(question, attempt, -part.decibels().units - cable.tenths)
+    }
+  } by {
+    if part is :cable(cable) {
+      miscounts_tenths_as_a_driver_would(
+        question,
+        attempt,
+        passage,
+        -part.decibels().units - cable.tenths,
+      )
+    }
+  }
+
+  product = product_of_parts(passage.path)
+  miscounts_as_a_driver_would(question, attempt, passage, product - change.exact())
+  miscounts_as_a_driver_would(question, attempt, passage, -product - change.exact())
   prove not question.accepts(attempt)
   prove reversed_part(question, attempt) is none
   prove sign_error_in(question, attempt) is none

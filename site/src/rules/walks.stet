@@ -31,6 +31,13 @@ pub fn walk_through(question: Question) -> Walk? {
 }
 
 pub fn walk_back(path: Path, reading: Decibels) -> Walk {
+  claim result.moves.size == path.parts.size and result.landings == path.back(reading)
+  claim every at in 0..path.parts.size {
+    result.landings[at + 1] == result.landings[at] + result.moves[at]
+  }
+
+  claim result.moves.sum() == -path.change()
+
   Walk { moves: path.parts.reversed().map(part => -part.decibels()), landings: path.back(reading) }
 }
 
