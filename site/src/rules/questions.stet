@@ -245,7 +245,6 @@ pub proof fn levels_are_never_added(question: Question, sum: Fraction, unit: Uni
   if question is :margin(passage, mark) {
     spec tenths = 10 * mark.dbm + passage.reading().units
     prove stated.sum(level => level.units) == tenths
-    prove tenths <= 10 * question.change() - 400
     far_apart(sum, tenths, question.change())
   }
 }

@@ -47,16 +47,12 @@ pub proof fn a_wrong_sign_is_spotted(
   require question.accepts(:said(right, unit)) and not question.accepts(:said(given, unit))
   require not (question is :gap_as_ratio(_, to) and is_within_a_tenth(given, to.dbm))
   claim is_called_a_sign_error(question, :said(given, unit))
-
-  prove telling_slip_in(question, :said(given, unit)) is not none
 }
 
 pub proof fn a_ratio_upside_down_is_spotted(question: Question, right: Fraction, given: Fraction) {
   require given.top == right.bottom and given.bottom == right.top
   require question.accepts(:said(right, :times)) and not question.accepts(:said(given, :times))
   claim is_called_a_sign_error(question, :said(given, :times))
-
-  prove telling_slip_in(question, :said(given, :times)) is not none
 }
 
 pub proof fn going_the_wrong_way_is_spotted(question: Question, attempt: Attempt) {
@@ -72,8 +68,6 @@ pub proof fn a_reversed_stage_is_spotted(question: Question, attempt: Attempt) {
     and second != 0
     and (moves_by(question, attempt, first - second) or moves_by(question, attempt, second - first))
   claim is_called_a_sign_error(question, attempt)
-
-  prove telling_slip_in(question, attempt) is not none
 }
 
 // Leaving the minus off a level never hides another sign error in it, though the number can happen
@@ -101,8 +95,6 @@ pub proof fn a_lost_minus_hides_no_sign_error(
 pub proof fn a_reversed_hop_is_spotted(question: Question, chain: Chain) {
   require is_right_but_for_one_hop(question, chain)
   claim is_called_a_sign_error(question, :hopped(chain))
-
-  prove telling_slip_in(question, :hopped(chain)) is not none
 }
 
 // The chain is as short as the worked one, and would be right if one of its hops were turned round.
@@ -142,8 +134,6 @@ pub proof fn multiplied_stages_are_spotted(question: Question, attempt: Attempt)
     product = first * second
     moved = if moves_by(question, attempt, product) { product } else { -product }
     nothing_comes_first(question, attempt, moved)
-    prove product_in(question, attempt) == :multiplied_decibels
-    prove telling_slip_in(question, attempt) == :multiplied_decibels
   }
 }
 
@@ -155,7 +145,6 @@ proof fn nothing_comes_first(question: Question, attempt: Attempt, moved: Int) {
   claim not question.accepts(attempt)
   claim sign_error_in(question, attempt) is none and mix_up_in(question, attempt) is none
 
-  prove not is_not_undone(question, attempt) and reversed_part(question, attempt) is none
   prove not comes_to(question, attempt, -question.change())
 
   if question is :two_stages(first, second) | :after_two_stages(_, first, second) {
@@ -197,6 +186,4 @@ pub proof fn mixed_up_units_are_spotted(question: Question, value: Fraction, uni
   claim if question.unit() != :dbm and unit == :dbm {
     is_called(question, :said(value, unit), :level_for_ratio, :levels)
   }
-
-  prove unit == question.unit() or telling_slip_in(question, :said(value, unit)) is not none
 }

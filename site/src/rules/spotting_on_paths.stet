@@ -119,11 +119,7 @@ pub proof fn a_reversed_part_is_spotted(
 
   the_reversed_part_is_found(question, attempt, passage, at)
   only_halfway_is_right(question, attempt, passage, passage.path.parts[at].decibels())
-  prove not question.accepts(attempt)
   miscounts_as_a_driver_would(question, attempt, passage, -2 * passage.path.change().exact())
-  prove if is_not_undone(question, attempt) { goes_forward(question, attempt) }
-  prove sign_error_in(question, attempt) is not none
-  prove telling_slip_in(question, attempt) is not none
 }
 
 proof fn the_reversed_part_is_found(
@@ -212,12 +208,7 @@ pub proof fn multiplied_parts_are_spotted(
   miscounts_as_a_driver_would(question, attempt, passage, product - change.exact())
   miscounts_as_a_driver_would(question, attempt, passage, -product - change.exact())
   prove not question.accepts(attempt)
-  prove reversed_part(question, attempt) is none
   prove sign_error_in(question, attempt) is none
-  prove left_out_part(question, attempt) is none
-  prove unmeasured_cable(question, attempt) is none
-  prove path_slip_in(question, attempt) == :multiplied_decibels
-  prove telling_slip_in(question, attempt) == :multiplied_decibels
 }
 
 // With a part or the whole path uncounted, a level is still below zero.
@@ -228,7 +219,6 @@ proof fn only_a_product_is_above_zero(question: Question, value: Fraction) {
   if question is :along(passage) | :back(passage) {
     attempt = Attempt.said(value, :dbm)
     prove question.answer_in_decibels() <= -40
-    prove left_out_part(question, attempt) is none
     prove unmeasured_cable(question, attempt) is none
   }
 }

@@ -43,8 +43,6 @@ fn PathV1.in_tenths(self) -> Path {
   parts = @parts.map(part => part.in_tenths())
   prove every passed in 0..=@parts.size {
     sum_of_parts(parts[..passed]).units == 10 * @parts[..passed].sum(part => part.decibels())
-  } by {
-    cases passed
   }
 
   Path { parts }
