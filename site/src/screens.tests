@@ -71,9 +71,10 @@ test "the screens' names and a rig of five parts fit the smallest phone" {
   tab = open_tab("/")
   tab.resize(320, 480)
   tab.click("Your rig")
+  decibels = each("10", "12.6")
   for part in 3..=5 {
     tab.click("Add a part")
-    tab.type("Part {part}, dB", "10")
+    tab.type("Part {part}, dB", decibels)
   }
 
   tab.type("Reading", "-140")
@@ -150,10 +151,15 @@ test "on a phone, the question is in sight with every other skill waiting" {
 
 test "on a phone, the longest path is in sight, with every other skill waiting" {
   set_time_limit(120s)
-  parts: List<Part> = [
+  whole: List<Part> = [
     :device(:attenuator, -10), cable(10, 11), :device(:attenuator, 20), cable(100, 1),
     cable(10, 12),
   ]
+  in_tenths: List<Part> = [
+    :device(:attenuator, -19.9), cable(1, 199), :device(:attenuator, 19.9), cable(199, 1),
+    :device(:attenuator, 10.1),
+  ]
+  parts = if each(true, false) { whole } else { in_tenths }
   tab = open_drive(Drive {
     phase: :finished,
     detour: Detour { skill: :pass_or_fail, left: 2, is_owed: true },
