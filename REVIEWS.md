@@ -68,3 +68,53 @@ Each of these is known or looks deliberate, and I saw each one happen.
    a drive with a path in it. It opens with no bars and the starting rig, and says nothing. After
    one answer there, going back to this page doesn't bring the bars back, though their text is still
    under "drive.unread". An old tab that was merely left open overwrote nothing.
+
+## 2027-01-08, a second look, away from the paths (e6278dc)
+
+No new bug. The code hasn't changed since the review above, so its three bugs are still open.
+
+### What I tried
+
+All of it was on the built site, in Chromium. Touch, phones and high contrast were emulated.
+
+- All 10,201 pairs on Compare readings, against a calculator: the sign, each row of the working and
+  the van's place. I read the crib sheet's table too.
+- About 6,500 verdicts on 280 questions from the first eight skills, loaded as saves. They had every
+  mix of hops that's right and fits, the ratios that those lead to, reversed and random hops, wrong
+  units, and numbers on each side of the tolerance.
+- About 130 typed answers, with the usual slips, zero, a million, 400 digits, and odd dashes, spaces
+  and fractions.
+- Quick clicks and taps on the hop keys, on Undo and on Compare's buttons, all of which counted.
+  Double clicks and taps on the drill's buttons at eight window sizes, where the second half never
+  pressed what had moved under it. A held Enter, and a drive by keyboard alone.
+- Going Back to a page after another tab had changed the rig and the drive, a frozen tab, blocked
+  storage, saves that were cut short, and the site in a subfolder.
+- Editing a rig: changing a part's kind, emptying the rig and building it again, editing beside a
+  blank part, Ctrl+Z, figures of a million, and a reload in the middle of a field.
+- Dark mode, high contrast, large text, and screens from 320 pixels wide.
+
+### For the owner to decide
+
+An owner could fairly accept each of these, and I saw each one happen.
+
+1. **Should a stage that's left out be named, as a path's part is?** A signal arrives at −80 dBm,
+   the antenna gains 10 dB and the cable loses 3 dB. −70 dBm forgets the cable, but is "Miscounted
+   the threes", and −83 dBm is "Miscounted the tens". Each costs a bar on that hop, and starts its
+   detour. So does −80 dBm for two signals of −80 dBm, which goes to Threes and not to Signals
+   together. README.md says that a slip can be the wrong guess.
+2. **Should an answer that could be read two ways be asked again, and not marked wrong?** `2.000` for
+   33 dB is read as 2, even in a German browser. `3,981` for 6 dB is read as thousands, as README.md
+   says. Both are "Not quite", which is a miss, though someone who writes a decimal comma meant the
+   right number.
+3. **Should the page take its own words for an answer?** It says "It’s 40 times weaker", but typing
+   `40 times weaker` gets "That isn’t a number I can use". That costs no bar.
+4. **Does a look at Compare readings count as help?** With four bars on Tens and threes, and −80 to
+   −96 dBm on the sign, Compare readings gave the hops and the answer. Typing that earned the fifth
+   bar, which is "for doing it in your head". Rule 9 only counts hops that are laid on the question.
+5. **Should the page say when it can't read a save?** With the drive or the rig cut short, it opens
+   as on a first visit and says nothing, as after the rollback above. It does say when it can't save.
+6. **Does it have to suit high contrast, or the smallest screens?** No answer was wrong in either.
+   - With forced colors, the coverage bars, the power bars and the cone are all invisible, though
+     the text still says "The cone marks where you landed".
+   - At 320 pixels, the score "11 right" is cut to "11 ri". With text at 150%, the score is cut at
+     390 pixels too.
