@@ -114,6 +114,25 @@ test "tenths that cancel do so exactly" {
     == ["The parts of this rig cancel, so the drill deals its own paths."]
 }
 
+test "a double click on the cable's ✕ removes only the cable, and a later click the connector" {
+  tab = open_rig_q()
+  tab.double_click("Remove part 2")
+  if each(true, false) {
+    come_back(tab)
+    tab.type("Reading", "−96")
+  }
+
+  expect tab.texts(css(".step"))[1..] == [
+    "Undo the splitter: 3.6 dB lost",
+    "Undo the connector: 0.4 dB lost",
+    "Undo the antenna: 2.5 dB gained",
+  ]
+  expect finding(tab)
+    == ["Passes by 0.5 dB", "It’s −94.5 dBm outside, which is a margin of +0.5 dB."]
+  tab.click("Remove part 2")
+  expect finding(tab)[0] == "Passes by 0.1 dB"
+}
+
 fn rig_q_with(antenna: Str) -> Text {
   "gains {antenna} dB, 7 m at 0.5 dB/m, loses 0.4 dB, loses 3.6 dB"
 }
