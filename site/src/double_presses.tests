@@ -1,0 +1,77 @@
+// Page tests of double clicks and double taps, whose second half lands on whatever the first has
+// left in that place.
+import json
+import test_tabs { BrowserTab, css, open_blank_tab, wait }
+import ./driving { come_back }
+import ./rules/examples { cable }
+import ./rules/paths { Part, Path }
+import ./rules/rig { Rig }
+
+with test_tabs
+
+type Pointer = mouse | finger
+
+fn open_window(width: Int, pointer: Pointer) -> BrowserTab {
+  tab = open_blank_tab()
+  if pointer == :finger { tab.add_touch_screen() }
+  tab.visit("/")
+  tab.resize(width, 800)
+  tab
+}
+
+fn press(tab: BrowserTab, target: Str, pointer: Pointer) {
+  wait(1s)
+  if pointer == :mouse { tab.click(target) } else { tab.tap(target) }
+}
+
+fn double_press(tab: BrowserTab, target: Str, pointer: Pointer) {
+  wait(1s)
+  if pointer == :mouse { return tab.double_click(target) }
+
+  // This brings the target into sight. The finger then stays put, even if the page scrolls.
+  tab.hover(target)
+  box = tab.bounding_box(target)
+  for _ in 0..2 {
+    page = tab.bounding_box(css("html"))
+    tab.finger_down(
+      css("html"),
+      box.x + box.width / 2.0 - page.x,
+      box.y + box.height / 2.0 - page.y,
+    )
+    tab.finger_up()
+  }
+}
+
+// Each part is known by its first figure.
+fn parts_shown(tab: BrowserTab) -> List<Text> {
+  List.filled_by(
+    tab.count(css(".place")),
+    at => tab.value(css(".entries li:nth-child({at + 1}) .input:nth-child(1 of .input) input")),
+  )
+}
+
+test "a double press on any part's ✕ removes just that part, and a separate press removes another" {
+  set_time_limit(120s)
+  pointer = each(Pointer.all)
+  tab = open_window(each(1200, 390), pointer)
+  parts: List<Part> = [
+    :device(:antenna, 9), cable(7, 5), :device(:filter, -2), cable(4, 5), :device(:adapter, -1),
+  ]
+  for size in [3, 5] {
+    for at in 0..size {
+      tab.store(:local, "rig", json.encode(Rig { path: Path { parts: parts[..size] } }))
+      come_back(tab)
+      var left = parts_shown(tab)
+      _ = left.remove(at)
+      double_press(tab, "Remove part {at + 1}", pointer)
+      expect parts_shown(tab) == left
+      kept = json.try_decode<Rig>(tab.stored(:local, "rig") else "")
+      expect kept?.path.parts == parts[..at] + parts[at + 1..size]
+
+      next = min(at, left.size - 1)
+      _ = left.remove(next)
+      press(tab, "Remove part {next + 1}", pointer)
+      expect parts_shown(tab) == left
+    }
+  }
+}
