@@ -18,6 +18,10 @@ var mark = ""
 // 21 doesn't leave 2 behind.
 var settled = Rig {}
 
+// The list is drawn afresh after each removal, so that the ✕ which moves up is a new control. The
+// page then drops the rest of a double click or tap.
+var removals = 0
+
 task fill_in_the_kept_rig {
   restart on kept_rig.changes_elsewhere
 
@@ -39,6 +43,7 @@ fn settle() {
 
 fn remove_part(at: Size) {
   _ = @rows.remove(at)
+  @removals += 1
   settle()
   Window.focus("parts")
 }
@@ -61,7 +66,7 @@ pub view YourRig() {
   <div class="panel padded halves">
     <div class="entries" on.input={keep()} on.change={settle()}>
       <h2 class="eyebrow" id="parts" tabindex="-1">"Your parts, from outside to the meter"</h2>
-      <ol>
+      <ol key={@removals}>
         for at, _ in @rows key at {
           <PartFields number={at + 1} row={edit @rows[at]} on.remove={remove_part(at)}/>
         }
