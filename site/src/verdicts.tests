@@ -1,8 +1,11 @@
 // Page tests of what's shown after an answer.
-import test_tabs { css, open_tab }
-import ./driving { enter, open_question, verdict }
+import test_tabs { BrowserTab, css, open_tab }
+import ./driving { enter, hop, open_drive, open_question, verdict }
+import ./rules/coverage { Coverage }
+import ./rules/drive { Card, Drive }
 import ./rules/examples { level }
-import ./rules/questions { Question }
+import ./rules/questions { Question, Signals }
+import ./rules/skills { Skill }
 
 with test_tabs
 
@@ -88,4 +91,72 @@ test "two stages with no level are worked as changes, and one stage only has its
   other = open_question(:after_stage(level(-80), -6))
   other.click("Show me")
   expect other.count(css(".walk")) == 0 and other.count(css(".working")) == 1
+}
+
+fn open_with_two_bars(question: Question) -> BrowserTab {
+  open_drive(Drive {
+    phase: :asking(Card { question, skill: :signs }),
+    coverage: Coverage { earned: Map.of(Skill.all, skill => (skill, 2)) },
+  })
+}
+
+fn expect_a_detour_on(tab: BrowserTab, skill: Skill) {
+  for other in Skill.all {
+    expect tab.is_visible("Practice {other.title}, {if other == skill { 1 } else { 2 }} of 5 bars")
+  }
+
+  tab.click("Take a detour: {skill.title}")
+  expect tab.texts(css(".notice b")) == ["Detour: {skill.title}."]
+}
+
+test "a stage that's left out is named, and leads to Along the path" {
+  roof = Question.after_two_stages(level(-80), 10, -3)
+  cases: List<(Question, Text, Text)> = [
+    (roof, "−70 dBm", "the cable, which loses 3 dB"),
+    (roof, "−83 dBm", "the roof antenna, which gains 10 dB"),
+    (:two_stages(-6, -10), "−6 dB", "the attenuator, which loses 10 dB"),
+    (:two_stages(-6, -10), "−10 dB", "the cable, which loses 6 dB"),
+    (:two_stages(-3, -3), "−3 dB", "the cable, which loses 3 dB"),
+    (:two_stages(-6, 13), "−6 dB", "the amplifier, which gains 13 dB"),
+  ]
+  (question, answer, missing) = cases[each(0..cases.size)]
+  tab = open_with_two_bars(question)
+  enter(tab, answer)
+  expect verdict(tab) == ["Left out a part"]
+  expect tab.has_text(css(".advice"), "That leaves out {missing}.")
+  expect_a_detour_on(tab, :along_path)
+}
+
+test "hops that leave out a stage name it too" {
+  tab = open_with_two_bars(:after_two_stages(level(-80), 10, -3))
+  hop(tab, ["+10"])
+  tab.click("Answer with these hops")
+  expect verdict(tab) == ["Left out a part"] and tab.has_text(css(".advice"), "the cable")
+  expect_a_detour_on(tab, :along_path)
+}
+
+test "one signal's level, given as the total, leads to Signals together" {
+  signals = each(Signals.all)
+  tab = open_with_two_bars(:together(level(-80), signals))
+  enter(tab, "−80 dBm")
+  expect verdict(tab) == ["Counted only one signal"]
+  expect tab.has_text(css(".advice"), "their powers add. Together they have {signals.name} times")
+  expect_a_detour_on(tab, :powers)
+}
+
+test "other answers on two stages, or on signals together, have their own verdicts" {
+  roof = Question.after_two_stages(level(-80), 10, -3)
+  cases: List<(Question, Text, Text)> = [
+    (roof, "−73 dBm", "Right"),
+    (roof, "−67 dBm", "Sign error: one step reversed"),
+    (roof, "−76 dBm", "Miscounted the threes"),
+    (:after_two_stages(level(-80), 6, -3), "−83 dBm", "Sign error: the wrong way"),
+    (:together(level(-80), :four), "−74 dBm", "Right"),
+    (:together(level(-80), :four), "−77 dBm", "Miscounted the threes"),
+    (:together(level(-80), :two), "−160 dBm", "Added levels together"),
+  ]
+  (question, answer, finding) = cases[each(0..cases.size)]
+  tab = open_question(question)
+  enter(tab, answer)
+  expect verdict(tab) == [finding]
 }
