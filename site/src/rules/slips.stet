@@ -57,6 +57,9 @@ pub fn Slip.remedy(self, question: Question) -> Skill? {
 pub fn slip_in(question: Question, attempt: Attempt) -> Slip? {
   claim (result is none) == question.accepts(attempt)
   claim never panics
+  claim if leaves_something_out(question, attempt) {
+    result is not some(:miscounted_tens | :miscounted_threes | :astray)
+  }
 
   // This function is too long for a proof to look inside, so the claims on spotting go by this.
   claim if not question.accepts(attempt) and telling_slip_in(question, attempt) is some(slip) {

@@ -1,4 +1,5 @@
 import ./examples { cable, level, said, through, van }
+import ./hops { Change, hops_for }
 
 fn spotted(question: Question, answer: Str) -> Slip? { slip_in(question, said(answer)) }
 
@@ -105,6 +106,50 @@ test "any level that's multiplied by the number of times, or of signals, is spot
     for signals in questions.Signals.all {
       for sum in [dbm * signals.count, -dbm * signals.count] {
         expect spotted(:together(level(dbm), signals), "{sum} dBm") == :added_levels
+      }
+    }
+  }
+}
+
+// The hops to a change, and the numbers that are within 0.1 dB of it.
+fn ways_to(question: Question, change: Change) -> List<Attempt> {
+  tenths = 10 * (question.origin() + change)
+  typed_in =
+    [-1, 0, 1].map(off => Attempt.said(Fraction { top: tenths + off, bottom: 10 }, question.unit()))
+  typed_in + [:hopped(hops_for(change))]
+}
+
+test "of any two stages, the one that's missing is named, unless a likelier slip fits" {
+  likelier: List<Slip> = [:wrong_way, :part_reversed, :multiplied_decibels, :multiplied_level]
+  for first in -20..=20 {
+    for second in -20..=20 {
+      for question in [
+        Question.two_stages(first, second),
+        :after_two_stages(level(-80), first, second),
+      ] {
+        for change in [first, second, first - 1, second + 1] {
+          missing: Size? = if change == second { 0 } else if change == first { 1 } else { none }
+          for attempt in ways_to(question, change) {
+            slip = slip_in(question, attempt) else continue
+            if likelier.has(slip) { continue }
+            expect (slip == :left_out_part) == (missing is not none)
+            expect part_at_fault(question, attempt) == missing
+          }
+        }
+      }
+    }
+  }
+}
+
+test "one signal's level, and no other, calls for Signals together at any level" {
+  for dbm in -140..=-40 {
+    for signals in questions.Signals.all {
+      question = Question.together(level(dbm), signals)
+      for change in -2..=2 {
+        for attempt in ways_to(question, change) {
+          remedy = slip_in(question, attempt)?.remedy(question)
+          expect (remedy == :powers) == (change == 0)
+        }
       }
     }
   }

@@ -177,6 +177,16 @@ pub proof fn multiplied_hops_are_spotted(question: Question, value: Fraction, un
   }
 }
 
+// The answer counts just one of two stages, or just one of several signals.
+spec fn leaves_something_out(question: Question, attempt: Attempt) -> Bool {
+  match question {
+    :two_stages(first, second) | :after_two_stages(_, first, second) =>
+      moves_by(question, attempt, first) or moves_by(question, attempt, second)
+    :together(_, _) => moves_by(question, attempt, 0)
+    else => false
+  }
+}
+
 // Whatever the number, a level for a ratio or a ratio for a level is spotted by its unit.
 pub proof fn mixed_up_units_are_spotted(question: Question, value: Fraction, unit: Unit) {
   claim if question.unit() == :dbm and unit != :dbm {
