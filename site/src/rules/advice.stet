@@ -1,4 +1,5 @@
 // Explains a slip with the numbers of the question that it was made on.
+import ./decibels { Decibels }
 import ./hops { total }
 import ./notation {
   db, dbm, direction, factor, fine_db, fine_number, in_tenths, meaning, product_of, sum_of,
@@ -6,9 +7,9 @@ import ./notation {
 import ./questions { Attempt, Question }
 import ./ratios { taught_ratio }
 import ./slips { Slip }
-import ./wording { effect, part_name }
+import ./wording { effect, part_name, stage_kinds }
 
-// `at_fault` is the place of the part that the slip was made on, if it was made on one.
+// `at_fault` is the place of the part or stage that the slip was made on, if it was made on one.
 pub fn explain(slip: Slip, question: Question, at_fault: Size? = none) -> Text {
   if explain_on_a_path(slip, question, at_fault) is some(words) { return words }
   change = question.change()
@@ -24,7 +25,15 @@ pub fn explain(slip: Slip, question: Question, at_fault: Size? = none) -> Text {
     :part_reversed => "One step went the wrong way. A gain is plus and a loss is minus, and here they come to {db(change)}."
     :not_undone => "The reading has already been through the path. To get outside, undo it: put back each loss, and take off each gain."
     :ignored_path => "The level outside isn’t the reading, since the path lies between them."
-    :left_out_part | :forgot_length => panic("that slip is always made on a part of a path")
+    :left_out_part
+        if question is :two_stages(first, second) | :after_two_stages(_, first, second) => {
+      (leading, following) = stage_kinds(first, second)
+      (name, gain) = if at_fault == 0 { (leading, first) } else { (following, second) }
+      leaves_out(name, Decibels(gain))
+    }
+    :one_signal if question is :together(_, signals) => "That’s just one of the signals, but their powers add. Together they have {signals.name} times the power of one, which is {db(change)}."
+    :left_out_part | :forgot_length | :one_signal =>
+      panic("that slip can’t be made on this question")
     :negative_ratio => "A minus belongs to decibels. Power never goes below nothing, so a number of times is always positive."
     :multiplied_level => "It’s the power that gets {meaning(change)}, and not the number on the meter. That just moves by {db(change)}."
     :multiplied_decibels =>
@@ -53,7 +62,7 @@ fn explain_on_a_path(slip: Slip, question: Question, at_fault: Size?) -> Text? {
     does = effect(part.decibels())
     return match (slip, part) {
       (:forgot_length, :cable(cable)) => "That counts one meter of the {name}. All {cable.meters} m lose {cable.meters} × {in_tenths(cable.tenths)} = {fine_number(-part.decibels())} dB."
-      (:left_out_part, _) => "That leaves out the {name}, which {does}."
+      (:left_out_part, _) => leaves_out(name, part.decibels())
       _ if question is :along(_) =>
         "The {name} went the wrong way. It {does}, so it counts as {fine_db(part.decibels())}."
       else =>
@@ -69,6 +78,10 @@ fn explain_on_a_path(slip: Slip, question: Question, at_fault: Size?) -> Text? {
     (:ratio_for_level, :back(_)) => "A ratio only says how far the signal moved. This asks how strong it was outside, which is a level, in dBm."
     else => none
   }
+}
+
+fn leaves_out(name: Str, gain: Decibels) -> Text {
+  "That leaves out the {name}, which {effect(gain)}."
 }
 
 // An answer, as it's read back to the driver.

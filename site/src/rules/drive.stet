@@ -91,6 +91,16 @@ pub fn Stop.remedy(self) -> Skill {
   @slip()?.remedy(@card.question) else @card.skill
 }
 
+// What it called for on the page from before detours could wait, which took a stage or a signal
+// that was left out for a miscount.
+fn Stop.older_remedy(self) -> Skill {
+  if @attempt is some(attempt) and @slip() is some(:left_out_part | :one_signal) {
+    slips.slip_in_landing(@card.question, attempt).remedy(@card.question) else @card.skill
+  } else {
+    @remedy()
+  }
+}
+
 fn Stop.is_sign_error_in_a_ratio(self) -> Bool {
   @card.question.unit() == :times and @slip()?.remedy(@card.question) == :signs
 }
@@ -180,7 +190,7 @@ fn Drive.turn_off(edit self, skill: Skill, length: u8, is_for_a_miss: Bool) {
 fn Drive.is_owed_by_the_log(self, detour: Detour) -> Bool {
   if @missed is none { return false }
   match @stops.find_last_where(stop => not stop.is_right()) {
-    some(at) => @stops[at].remedy() == detour.skill and @stops.size - at <= detour_length
+    some(at) => @stops[at].older_remedy() == detour.skill and @stops.size - at <= detour_length
     // The miss was in an earlier drive, so only a picked detour's extra length gives it away.
     none => @stops.size + detour.left <= detour_length
   }

@@ -235,3 +235,26 @@ test "an older save's pick of the skill that was missed is owed, unless that had
   drive.practice(:tens, 0)
   expect drive.waiting.has(:signs) == (rights < 2)
 }
+
+test "an older save's detour is still owed if its miss now has another name" {
+  cases: List<(Question, Text, Skill)> = [
+    (:after_two_stages(level(-80), 10, -3), "-70 dBm", :threes),
+    (:after_two_stages(level(-80), 10, -3), "-83 dBm", :tens),
+    (:after_two_stages(level(-80), 9, -2), "-71 dBm", :signs),
+    (:together(level(-80), :four), "-80 dBm", :threes),
+  ]
+  (question, answer, called_for) = cases[each(0..cases.size)]
+  stop = Stop { card: Card { question, skill: :signs }, attempt: said(answer) }
+  for skill in [Skill.tens, :threes, :signs, :powers] {
+    // A detour on any other skill was picked after the miss.
+    var drive = Drive {
+      phase: :reviewing(stop),
+      stops: [stop],
+      detour: Detour { skill, left: if skill == called_for { 2 } else { 3 } },
+      missed: stop.card,
+    }
+
+    drive.practice(:levels, 0)
+    expect drive.waiting == if skill == called_for { [skill] } else { [] }
+  }
+}

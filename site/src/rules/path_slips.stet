@@ -1,12 +1,13 @@
 // The slips that come of miscounting a path. Each gets the path's gain wrong by some amount.
 part of slips
 
-// The place on the sign of the part that this slip was made on, if it was made on just one.
+// The place on the sign of the part or stage that this slip was made on, if it was made on just
+// one.
 pub fn part_at_fault(question: Question, attempt: Attempt) -> Size? {
   match try slip_in(question, attempt) {
     :part_reversed => reversed_part(question, attempt)
       else reversed_part(question, try with_minus_restored(attempt))
-    :left_out_part => left_out_part(question, attempt)
+    :left_out_part => left_out_part(question, attempt) else left_out_stage(question, attempt)
     :forgot_length => unmeasured_cable(question, attempt)
     else => none
   }

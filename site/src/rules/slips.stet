@@ -22,6 +22,7 @@ pub table Slip        | title: Str {
   ignored_path        | "Ignored the path"
   left_out_part       | "Left out a part"
   forgot_length       | "Forgot the cable’s length"
+  one_signal          | "Counted only one signal"
   multiplied_level    | "Multiplied a level"
   multiplied_decibels | "Multiplied decibels"
   added_factors       | "Added the factors"
@@ -44,6 +45,7 @@ pub fn Slip.remedy(self, question: Question) -> Skill? {
     :ignored_path if question is :back(_) => :working_back
     :ignored_path if question is :margin(_, _) => :pass_or_fail
     :ignored_path | :left_out_part | :forgot_length => :along_path
+    :one_signal => :powers
     :multiplied_level | :multiplied_decibels | :added_factors => :adding
     :level_for_ratio | :ratio_for_level | :divided_levels => :levels
     :added_levels => if question is :together(_, _) { :powers } else { :levels }
@@ -76,7 +78,8 @@ pub fn slip_in(question: Question, attempt: Attempt) -> Slip? {
   known = telling_slip_in(question, attempt)
     else slip_in_number(question, attempt)
     else unsigned_readings_in(question, attempt)
-  some(known else slip_in_landing(question, landing(question, attempt)))
+    else omission_in(question, attempt)
+  some(known else slip_in_landing(question, attempt))
 }
 
 // The slips that README.md promises to spot.
@@ -288,8 +291,20 @@ fn is_a_worked_ratio(times: F64) -> Bool {
   false
 }
 
-fn slip_in_landing(question: Question, landed: Int?) -> Slip {
-  change = landed else return :astray
+fn omission_in(question: Question, attempt: Attempt) -> Slip? {
+  if left_out_stage(question, attempt) is not none { return :left_out_part }
+  if question is :together(_, _) and comes_to(question, attempt, 0) { :one_signal } else { none }
+}
+
+// The place of the stage that's missing, if the answer counts just one of two.
+fn left_out_stage(question: Question, attempt: Attempt) -> Size? {
+  :two_stages(first, second) | :after_two_stages(_, first, second) = question else return none
+  [second, first].find_where(counted => comes_to(question, attempt, counted))
+}
+
+// What a wrong answer is called by nothing but where it lands.
+pub fn slip_in_landing(question: Question, attempt: Attempt) -> Slip {
+  change = landing(question, attempt) else return :astray
   error = change - question.change()
   if change == -question.change() { return :wrong_way }
   match error.abs() {

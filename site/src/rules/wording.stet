@@ -54,15 +54,14 @@ fn in_line(first: Stage, second: Stage) -> Text {
   "{capitalized(leading)} {effect(Decibels(first))}, and then {following} {effect(Decibels(second))}."
 }
 
-fn stage_names(first: Stage, second: Stage) -> (Str, Str) {
-  leading = if first < 0 { "the cable" } else { "the roof antenna" }
-  following = if second > 0 {
-    "an amplifier"
-  } else if first < 0 {
-    "an attenuator"
-  } else {
-    "the cable"
-  }
+fn stage_names(first: Stage, second: Stage) -> (Text, Text) {
+  (leading, following) = stage_kinds(first, second)
+  ("the {leading}", if following == "cable" { "the cable" } else { "an {following}" })
+}
+
+pub fn stage_kinds(first: Stage, second: Stage) -> (Str, Str) {
+  leading = if first < 0 { "cable" } else { "roof antenna" }
+  following = if second > 0 { "amplifier" } else if first < 0 { "attenuator" } else { "cable" }
 
   (leading, following)
 }
