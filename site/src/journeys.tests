@@ -109,6 +109,23 @@ test "a skill that's picked on the last verdict waits until the log has been sho
   expect tab.texts(css(".position, .notice b")) == ["Stop 1 of 12", "Detour: Signals together."]
 }
 
+test "a double click on a skill, on the last verdict, shows the log and then that skill" {
+  set_time_limit(120s)
+  tab = open_tab("/")
+  tab.resize(1200, 800)
+  drive_rightly(tab, 11)
+  answer_from_the_sign(tab)
+  expect tab.is_visible("See the log")
+  tab.double_click(css("aside button:first-of-type"))
+  for _ in 0..2 {
+    expect tab.texts(css(".sign h2")) == ["12 of 12 right"] and tab.count(css(".badge")) == 12
+    tab.reload()
+  }
+
+  tab.click("Start another drive")
+  expect tab.texts(css(".position, .notice b")) == ["Stop 1 of 12", "Detour: Tens."]
+}
+
 test "a chosen skill is practiced three times, and its bars outlast a reload" {
   tab = open_tab("/")
   tab.click("Practice Signals together, 0 of 5 bars")
