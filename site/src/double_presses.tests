@@ -3,9 +3,11 @@
 import json
 import test_tabs { BrowserTab, css, open_blank_tab, wait }
 import ./driving { come_back }
-import ./rules/examples { cable }
+import ./rules/drive { Card, Drive, Stop }
+import ./rules/examples { cable, said }
 import ./rules/paths { Part, Path }
 import ./rules/rig { Rig }
+import ./rules/skills { Skill }
 
 with test_tabs
 
@@ -74,4 +76,24 @@ test "a double press on any part's ✕ removes just that part, and a separate pr
       expect parts_shown(tab) == left
     }
   }
+}
+
+test "a double press on any button of the last verdict stops at the log, and a separate pick goes on" {
+  set_time_limit(120s)
+  pointer = each(Pointer.all)
+  tab = open_window(each(1200, 390), pointer)
+  stop = Stop { card: Card { question: :to_ratio(3), skill: :threes }, attempt: said("2x") }
+  last_verdict = Drive { phase: :reviewing(stop), stops: List.filled(12, stop) }
+  picks = Skill.all.map(skill => css("aside button:nth-of-type({Int(skill) + 1})"))
+  buttons = [css(".verdict button")] + picks
+  for button in buttons {
+    tab.store(:local, "drive", json.encode(last_verdict))
+    expect tab.count(css(".drill button")) == buttons.size
+    double_press(tab, button, pointer)
+    expect tab.texts(css(".sign h2")) == ["12 of 12 right"]
+    expect json.try_decode<Drive>(tab.stored(:local, "drive") else "")?.stops == last_verdict.stops
+  }
+
+  press(tab, picks[picks.size - 1], pointer)
+  expect tab.texts(css(".position, .notice b")) == ["Stop 1 of 12", "Detour: Pass or fail."]
 }
