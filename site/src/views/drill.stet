@@ -31,7 +31,9 @@ pub view Drill() {
     } else {
       <DriveLog trip={session.current} on.next={session.go_on()}/>
     }
+    // The log gets its own buttons, so the page drops the rest of a double click that led to it.
     <CoveragePanel
+      key={session.current.phase is :finished}
       earned={session.current.coverage}
       practicing={session.current.detour?.skill}
       on.choose={session.practice(value)}
