@@ -6,7 +6,8 @@ import ./driving {
 }
 import ./rules/drive { Card, Drive, Stop }
 import ./rules/examples { level, rig_q, said, through }
-import ./rules/paths { Gain }
+import ./rules/paths { Gain, Path }
+import ./rules/questions { Question }
 import ./rules/skills { Skill }
 
 with test_tabs
@@ -192,6 +193,36 @@ test "slips along a rig in tenths are named, with its own figures" {
   tab = open_question(:along(through(rig_q(), -80)))
   enter(tab, answer)
   expect verdict(tab) == [slip] and tab.has_text(css(".advice"), advice)
+}
+
+fn rig_r(antenna: Gain = 3.1, adapter: Gain = -0.7) -> Path {
+  Path {
+    parts: [:device(:antenna, antenna), :device(:connector, -0.4), :device(:adapter, adapter)],
+  }
+}
+
+test "a slip that gives exactly the typed number comes before one that's only near it" {
+  (along, back) = (Question.along(through(rig_r(), -80)), Question.back(through(rig_r(), -80)))
+  split =
+    Question.along(through(Path { parts: [:device(:antenna, 2.1), :device(:splitter, -4.1)] }, -80))
+  tied = Question.along(through(rig_r(antenna: 3.2, adapter: -0.8), -80))
+  cases: List<(Question, Text, Text, Text)> = [
+    (along, "−78 dBm", "Right", "It’s −78 dBm."),
+    (along, "−77.9 dBm", "Right", "It’s −78 dBm."),
+    (along, "−77.3 dBm", "Left out a part", "leaves out the adapter"),
+    (along, "−77.2 dBm", "Sign error: one step reversed", "The connector went the wrong way"),
+    (along, "−77.1 dBm", "Sign error: one step reversed", "The connector went the wrong way"),
+    (along, "−77.28 dBm", "Sign error: one step reversed", "The connector went the wrong way"),
+    (along, "77.3 dBm", "Sign error: one step reversed", "The connector went the wrong way"),
+    (back, "−80.7 dBm", "Left out a part", "leaves out the adapter"),
+    (split, "−77.9 dBm", "Left out a part", "leaves out the splitter"),
+    (split, "−78 dBm", "Sign error: the wrong way", "gets weaker"),
+    (tied, "−77.2 dBm", "Sign error: one step reversed", "The connector went the wrong way"),
+  ]
+  (question, answer, title, words) = cases[each(0..cases.size)]
+  tab = open_question(question)
+  enter(tab, answer)
+  expect verdict(tab) == [title] and tab.has_text(css("#finding"), words)
 }
 
 test "a margin through a rig in tenths is marked, and a copy of its reading is a level" {
