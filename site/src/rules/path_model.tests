@@ -36,7 +36,7 @@ fn Case.answer_for(self, gain: Int) -> Int {
   }
 }
 
-// Every answer that has a line, in the order that they win.
+// Every answer that has a line, in the order that settles a tie.
 fn Case.lines(self) -> List<Line> {
   (parts, gain, right) = (@passage.path.parts, @gain(), @answer_for(@gain()))
   var lines: List<Line> = [Line { answer: right, slip: none, remedy: none }]
@@ -87,9 +87,20 @@ fn Case.lines(self) -> List<Line> {
   lines + [Line { answer: @reading(), slip: :level_for_ratio, remedy: :levels }]
 }
 
-fn Line.fits(self, answer: Int) -> Bool {
-  leeway = if @slip is some(:ignored_path | :left_out_part | :forgot_length) { 0 } else { 1 }
-  (@answer - answer * @per_tenth).abs() <= leeway * @per_tenth
+// The right answer comes first, then a line that gives exactly this number, and then a near one.
+fn line_for(lines: [Line], answer: Int, per_tenth: Int = 1) -> Line? {
+  if lines[0].is_near(answer, per_tenth) { return lines[0] }
+  lines.first_where(line => line.answer * per_tenth == answer * line.per_tenth)
+    else lines.first_where(line => line.is_near(answer, per_tenth))
+}
+
+fn Line.is_near(self, answer: Int, per_tenth: Int) -> Bool {
+  (gap, tenth) = ((@answer * per_tenth - answer * @per_tenth).abs(), @per_tenth * per_tenth)
+  if @slip is some(:ignored_path | :left_out_part | :forgot_length) {
+    2 * gap < tenth
+  } else {
+    gap <= tenth
+  }
 }
 
 // Hops get no leeway, and can neither lose a minus nor copy the reading.
@@ -120,9 +131,17 @@ fn expect_the_lines_are_kept(case: Case) {
   (question, lines) = (case.question(), case.lines())
   start = case.answer_for(case.gain()) - 10 * question.change()
   for line in lines {
+    // These are the line's own number, and some that fall between the tenths.
+    fine = 100 * line.per_tenth
+    for hundredths in [0, -8, -3, 3, 5, 8] {
+      typed = 100 * line.answer + 10 * hundredths * line.per_tenth
+      attempt = Attempt.said(Fraction { top: typed, bottom: 10 * fine }, question.unit())
+      expect_judged(question, attempt, line_for(lines, typed, per_tenth: fine))
+    }
+
     nearby = line.answer / line.per_tenth
     for answer in nearby - 2..=nearby + 2 {
-      fitting = lines.first_where(other => other.fits(answer))
+      fitting = line_for(lines, answer)
       expect_judged(question, :said(Fraction { top: answer, bottom: 10 }, question.unit()), fitting)
       if answer % 10 != 0 { continue }
 
@@ -143,7 +162,7 @@ fn expect_the_lines_are_kept(case: Case) {
   }
 }
 
-test "on any path, the first line that fits wins, and so does the first part" (
+test "on any path, the first line that fits exactly wins, or else the first that's near" (
   passage: WholePassage,
   mark: Level,
 ) {
