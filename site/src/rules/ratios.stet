@@ -26,6 +26,10 @@ pub fn Fraction.is_within_a_tenth_of_exact(self, target: Exact) -> Bool {
   (100_000 * i128(@top) - i128(target.units) * @bottom).abs() <= 10_000 * i128(@bottom)
 }
 
+pub fn Fraction.is_exactly(self, target: Exact) -> Bool {
+  100_000 * i128(@top) == i128(target.units) * @bottom
+}
+
 pub fn Fraction.rounds_to_tenths(self, tenths: Int) -> Bool {
   2 * (10 * i128(@top) - i128(tenths) * @bottom).abs() < @bottom
 }

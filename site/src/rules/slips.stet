@@ -87,8 +87,9 @@ fn telling_slip_in(question: Question, attempt: Attempt) -> Slip? {
   claim never panics
   claim terminates
 
-  sign_error_in(question, attempt)
-    else path_slip_in(question, attempt)
+  fit = closest_fit(question, attempt)
+  sign_error_in(question, attempt, fit)
+    else path_slip_in(question, attempt, fit)
     else mix_up_in(question, attempt)
     else product_in(question, attempt)
     else unsigned_sign_error_in(question, attempt)
@@ -131,20 +132,22 @@ fn comes_to_either_way(question: Question, attempt: Attempt, change: Int) -> Boo
   comes_to(question, attempt, change) or comes_to(question, attempt, -change)
 }
 
-fn sign_error_in(question: Question, attempt: Attempt) -> Slip? {
-  if attempt is :said(value, :dbm) and question.accepts(:said(value.negated(), :dbm)) {
+fn sign_error_in(question: Question, attempt: Attempt, fit: Fit) -> Slip? {
+  if attempt is :said(_, :dbm)
+      and is_said_as(question, attempt, Exact(-question.answer_in_decibels()), fit) {
     return :dropped_minus
   }
 
   if attempt is :said(value, :times) { return sign_error_in_ratio(question, value) }
 
   // On the way back along a path, the wrong way is forward, which has its own name.
-  if question is not :back(_) and comes_to(question, attempt, -question.change()) {
+  if question is not :back(_)
+      and comes_to_exact(question, attempt, Exact(-question.change()), fit) {
     return :wrong_way
   }
 
-  if is_not_undone(question, attempt) { return :not_undone }
-  if reversed_part(question, attempt) is not none { return :part_reversed }
+  if is_not_undone(question, attempt, fit) { return :not_undone }
+  if reversed_part(question, attempt, fit) is not none { return :part_reversed }
   if attempt is :hopped(chain) and has_a_hop_reversed(question, chain) { return :part_reversed }
   if question is :two_stages(first, second) | :after_two_stages(_, first, second)
       and comes_to_either_way(question, attempt, first - second) {
@@ -156,7 +159,7 @@ fn sign_error_in(question: Question, attempt: Attempt) -> Slip? {
 
 // A driver who thinks of -80 dBm as 80 can make a sign error and lose the minus too.
 fn unsigned_sign_error_in(question: Question, attempt: Attempt) -> Slip? {
-  sign_error_in(question, try with_minus_restored(attempt))
+  sign_error_in(question, try with_minus_restored(attempt), :nearly)
 }
 
 fn with_minus_restored(attempt: Attempt) -> Attempt? {
@@ -192,11 +195,7 @@ fn mix_up_in(question: Question, attempt: Attempt) -> Slip? {
 }
 
 fn is_second_reading(question: Question, value: Fraction) -> Bool {
-  match question {
-    :gap(_, to) | :gap_as_ratio(_, to) => value.is_within_a_tenth_of(to.dbm)
-    :margin(passage, _) => value.is_within_a_tenth_of_exact(passage.reading().exact())
-    else => false
-  }
+  question is :gap(_, to) | :gap_as_ratio(_, to) and value.is_within_a_tenth_of(to.dbm)
 }
 
 fn product_in(question: Question, attempt: Attempt) -> Slip? {

@@ -36,7 +36,7 @@ spec fn goes_forward(question: Question, attempt: Attempt) -> Bool {
 }
 
 // Whatever the question, a number that's only wrong in its sign is called a sign error, unless it's
-// a number of times that was copied from the second reading.
+// a number of times that was copied from the second reading, or it gives way to an exact slip.
 pub proof fn a_wrong_sign_is_spotted(
   question: Question,
   right: Fraction,
@@ -46,7 +46,10 @@ pub proof fn a_wrong_sign_is_spotted(
   require given.top == -right.top and given.bottom == right.bottom
   require question.accepts(:said(right, unit)) and not question.accepts(:said(given, unit))
   require not (question is :gap_as_ratio(_, to) and is_within_a_tenth(given, to.dbm))
-  claim is_called_a_sign_error(question, :said(given, unit))
+
+  spec attempt = Attempt.said(given, unit)
+  spec is_exact = is_typed_as(question, attempt, -10 * question.answer_in_decibels())
+  claim is_called_a_sign_error(question, attempt) or gives_way(question, attempt, is_exact)
 }
 
 pub proof fn a_ratio_upside_down_is_spotted(question: Question, right: Fraction, given: Fraction) {
@@ -57,7 +60,9 @@ pub proof fn a_ratio_upside_down_is_spotted(question: Question, right: Fraction,
 
 pub proof fn going_the_wrong_way_is_spotted(question: Question, attempt: Attempt) {
   require question.change() != 0 and moves_by(question, attempt, -question.change())
-  claim is_called_a_sign_error(question, attempt)
+
+  spec is_exact = is_typed_as(question, attempt, 10 * (question.origin() - question.change()))
+  claim is_called_a_sign_error(question, attempt) or gives_way(question, attempt, is_exact)
 
   prove telling_slip_in(question, attempt) is not none
 }
@@ -79,6 +84,7 @@ pub proof fn a_lost_minus_hides_no_sign_error(
 ) {
   require given.top == -meant.top and given.bottom == meant.bottom and given.top > 0
   require is_called_a_sign_error(question, :said(meant, :dbm))
+    or sign_error_in(question, :said(meant, :dbm), :nearly) is not none
 
   spec attempt = Attempt.said(given, :dbm)
   claim is_called_a_sign_error(question, attempt)
@@ -87,8 +93,8 @@ pub proof fn a_lost_minus_hides_no_sign_error(
     or is_called(question, attempt, :multiplied_decibels, :adding)
 
   only_a_product_is_above_zero(question, given)
-  prove telling_slip_in(question, :said(meant, :dbm)) is not none
-  prove sign_error_in(question, :said(meant, :dbm)) is not none or question.accepts(attempt)
+  prove sign_error_in(question, :said(meant, :dbm), :nearly) is not none
+    or question.accepts(attempt)
   prove question.accepts(attempt) or telling_slip_in(question, attempt) is not none
 }
 
@@ -143,7 +149,7 @@ proof fn nothing_comes_first(question: Question, attempt: Attempt, moved: Int) {
     and moved.abs() != (first + second).abs()
     and moved.abs() != (first - second).abs()
   claim not question.accepts(attempt)
-  claim sign_error_in(question, attempt) is none and mix_up_in(question, attempt) is none
+  claim sign_error_in(question, attempt, :nearly) is none and mix_up_in(question, attempt) is none
 
   prove not comes_to(question, attempt, -question.change())
 

@@ -77,6 +77,12 @@ spec fn is_named_exactly(question: Question, attempt: Attempt) -> Bool {
     and gives_exactly(question, attempt, slip, part_at_fault(question, attempt))
 }
 
+// This is the only way that a slip on a path gives way to a later line: the number is only near it,
+// and the slip that's named gives just that number.
+spec fn gives_way(question: Question, attempt: Attempt, is_exact: Bool) -> Bool {
+  not is_exact and is_named_exactly(question, attempt)
+}
+
 // A driver who types just what a slip gives is never told of one that would give another number.
 pub proof fn an_exact_slip_comes_first(
   question: Question,
@@ -96,8 +102,11 @@ proof fn miscounts_as_a_driver_would(
   error: Exact,
 ) {
   require question.passage() == passage and error.units.abs() <= 400_000_000_000
-  claim miscounts_by(question, attempt, error)
-    == is_reached(question, attempt, 10_000 * passage.path.change().units + error.units, 10_000)
+
+  spec gain = 10_000 * passage.path.change().units + error.units
+  claim miscounts_by(question, attempt, error, :nearly)
+    == is_reached(question, attempt, gain, 10_000)
+  claim miscounts_by(question, attempt, error, :exactly) == is_reached(question, attempt, gain, 0)
 }
 
 proof fn miscounts_tenths_as_a_driver_would(
@@ -107,9 +116,14 @@ proof fn miscounts_tenths_as_a_driver_would(
   error: Int,
 ) {
   require question.passage() == passage and error.abs() <= 1_000
-  claim if miscounts_by_tenths(question, attempt, error) {
-    is_reached(question, attempt, 10_000 * (passage.path.change().units + error), 5_000)
+
+  spec gain = 10_000 * (passage.path.change().units + error)
+  claim if miscounts_by_tenths(question, attempt, error, :nearly) {
+    is_reached(question, attempt, gain, 5_000)
   }
+
+  claim miscounts_by_tenths(question, attempt, error, :exactly)
+    == is_reached(question, attempt, gain, 0)
 }
 
 // Turning round a mere 0.1 dB puts an answer 0.2 dB out. A number that's just halfway is within a
@@ -131,28 +145,38 @@ proof fn only_halfway_is_right(
   claim if question.accepts(attempt) { is_halfway(question, attempt, passage.path, turned) }
 
   miscounts_as_a_driver_would(question, attempt, passage, 0)
-  prove question.accepts(attempt) == miscounts_by(question, attempt, 0)
+  prove question.accepts(attempt) == miscounts_by(question, attempt, 0, :nearly)
 }
 
-// It's named unless it's also the right margin with the wrong sign.
+// It's named unless it's also the right margin with the wrong sign, and as close to that.
 pub proof fn a_path_not_undone_is_spotted(question: Question, attempt: Attempt) {
   require question is :back(_) | :margin(_, _)
     and question.passage() is some(passage)
     and not passage.path.cancels()
     and takes_the_path_for(question, attempt, -passage.path.change().units)
     and not is_halfway(question, attempt, passage.path, passage.path.change())
-  claim if question is :margin(_, _) and moves_by(question, attempt, -question.change()) {
-    is_called(question, attempt, :wrong_way, :signs)
-  } else {
-    is_called(question, attempt, :not_undone, :working_back)
-  }
+
+  spec is_exact = gives_exactly(question, attempt, :not_undone, none)
+  spec has_the_wrong_sign = question is :margin(_, _)
+    and if is_exact {
+      gives_exactly(question, attempt, :wrong_way, none)
+    } else {
+      moves_by(question, attempt, -question.change())
+    }
+
+  claim gives_way(question, attempt, is_exact)
+    or if has_the_wrong_sign {
+      is_called(question, attempt, :wrong_way, :signs)
+    } else {
+      is_called(question, attempt, :not_undone, :working_back)
+    }
 
   if question.passage() is some(passage) {
     miscounts_as_a_driver_would(question, attempt, passage, -2 * passage.path.change().exact())
   }
 
   prove not question.accepts(attempt)
-  prove is_not_undone(question, attempt)
+  prove is_not_undone(question, attempt, :nearly)
   prove telling_slip_in(question, attempt) is not none
 }
 
@@ -172,8 +196,11 @@ pub proof fn a_reversed_part_is_spotted(
   require question.passage() == passage and at < passage.path.parts.size
   require reverses(question, attempt, passage.path, passage.path.parts[at])
   require not is_halfway(question, attempt, passage.path, passage.path.parts[at].decibels())
-  claim is_called_a_sign_error(question, attempt)
-  claim if slip_in(question, attempt) == :part_reversed {
+
+  spec is_exact = gives_exactly(question, attempt, :part_reversed, at)
+  claim is_called_a_sign_error(question, attempt) or gives_way(question, attempt, is_exact)
+  claim if slip_in(question, attempt) == :part_reversed
+      and not gives_way(question, attempt, is_exact) {
     part_at_fault(question, attempt) is some(named)
       and named <= at
       and reverses(question, attempt, passage.path, passage.path.parts[named])
@@ -194,13 +221,13 @@ proof fn the_reversed_part_is_found(
 ) {
   require question.passage() == passage and at < passage.path.parts.size
   require reverses(question, attempt, passage.path, passage.path.parts[at])
-  claim reversed_part(question, attempt) is some(named)
+  claim reversed_part(question, attempt, :nearly) is some(named)
     and named <= at
     and reverses(question, attempt, passage.path, passage.path.parts[named])
     and (passage.path.parts[named].decibels() - passage.path.parts[at].decibels()).units.abs() <= 1
 
   prove every part in passage.path.parts {
-    miscounts_by(question, attempt, -2 * part.decibels().exact())
+    miscounts_by(question, attempt, -2 * part.decibels().exact(), :nearly)
       == reverses(question, attempt, passage.path, part)
   } by {
     miscounts_as_a_driver_would(question, attempt, passage, -2 * part.decibels().exact())
@@ -235,27 +262,30 @@ pub proof fn multiplied_parts_are_spotted(
   require not comes_of_an_earlier_line(question, attempt, passage.path)
   require not has_a_likelier_cause(question, attempt)
     and not moves_by(question, attempt, -question.change())
+
+  spec is_exact = gives_exactly(question, attempt, :multiplied_decibels, none)
   claim is_called(question, attempt, :multiplied_decibels, :adding)
+    or gives_way(question, attempt, is_exact)
 
   spec parts = passage.path.parts
   change = passage.path.change()
   miscounts_as_a_driver_would(question, attempt, passage, -2 * change.exact())
   miscounts_tenths_as_a_driver_would(question, attempt, passage, -change.units)
   prove every part in parts {
-    not miscounts_by(question, attempt, -2 * part.decibels().exact())
+    not miscounts_by(question, attempt, -2 * part.decibels().exact(), :nearly)
   } by {
     miscounts_as_a_driver_would(question, attempt, passage, -2 * part.decibels().exact())
   }
 
   prove every part in parts {
-    not miscounts_by_tenths(question, attempt, -part.decibels().units)
+    not miscounts_by_tenths(question, attempt, -part.decibels().units, :nearly)
   } by {
     miscounts_tenths_as_a_driver_would(question, attempt, passage, -part.decibels().units)
   }
 
   prove every part in parts {
     if part is :cable(cable) {
-      not miscounts_by_tenths(question, attempt, -part.decibels().units - cable.tenths)
+      not miscounts_by_tenths(question, attempt, -part.decibels().units - cable.tenths, :nearly)
     }
   } by {
     if part is :cable(cable) {
@@ -272,18 +302,20 @@ pub proof fn multiplied_parts_are_spotted(
   miscounts_as_a_driver_would(question, attempt, passage, product - change.exact())
   miscounts_as_a_driver_would(question, attempt, passage, -product - change.exact())
   prove not question.accepts(attempt)
-  prove sign_error_in(question, attempt) is none
+  prove sign_error_in(question, attempt, :nearly) is none
 }
 
 // With a part or the whole path uncounted, a level is still below zero.
 proof fn only_a_product_is_above_zero(question: Question, value: Fraction) {
   require value.top > 0
-  claim path_slip_in(question, :said(value, :dbm)) is none | some(:multiplied_decibels)
+  claim every fit: Fit {
+    path_slip_in(question, :said(value, :dbm), fit) is none | some(:multiplied_decibels)
+  }
 
   if question is :along(passage) | :back(passage) {
     attempt = Attempt.said(value, :dbm)
     prove question.answer_in_decibels() <= -40
-    prove unmeasured_cable(question, attempt) is none
+    prove every fit: Fit { unmeasured_cable(question, attempt, fit) is none }
   }
 }
 
