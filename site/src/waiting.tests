@@ -85,3 +85,27 @@ test "an older save opens with its bars, log, detour and missed question" {
   expect tab.texts(css(".story b")) == ["−80 dBm", "−96 dBm"]
   expect stops_ahead(tab, 2) == ["Back on the main road.", ""]
 }
+
+// Older pages saved these on their verdicts, which were "Not quite" for a margin of "−96 dB", and
+// "Miscounted the threes" for a cable that was left out.
+const copied_reading_drive: Str = embed "copied_reading_drive.json"
+const left_out_stage_drive: Str = embed "left_out_stage_drive.json"
+
+test "a saved verdict that has a new name keeps its bars and its detour, which the button names" {
+  (saved, finding, skill) = each(
+    (copied_reading_drive, "A level in place of a ratio", Skill.pass_or_fail),
+    (left_out_stage_drive, "Left out a part", Skill.threes),
+  )
+  tab = open_tab("/")
+  tab.store(:local, "drive", saved)
+  tab.reload()
+  expect verdict(tab) == [finding]
+  for other in [Skill.threes, :levels, :along_path, :pass_or_fail] {
+    expect tab.is_visible("Practice {other.title}, {if other == skill { 1 } else { 2 }} of 5 bars")
+  }
+
+  expect tab.texts(css(".verdict button")) == ["Take a detour: {skill.title}"]
+  tab.click(css(".verdict button"))
+  expect stops_ahead(tab, 3)
+    == List<Text>.filled(2, "Detour: {skill.title}.") + ["Back on the main road."]
+}
