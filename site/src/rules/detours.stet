@@ -42,6 +42,15 @@ pub fn detours_keep_their_word(events: [Event]) -> Bool {
   true
 }
 
+// Going on begins the detour that was offered. That holds for any drive, whichever page saved it.
+pub fn the_offered_detour_begins(take trip: Drive, seed: u32, rig: Path?) -> Bool {
+  claim result
+
+  offered = trip.offered_detour() else return true
+  trip.go_on(seed, rig)
+  asked_by(trip) is some(card) and card.reason == :practice and card.skill == offered
+}
+
 fn Account.note_answer(edit self, stop: Stop) {
   if not stop.is_right() {
     // Any miss starts the count again, and it's the first one that comes back.

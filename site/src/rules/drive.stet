@@ -118,6 +118,12 @@ pub fn Drive.answered(self) -> Stop? {
   if @phase is :reviewing(stop) { stop } else { none }
 }
 
+// The detour that a miss's verdict offers, unless the log comes first.
+pub fn Drive.offered_detour(self) -> Skill? {
+  stop = try @answered()
+  if stop.is_right() or @stops.size >= stops_per_drive { none } else { stop.remedy() }
+}
+
 // The skills to be practiced after the one on the sign, in order. On a verdict, the next detour may
 // already have begun.
 pub fn Drive.skills_to_come(self) -> List<Skill> {
@@ -156,6 +162,10 @@ pub fn Drive.record(edit self, stop: Stop) {
 
   claim if was_asked and not stop.is_right() {
     @detour is some(detour) and detour.skill == stop.remedy()
+  }
+
+  claim if was_asked and not stop.is_right() and @stops.size < 12 {
+    @offered_detour() == stop.remedy()
   }
 
   if @phase != Phase.asking(stop.card) { return }

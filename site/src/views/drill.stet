@@ -86,16 +86,12 @@ view Roadside(card: Card, answered: Stop?) {
       }
     </Scene>
     if answered is some(stop) {
-      <Verdict
-        stop={stop}
-        next_label={onward_label(session.current, stop)}
-        on.next={session.go_on()}
-      />
+      <Verdict stop={stop} next_label={onward_label(session.current)} on.next={session.go_on()}/>
     }
   </div>
 }
 
-fn onward_label(trip: Drive, stop: Stop) -> Text {
+fn onward_label(trip: Drive) -> Text {
   if trip.stops.size >= stops_per_drive { return "See the log" }
-  if stop.is_right() { "Drive on" } else { "Take a detour: {stop.remedy().title}" }
+  if trip.offered_detour() is some(skill) { "Take a detour: {skill.title}" } else { "Drive on" }
 }
