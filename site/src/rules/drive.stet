@@ -118,10 +118,11 @@ pub fn Drive.answered(self) -> Stop? {
   if @phase is :reviewing(stop) { stop } else { none }
 }
 
-// The detour that a miss's verdict offers, unless the log comes first.
+// The detour that a miss's verdict offers, unless the log comes first. It doesn't go by the miss,
+// since the page that saved the drive may have called that something else.
 pub fn Drive.offered_detour(self) -> Skill? {
   stop = try @answered()
-  if stop.is_right() or @stops.size >= stops_per_drive { none } else { stop.remedy() }
+  if stop.is_right() or @stops.size >= stops_per_drive { none } else { @detour?.skill }
 }
 
 // The skills to be practiced after the one on the sign, in order. On a verdict, the next detour may
