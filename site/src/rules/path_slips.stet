@@ -7,7 +7,7 @@ type Fit = exactly | nearly
 // On a path, two slips can be as little as a tenth apart. So if any gives exactly the typed number,
 // those that are only near it don't count.
 fn closest_fit(question: Question, attempt: Attempt) -> Fit {
-  if question.passage() is none { return :nearly }
+  if question.passage() is none or attempt is :hopped(_) { return :nearly }
   slip = sign_error_in(question, attempt, :exactly) else path_slip_in(question, attempt, :exactly)
   if slip is none { :nearly } else { :exactly }
 }

@@ -11,6 +11,7 @@ import ./typed { Unit }
 
 part path_slips
 part spotting
+part spotting_exactly
 part spotting_on_paths
 
 pub table Slip        | title: Str {
@@ -63,7 +64,8 @@ pub fn slip_in(question: Question, attempt: Attempt) -> Slip? {
     result is not some(:miscounted_tens | :miscounted_threes | :astray)
   }
 
-  // This function is too long for a proof to look inside, so the claims on spotting go by this.
+  // This function is too long for a proof to look inside, so the claims on spotting go by these.
+  claim question.accepts(attempt) or telling_slip_in(question, attempt) returns _
   claim if not question.accepts(attempt) and telling_slip_in(question, attempt) is some(slip) {
     result == slip
   }

@@ -50,6 +50,19 @@ pub proof fn a_wrong_sign_is_spotted(
   spec attempt = Attempt.said(given, unit)
   spec is_exact = is_typed_as(question, attempt, -10 * question.answer_in_decibels())
   claim is_called_a_sign_error(question, attempt) or gives_way(question, attempt, is_exact)
+
+  typed = Attempt.said(given, unit)
+  an_exact_fit_is_named(question, typed)
+  if question.passage() is not none {
+    prove sign_error_in(question, typed, :nearly) is some(:dropped_minus | :wrong_way)
+    prove if is_exact {
+      sign_error_in(question, typed, :exactly) is some(:dropped_minus | :wrong_way)
+    }
+  }
+
+  prove if is_exact or closest_fit(question, typed) == :nearly {
+    is_called_a_sign_error(question, typed)
+  }
 }
 
 pub proof fn a_ratio_upside_down_is_spotted(question: Question, right: Fraction, given: Fraction) {
@@ -64,7 +77,14 @@ pub proof fn going_the_wrong_way_is_spotted(question: Question, attempt: Attempt
   spec is_exact = is_typed_as(question, attempt, 10 * (question.origin() - question.change()))
   claim is_called_a_sign_error(question, attempt) or gives_way(question, attempt, is_exact)
 
+  an_exact_fit_is_named(question, attempt)
+  prove not question.accepts(attempt)
+  prove sign_error_in(question, attempt, :nearly) is not none
+  prove if is_exact { sign_error_in(question, attempt, :exactly) is not none }
   prove telling_slip_in(question, attempt) is not none
+  prove if is_exact or closest_fit(question, attempt) == :nearly {
+    is_called_a_sign_error(question, attempt)
+  }
 }
 
 pub proof fn a_reversed_stage_is_spotted(question: Question, attempt: Attempt) {
@@ -93,9 +113,18 @@ pub proof fn a_lost_minus_hides_no_sign_error(
     or is_called(question, attempt, :multiplied_decibels, :adding)
 
   only_a_product_is_above_zero(question, given)
+  an_exact_sign_error_is_near(question, :said(meant, :dbm))
+  prove path_slip_in(question, attempt, closest_fit(question, attempt)) is none
+    | some(:multiplied_decibels)
   prove sign_error_in(question, :said(meant, :dbm), :nearly) is not none
     or question.accepts(attempt)
   prove question.accepts(attempt) or telling_slip_in(question, attempt) is not none
+}
+
+proof fn an_exact_sign_error_is_near(question: Question, attempt: Attempt) {
+  claim if sign_error_in(question, attempt, :exactly) is not none {
+    sign_error_in(question, attempt, :nearly) is not none
+  }
 }
 
 pub proof fn a_reversed_hop_is_spotted(question: Question, chain: Chain) {
@@ -201,5 +230,13 @@ pub proof fn mixed_up_units_are_spotted(question: Question, value: Fraction, uni
 
   claim if question.unit() != :dbm and unit == :dbm {
     is_called(question, :said(value, unit), :level_for_ratio, :levels)
+  }
+
+  if unit != question.unit() {
+    attempt = Attempt.said(value, unit)
+    prove every fit: Fit { path_slip_in(question, attempt, fit) is none }
+    prove every fit: Fit { sign_error_in(question, attempt, fit) is none }
+    prove telling_slip_in(question, attempt) == mix_up_in(question, attempt)
+    prove slip_in(question, attempt) == mix_up_in(question, attempt)
   }
 }

@@ -24,76 +24,6 @@ spec fn is_reached(question: Question, attempt: Attempt, gain: Int, leeway: Int)
   }
 }
 
-// The answer is typed, and is just the number that this slip gives on a path. `at` is the place of
-// the part that it's made on, if it's made on one.
-spec fn gives_exactly(question: Question, attempt: Attempt, slip: Slip, at: Size?) -> Bool {
-  passage = question.passage() else return false
-  if attempt is :hopped(_) { return false }
-  parts = passage.path.parts
-  gain = 10_000 * passage.path.change().units
-  if at is some(place) {
-    if place >= parts.size { return false }
-    own = 10_000 * parts[place].decibels().units
-    return match (slip, parts[place]) {
-      (:part_reversed, _) => is_reached(question, attempt, gain - 2 * own, 0)
-      (:left_out_part, _) => is_reached(question, attempt, gain - own, 0)
-      (:forgot_length, :cable(cable)) =>
-        is_reached(question, attempt, gain - own - 10_000 * cable.tenths, 0)
-      else => false
-    }
-  }
-
-  product = parts_multiplied_out(parts) * 10.pow(5 - parts.size)
-  match (slip, question) {
-    (:dropped_minus, :along(_) | :back(_)) | (:wrong_way, :margin(_, _)) =>
-      is_typed_as(question, attempt, -10 * question.answer_in_decibels())
-    (:wrong_way, :along(_)) | (:not_undone, :back(_) | :margin(_, _)) =>
-      is_reached(question, attempt, -gain, 0)
-    (:ignored_path, _) => is_reached(question, attempt, 0, 0)
-    (:multiplied_decibels, _) =>
-      is_reached(question, attempt, product, 0) or is_reached(question, attempt, -product, 0)
-    (:added_levels, :margin(_, mark)) => {
-      (with_reading, with_outside) =
-        (10 * mark.dbm + passage.reading().units, 10 * (mark.dbm + passage.outside.dbm))
-      is_typed_as(question, attempt, with_reading)
-        or is_typed_as(question, attempt, -with_reading)
-        or is_typed_as(question, attempt, with_outside)
-        or is_typed_as(question, attempt, -with_outside)
-    }
-    (:level_for_ratio, :margin(_, _)) => is_typed_as(question, attempt, passage.reading().units)
-    else => false
-  }
-}
-
-spec fn is_typed_as(question: Question, attempt: Attempt, tenths: Int) -> Bool {
-  attempt is :said(value, unit)
-    and unit == question.unit()
-    and 10 * value.top == tenths * value.bottom
-}
-
-// The slip that's named, on the part that's named, gives just the number that was typed.
-spec fn is_named_exactly(question: Question, attempt: Attempt) -> Bool {
-  slip_in(question, attempt) is some(slip)
-    and gives_exactly(question, attempt, slip, part_at_fault(question, attempt))
-}
-
-// This is the only way that a slip on a path gives way to a later line: the number is only near it,
-// and the slip that's named gives just that number.
-spec fn gives_way(question: Question, attempt: Attempt, is_exact: Bool) -> Bool {
-  not is_exact and is_named_exactly(question, attempt)
-}
-
-// A driver who types just what a slip gives is never told of one that would give another number.
-pub proof fn an_exact_slip_comes_first(
-  question: Question,
-  attempt: Attempt,
-  made: Slip,
-  at: Size?,
-) {
-  require gives_exactly(question, attempt, made, at) and not question.accepts(attempt)
-  claim is_named_exactly(question, attempt)
-}
-
 // The code counts from the right answer, and these claims from the question's own figures.
 proof fn miscounts_as_a_driver_would(
   question: Question,
@@ -177,7 +107,16 @@ pub proof fn a_path_not_undone_is_spotted(question: Question, attempt: Attempt) 
 
   prove not question.accepts(attempt)
   prove is_not_undone(question, attempt, :nearly)
-  prove telling_slip_in(question, attempt) is not none
+  an_exact_fit_is_named(question, attempt)
+  an_exact_slip_is_found(question, attempt, :not_undone, none)
+  prove if is_exact { is_not_undone(question, attempt, :exactly) }
+  if is_exact or closest_fit(question, attempt) == :nearly {
+    prove sign_error_in(question, attempt, closest_fit(question, attempt))
+      == if has_the_wrong_sign { Slip.wrong_way } else { Slip.not_undone }
+    prove telling_slip_in(question, attempt)
+      == sign_error_in(question, attempt, closest_fit(question, attempt))
+    prove slip_in(question, attempt) == telling_slip_in(question, attempt)
+  }
 }
 
 // The answer is the one that comes of reversing this part.
@@ -211,6 +150,33 @@ pub proof fn a_reversed_part_is_spotted(
   the_reversed_part_is_found(question, attempt, passage, at)
   only_halfway_is_right(question, attempt, passage, passage.path.parts[at].decibels())
   miscounts_as_a_driver_would(question, attempt, passage, -2 * passage.path.change().exact())
+  an_exact_fit_is_named(question, attempt)
+  an_exact_slip_is_found(question, attempt, :part_reversed, at)
+  prove not question.accepts(attempt)
+  if is_exact or closest_fit(question, attempt) == :nearly {
+    fit = closest_fit(question, attempt)
+    if is_exact { parts_fit_alike(question, attempt, passage, at) }
+    prove reversed_part(question, attempt, fit) is some(named) and named <= at
+    if reversed_part(question, attempt, fit) is some(named) {
+      miscounts_as_a_driver_would(
+        question,
+        attempt,
+        passage,
+        -2 * passage.path.parts[named].decibels().exact(),
+      )
+      prove reverses(question, attempt, passage.path, passage.path.parts[named])
+      prove (passage.path.parts[named].decibels() - passage.path.parts[at].decibels()).units.abs()
+        <= 1
+    }
+
+    prove sign_error_in(question, attempt, fit) is not none
+    prove telling_slip_in(question, attempt) == sign_error_in(question, attempt, fit)
+    prove slip_in(question, attempt) == telling_slip_in(question, attempt)
+    prove is_called_a_sign_error(question, attempt)
+    prove if slip_in(question, attempt) == :part_reversed {
+      part_at_fault(question, attempt) == reversed_part(question, attempt, fit)
+    }
+  }
 }
 
 proof fn the_reversed_part_is_found(
@@ -303,6 +269,22 @@ pub proof fn multiplied_parts_are_spotted(
   miscounts_as_a_driver_would(question, attempt, passage, -product - change.exact())
   prove not question.accepts(attempt)
   prove sign_error_in(question, attempt, :nearly) is none
+  prove path_slip_in(question, attempt, :nearly) == :multiplied_decibels
+  an_exact_fit_is_named(question, attempt)
+  an_exact_sign_error_is_near(question, attempt)
+  if is_exact {
+    whole_paths_fit_alike(question, attempt, passage)
+    prove left_out_part(question, attempt, :nearly) is none
+      and unmeasured_cable(question, attempt, :nearly) is none
+    prove left_out_part(question, attempt, :exactly) is none
+    prove unmeasured_cable(question, attempt, :exactly) is none
+    prove path_slip_in(question, attempt, :exactly) == :multiplied_decibels
+  }
+
+  if is_exact or closest_fit(question, attempt) == :nearly {
+    prove telling_slip_in(question, attempt) == :multiplied_decibels
+    prove slip_in(question, attempt) == :multiplied_decibels
+  }
 }
 
 // With a part or the whole path uncounted, a level is still below zero.
