@@ -81,6 +81,9 @@ pub fn slip_in(question: Question, attempt: Attempt) -> Slip? {
     else slip_in_number(question, attempt)
     else unsigned_readings_in(question, attempt)
     else omission_in(question, attempt)
+
+  // A level that lands on the wrong side has already been called a sign error.
+  proof a_level_on_the_wrong_side_is_told(question, attempt)
   some(known else slip_in_landing(question, attempt))
 }
 
@@ -218,6 +221,9 @@ fn product_in(question: Question, attempt: Attempt) -> Slip? {
 }
 
 fn slip_in_number(question: Question, attempt: Attempt) -> Slip? {
+  claim result
+    is not some(:wrong_way | :dropped_minus | :part_reversed | :negative_ratio | :not_undone)
+
   :said(value, unit) = attempt else return none
   match unit {
     :dbm => slip_in_level(question, value.to_float())

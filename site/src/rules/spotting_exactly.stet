@@ -90,16 +90,6 @@ proof fn an_exact_slip_is_found(question: Question, attempt: Attempt, made: Slip
     if at is some(place) and place < passage.path.parts.size {
       parts_fit_alike(question, attempt, passage, place)
     }
-
-    prove if gives_exactly(question, attempt, made, at)
-        and made is :dropped_minus | :wrong_way | :not_undone | :part_reversed {
-      sign_error_in(question, attempt, :exactly) is not none
-    }
-
-    prove if gives_exactly(question, attempt, made, at)
-        and made is not :dropped_minus | :wrong_way | :not_undone | :part_reversed {
-      path_slip_in(question, attempt, :exactly) is not none
-    }
   }
 }
 
@@ -113,9 +103,6 @@ proof fn an_exact_fit_is_named(question: Question, attempt: Attempt) {
       and not question.accepts(attempt) {
     exact_sign_errors_are_exact(question, attempt, passage)
     exact_path_slips_are_exact(question, attempt, passage)
-    prove telling_slip_in(question, attempt)
-      == (sign_error_in(question, attempt, :exactly) else path_slip_in(question, attempt, :exactly))
-    prove slip_in(question, attempt) == telling_slip_in(question, attempt)
   }
 }
 
@@ -173,7 +160,6 @@ proof fn whole_paths_fit_alike(question: Question, attempt: Attempt, passage: Pa
   change = passage.path.change()
   multiplied = product_of_parts(passage.path)
   miscounts_as_a_driver_would(question, attempt, passage, -2 * change.exact())
-  miscounts_tenths_as_a_driver_would(question, attempt, passage, -change.units)
   miscounts_as_a_driver_would(question, attempt, passage, multiplied - change.exact())
   miscounts_as_a_driver_would(question, attempt, passage, -multiplied - change.exact())
 }

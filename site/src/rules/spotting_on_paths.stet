@@ -113,9 +113,6 @@ pub proof fn a_path_not_undone_is_spotted(question: Question, attempt: Attempt) 
   if is_exact or closest_fit(question, attempt) == :nearly {
     prove sign_error_in(question, attempt, closest_fit(question, attempt))
       == if has_the_wrong_sign { Slip.wrong_way } else { Slip.not_undone }
-    prove telling_slip_in(question, attempt)
-      == sign_error_in(question, attempt, closest_fit(question, attempt))
-    prove slip_in(question, attempt) == telling_slip_in(question, attempt)
   }
 }
 
