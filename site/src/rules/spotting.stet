@@ -51,17 +51,16 @@ pub proof fn a_wrong_sign_is_spotted(
   spec is_exact = is_typed_as(question, attempt, -10 * question.answer_in_decibels())
   claim is_called_a_sign_error(question, attempt) or gives_way(question, attempt, is_exact)
 
-  typed = Attempt.said(given, unit)
-  an_exact_fit_is_named(question, typed)
+  an_exact_fit_is_named(question, attempt)
   if question.passage() is not none {
-    prove sign_error_in(question, typed, :nearly) is some(:dropped_minus | :wrong_way)
+    prove sign_error_in(question, attempt, :nearly) is some(:dropped_minus | :wrong_way)
     prove if is_exact {
-      sign_error_in(question, typed, :exactly) is some(:dropped_minus | :wrong_way)
+      sign_error_in(question, attempt, :exactly) is some(:dropped_minus | :wrong_way)
     }
   }
 
-  prove if is_exact or closest_fit(question, typed) == :nearly {
-    is_called_a_sign_error(question, typed)
+  prove if is_exact or closest_fit(question, attempt) == :nearly {
+    is_called_a_sign_error(question, attempt)
   }
 }
 
@@ -96,7 +95,8 @@ pub proof fn a_reversed_stage_is_spotted(question: Question, attempt: Attempt) {
 }
 
 // Leaving the minus off a level never hides another sign error in it, though the number can happen
-// to be right, the bare change or a product.
+// to be right, the bare change or a product. That includes one that would have given way with its
+// minus on.
 pub proof fn a_lost_minus_hides_no_sign_error(
   question: Question,
   meant: Fraction,

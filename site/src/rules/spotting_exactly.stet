@@ -55,7 +55,7 @@ spec fn is_named_exactly(question: Question, attempt: Attempt) -> Bool {
     and gives_exactly(question, attempt, slip, part_at_fault(question, attempt))
 }
 
-// This is the only way that a slip on a path gives way to a later line: the number is only near it,
+// This is the only way that a slip on a path gives way to another: the number is only near it,
 // and the slip that's named gives just that number.
 spec fn gives_way(question: Question, attempt: Attempt, is_exact: Bool) -> Bool {
   not is_exact and is_named_exactly(question, attempt)
@@ -76,14 +76,7 @@ pub proof fn an_exact_slip_comes_first(
 }
 
 proof fn an_exact_slip_is_found(question: Question, attempt: Attempt, made: Slip, at: Size?) {
-  claim if gives_exactly(question, attempt, made, at) {
-    closest_fit(question, attempt) == :exactly
-      and if made is :dropped_minus | :wrong_way | :not_undone | :part_reversed {
-        sign_error_in(question, attempt, :exactly) is not none
-      } else {
-        true
-      }
-  }
+  claim if gives_exactly(question, attempt, made, at) { closest_fit(question, attempt) == :exactly }
 
   if question.passage() is some(passage) and attempt is :said(_, _) {
     whole_paths_fit_alike(question, attempt, passage)
@@ -157,11 +150,9 @@ proof fn whole_paths_fit_alike(question: Question, attempt: Attempt, passage: Pa
       or miscounts_by(question, attempt, -product - gain.exact(), :exactly))
     == gives_exactly(question, attempt, :multiplied_decibels, none)
 
-  change = passage.path.change()
-  multiplied = product_of_parts(passage.path)
-  miscounts_as_a_driver_would(question, attempt, passage, -2 * change.exact())
-  miscounts_as_a_driver_would(question, attempt, passage, multiplied - change.exact())
-  miscounts_as_a_driver_would(question, attempt, passage, -multiplied - change.exact())
+  miscounts_as_a_driver_would(question, attempt, passage, -2 * gain.exact())
+  miscounts_as_a_driver_would(question, attempt, passage, product - gain.exact())
+  miscounts_as_a_driver_would(question, attempt, passage, -product - gain.exact())
 }
 
 // They also agree on those that are made on one part.
@@ -177,15 +168,9 @@ proof fn parts_fit_alike(question: Question, attempt: Attempt, passage: Passage,
       and miscounts_by_tenths(question, attempt, -own.units - cable.tenths, :exactly))
     == gives_exactly(question, attempt, :forgot_length, at)
 
-  part = passage.path.parts[at]
-  miscounts_as_a_driver_would(question, attempt, passage, -2 * part.decibels().exact())
-  miscounts_tenths_as_a_driver_would(question, attempt, passage, -part.decibels().units)
-  if part is :cable(one) {
-    miscounts_tenths_as_a_driver_would(
-      question,
-      attempt,
-      passage,
-      -part.decibels().units - one.tenths,
-    )
+  miscounts_as_a_driver_would(question, attempt, passage, -2 * own.exact())
+  miscounts_tenths_as_a_driver_would(question, attempt, passage, -own.units)
+  if passage.path.parts[at] is :cable(one) {
+    miscounts_tenths_as_a_driver_would(question, attempt, passage, -own.units - one.tenths)
   }
 }
