@@ -5,8 +5,9 @@ import ./driving {
 }
 import ./rules/coverage { Coverage }
 import ./rules/drive { Card, Drive }
-import ./rules/examples { level, through, van }
+import ./rules/examples { cable, level, through, van }
 import ./rules/levels { Dbm }
+import ./rules/paths { Path }
 import ./rules/questions { Question }
 import ./rules/skills { Skill }
 
@@ -161,7 +162,40 @@ test "hops that leave out a part name it too" {
   expect verdict(tab) == ["Left out a part"] and tab.has_text(css(".advice"), "the splitter")
 }
 
+test "a reversed hop that fits no part names none" {
+  tab = open_question(:along(through(Path { parts: [:device(:antenna, 5), cable(30, 4)] }, -80)))
+  answer_by_hops(tab, ["−10", "−3"])
+  expect verdict(tab) == ["Sign error: one step reversed"]
+  expect tab.texts(css(".advice")) == [
+    "You gave −10 − 3 = −13 dB. One hop went the wrong way. It takes −10 + 3 dB. The cone marks where you landed.",
+  ]
+}
+
+test "the advice tells two cables apart" {
+  path = Path { parts: [:device(:antenna, 6), cable(10, 3), :device(:connector, -1), cable(8, 5)] }
+  question = Question.along(through(path, -80))
+  cases: List<(Text, Text, Text, Text)> = [
+    (
+      "−78.5 dBm",
+      "Forgot the cable’s length",
+      "That counts one meter of the second cable. All 8 m lose 8 × 0.5 = 4 dB.",
+      "Along the path",
+    ),
+    (
+      "−76 dBm",
+      "Sign error: one step reversed",
+      "The first cable went the wrong way. It loses 3 dB, so it counts as −3 dB.",
+      "Up or down",
+    ),
+  ]
+  expect_verdict(question, cases[each(0..cases.size)])
+  tab = open_question(question)
+  enter(tab, "−82 dBm")
+  expect verdict(tab) == ["Right"] and tab.texts(css(".answer")) == ["It’s −82 dBm."]
+}
+
 test "slips in working back are named" {
+  asks_for_a_level = "This asks how strong it was outside, which is a level, in dBm."
   cases: List<(Text, Text, Text, Text)> = [
     ("−101 dBm", "Sign error: didn’t undo the path", "put back each loss", "Working back"),
     ("−96 dBm", "Ignored the path", "lies between them", "Working back"),
@@ -171,6 +205,14 @@ test "slips in working back are named" {
       "The antenna went the wrong way. It gains 4 dB, so undoing it is −4 dB.",
       "Up or down",
     ),
+    (
+      "83 dBm",
+      "Sign error: one step reversed",
+      "The antenna went the wrong way. It gains 4 dB, so undoing it is −4 dB.",
+      "Up or down",
+    ),
+    ("5 dBm", "A ratio in place of a level", asks_for_a_level, "Level or ratio"),
+    ("−91 dB", "A ratio in place of a level", asks_for_a_level, "Level or ratio"),
   ]
   expect_verdict(back(), cases[each(0..cases.size)])
 }
@@ -180,6 +222,18 @@ test "slips in a margin are named" {
     ("−4 dB", "Sign error: the wrong way", "from −95 dBm to −91 dBm", "Up or down"),
     ("−6 dB", "Sign error: didn’t undo the path", "put back each loss", "Working back"),
     ("−1 dB", "Ignored the path", "lies between them", "Pass or fail"),
+    (
+      "1 dB",
+      "Left out a part",
+      "That leaves out the splitter, which loses 3 dB.",
+      "Along the path",
+    ),
+    (
+      "−2 dB",
+      "Sign error: one step reversed",
+      "The splitter went the wrong way. It loses 3 dB, so undoing it is +3 dB.",
+      "Up or down",
+    ),
     ("−191 dB", "Added levels together", "outside minus the mark", "Level or ratio"),
     ("−186 dB", "Added levels together", "outside minus the mark", "Level or ratio"),
     ("−96 dB", "A level in place of a ratio", "how two powers compare", "Level or ratio"),

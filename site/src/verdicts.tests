@@ -36,6 +36,25 @@ test "multiplied stages are named and explained, and lead to practice on adding"
   expect tab.is_visible("Take a detour: Add, don’t multiply")
 }
 
+test "two readings that are added, or a three that's taken for triple, are explained" {
+  cases: List<(Question, Text, Text)> = [
+    (
+      :gap(level(-80), level(-96)),
+      "−176 dB",
+      "The sum of two levels means nothing. Take the first from the second, to get the distance between them.",
+    ),
+    (
+      :gap_as_ratio(level(-80), level(-96)),
+      "90",
+      "A hop of 3 dB doubles or halves the power. It doesn’t triple it.",
+    ),
+  ]
+  (question, answer, advice) = cases[each(0..cases.size)]
+  tab = open_question(question)
+  enter(tab, answer)
+  expect tab.has_text(css(".advice"), advice)
+}
+
 test "the hops on the screen add up to the change, for each kind of question" {
   cases: List<(Question, Int)> = [
     (:to_ratio(24), 24),
@@ -142,6 +161,15 @@ test "one signal's level, given as the total, leads to Signals together" {
   expect verdict(tab) == ["Counted only one signal"]
   expect tab.has_text(css(".advice"), "their powers add. Together they have {signals.name} times")
   expect_a_detour_on(tab, :powers)
+}
+
+test "hops that cancel count only one signal, unless they're a shortest chain with one reversed" {
+  (signals, finding) =
+    each((Signals.two, "Counted only one signal"), (Signals.four, "Sign error: one step reversed"))
+  tab = open_question(:together(level(-80), signals))
+  hop(tab, ["+3", "−3"])
+  tab.click("Answer with these hops")
+  expect verdict(tab) == [finding]
 }
 
 test "other answers on two stages, or on signals together, have their own verdicts" {

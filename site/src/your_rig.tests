@@ -41,6 +41,25 @@ fn expect_the_van(tab: BrowserTab) {
   ]
 }
 
+test "on a first visit, a reading is worked back through the starting rig" {
+  tab = open_tab("/")
+  tab.click("Your rig")
+  tab.type("Reading", "−96")
+  expect finding(tab) == ["Passes by 6 dB", "It’s −94 dBm outside, which is a margin of +6 dB."]
+  expect tab.texts(css(".reached")) == ["−96 dBm", "−91 dBm", "−94 dBm"]
+  expect tab.texts(css(".landing")) == ["−100 dBm", "−97 dBm", "−94 dBm"]
+}
+
+test "the weakest reading against the strongest mark takes the longest chain of hops" {
+  tab = open_tab("/")
+  tab.click("Your rig")
+  tab.type("Reading", "−140")
+  tab.type("Pass mark", "−40")
+  expect finding(tab) == ["Fails by 98 dB", "It’s −138 dBm outside, which is a margin of −98 dB."]
+  expect tab.texts(css(".working .hop"))
+    == List<Text>.filled(8, "−10 dB") + List<Text>.filled(6, "−3 dB")
+}
+
 test "a rig gives the level outside and the margin, and it and the mark outlast a reload" {
   tab = open_van()
   expect_the_van(tab)
