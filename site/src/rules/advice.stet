@@ -1,9 +1,7 @@
 // Explains a slip with the numbers of the question that it was made on.
 import ./decibels { Decibels }
 import ./hops { total }
-import ./notation {
-  db, dbm, direction, factor, fine_db, fine_number, in_tenths, meaning, product_of, sum_of,
-}
+import ./notation { db, dbm, direction, factor, in_tenths, meaning, number, product_of, sum_of }
 import ./questions { Attempt, Question }
 import ./ratios { taught_ratio }
 import ./slips { Slip }
@@ -61,12 +59,11 @@ fn explain_on_a_path(slip: Slip, question: Question, at_fault: Size?) -> Text? {
     (part, name) = (passage.path.parts[at], part_name(passage.path.parts, at))
     does = effect(part.decibels())
     return match (slip, part) {
-      (:forgot_length, :cable(cable)) => "That counts one meter of the {name}. All {cable.meters} m lose {cable.meters} × {in_tenths(cable.tenths)} = {fine_number(-part.decibels())} dB."
+      (:forgot_length, :cable(cable)) => "That counts one meter of the {name}. All {cable.meters} m lose {cable.meters} × {in_tenths(cable.tenths)} = {number(-part.decibels())} dB."
       (:left_out_part, _) => leaves_out(name, part.decibels())
       _ if question is :along(_) =>
-        "The {name} went the wrong way. It {does}, so it counts as {fine_db(part.decibels())}."
-      else =>
-        "The {name} went the wrong way. It {does}, so undoing it is {fine_db(-part.decibels())}."
+        "The {name} went the wrong way. It {does}, so it counts as {db(part.decibels())}."
+      else => "The {name} went the wrong way. It {does}, so undoing it is {db(-part.decibels())}."
     }
   }
 
@@ -74,7 +71,8 @@ fn explain_on_a_path(slip: Slip, question: Question, at_fault: Size?) -> Text? {
     (:wrong_way | :added_levels, :margin(_, mark)) => "The margin is the level outside minus the mark. That’s the distance from {dbm(mark.dbm)} to {dbm(passage.outside.dbm)}, which is {db(question.change())}."
     (:part_reversed, _) =>
       "One hop went the wrong way. It takes {sum_of(question.worked_hops())} dB."
-    (:multiplied_decibels, _) => "Ratios multiply, but their decibels add. These parts add up to {fine_db(passage.path.change())}."
+    (:multiplied_decibels, _) =>
+      "Ratios multiply, but their decibels add. These parts add up to {db(passage.path.change())}."
     (:ratio_for_level, :back(_)) => "A ratio only says how far the signal moved. This asks how strong it was outside, which is a level, in dBm."
     else => none
   }

@@ -3,34 +3,24 @@ import ./decibels { Decibels }
 import ./hops { Change, Hop }
 import ./ratios { Fraction, taught_ratio }
 
-// A whole number with a proper minus sign.
-pub fn number(value: Int) -> Text {
-  if value < 0 { "−{-value}" } else { "{value}" }
+// A whole number or Decibels, with a proper minus sign. It has a tenth where there is one, as in
+// −92.4, and is otherwise just −92.
+pub fn number<N: Number>(value: N) -> Text {
+  if value < 0 { "−{digits(0 - value)}" } else { digits(value) }
 }
 
-pub fn signed(value: Int) -> Text {
-  if value > 0 { "+{value}" } else { number(value) }
+fn digits<N: Number>(size: N) -> Text { "{size}".without_trailing_zeros() }
+
+pub fn signed<N: Number>(value: N) -> Text {
+  if value > 0 { "+{digits(value)}" } else { number(value) }
 }
 
-pub fn dbm(level: Int) -> Text { "{number(level)} dBm" }
+pub fn dbm<N: Number>(level: N) -> Text { "{number(level)} dBm" }
 
-pub fn db(change: Int) -> Text { "{signed(change)} dB" }
-
-// These write a tenth where there is one, as in −92.4, and otherwise just −92.
-pub fn fine_number(value: Decibels) -> Text {
-  if value < 0 { "−{in_tenths(-value.units)}" } else { in_tenths(value.units) }
-}
-
-pub fn fine_dbm(level: Decibels) -> Text { "{fine_number(level)} dBm" }
-
-pub fn fine_db(change: Decibels) -> Text {
-  "{if change > 0 { "+" } else { "" }}{fine_number(change)} dB"
-}
+pub fn db<N: Number>(change: N) -> Text { "{signed(change)} dB" }
 
 // A count of tenths, as in 0.5 or 2.
-pub fn in_tenths(count: Int) -> Text {
-  "{Decibels.units(count)}".without_trailing_zeros().with_commas()
-}
+pub fn in_tenths(count: Int) -> Text { digits(Decibels.units(count)).with_commas() }
 
 // A size such as 6.25, 40 or 20,000.
 fn decimal(size: F64) -> Text {
@@ -54,8 +44,8 @@ pub fn sum_of(chain: [Hop]) -> Text { as_sum(chain.map(hop => Decibels(hop.decib
 
 pub fn as_sum(terms: [Decibels]) -> Text {
   first = terms.first() else return "0"
-  rest = terms[1..].map(term => " {if term < 0 { "−" } else { "+" }} {fine_number(term.abs())}")
-  fine_number(first) + rest.join("")
+  rest = terms[1..].map(term => " {if term < 0 { "−" } else { "+" }} {number(term.abs())}")
+  number(first) + rest.join("")
 }
 
 pub fn product_of(chain: [Hop]) -> Text { chain.map(hop_factor).join(" ") }

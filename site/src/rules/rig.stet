@@ -2,7 +2,7 @@
 import json { Json }
 import ./decibels { Decibels }
 import ./levels { Dbm, Level, is_in_range, strongest, weakest }
-import ./notation { dbm, fine_db, fine_dbm, fine_number, in_tenths, number }
+import ./notation { db, dbm, in_tenths, number }
 import ./paths {
   Cable, Device, Part, Path, max_part_size, max_parts, max_path_size, min_parts, passes,
   sum_of_parts,
@@ -45,7 +45,7 @@ pub fn Row.of(part: Part) -> Row {
     :device(device, gain) => Row {
       device,
       way: if gain < 0 { :loses } else { :gains },
-      decibels: fine_number(gain.abs()),
+      decibels: number(gain.abs()),
     }
     :cable(cable) => Row {
       device: none,
@@ -66,7 +66,7 @@ pub fn read_path(rows: [Row]) -> Path {
   sum = sum_of_parts(parts)
   if sum.abs() > Decibels(max_path_size) {
     fail Refusal {
-      why: "The parts come to {fine_db(sum)}, and {max_path_size} dB is the most, either way.",
+      why: "The parts come to {db(sum)}, and {max_path_size} dB is the most, either way.",
     }
   }
 
@@ -137,7 +137,7 @@ pub fn work_back(path: Path, reading: Level) -> Measurement {
   if levels.find_where(level => not is_in_range(level)) is some(undone) {
     place = "before the {part_name(path.parts, path.parts.size - undone)}"
     fail Refusal {
-      why: "A reading of {dbm(reading.dbm)} would be {fine_dbm(levels[undone])} {place}, and every level has to be {level_range}.",
+      why: "A reading of {dbm(reading.dbm)} would be {dbm(levels[undone])} {place}, and every level has to be {level_range}.",
     }
   }
 

@@ -1,6 +1,6 @@
 // Puts a question and its answer into words.
 import ./decibels { Decibels }
-import ./notation { db, dbm, direction, fine_dbm, fine_number, in_tenths, meaning }
+import ./notation { db, dbm, direction, in_tenths, meaning, number }
 import ./paths { Part, Path, passes }
 import ./questions { Question, Stage }
 
@@ -28,9 +28,9 @@ fn story(question: Question, scene: Size) -> Text {
     :together(level, signals) =>
       "Your scanner hears {signals.name} unrelated signals, each at {dbm(level.dbm)}."
     :along(passage) => "The level outside is {dbm(passage.outside.dbm)}."
-    :back(passage) => "The meter reads {fine_dbm(passage.reading())}."
+    :back(passage) => "The meter reads {dbm(passage.reading())}."
     :margin(passage, mark) =>
-      "The pass mark is {dbm(mark.dbm)} outside. The meter reads {fine_dbm(passage.reading())}."
+      "The pass mark is {dbm(mark.dbm)} outside. The meter reads {dbm(passage.reading())}."
   }
 }
 
@@ -72,7 +72,7 @@ pub fn effect(gain: Decibels) -> Text {
   if gain < 0 { "loses {size(gain)}" } else { "gains {size(gain)}" }
 }
 
-fn size(change: Decibels) -> Text { "{fine_number(change.abs())} dB" }
+fn size(change: Decibels) -> Text { "{number(change.abs())} dB" }
 
 // What a part is called, as in "splitter", or "second cable" if there's more than one.
 pub fn part_name(parts: [Part], at: Size) -> Text {
@@ -133,9 +133,9 @@ pub fn summary(question: Question) -> Text {
     :after_two_stages(level, first, second) => "{dbm(level.dbm)}, then {db(first)} and {db(second)}"
     :together(level, signals) => "{signals.count} signals at {dbm(level.dbm)}"
     :along(passage) => "Along from {dbm(passage.outside.dbm)}: {listed(passage.path)}"
-    :back(passage) => "Back from {fine_dbm(passage.reading())}: {listed(passage.path)}"
+    :back(passage) => "Back from {dbm(passage.reading())}: {listed(passage.path)}"
     :margin(passage, mark) =>
-      "Margin over {dbm(mark.dbm)}, reading {fine_dbm(passage.reading())}: {listed(passage.path)}"
+      "Margin over {dbm(mark.dbm)}, reading {dbm(passage.reading())}: {listed(passage.path)}"
   }
 }
 

@@ -1,7 +1,7 @@
 // A question's whole working: part by part if it has parts, and then in hops.
 import ../rules/decibels { Decibels }
 import ../rules/levels { Level }
-import ../rules/notation { as_sum, fine_db, fine_dbm, fine_number, number }
+import ../rules/notation { as_sum, db, dbm, number }
 import ../rules/questions { Question }
 import ../rules/rig { Measurement }
 import ../rules/walks { Walk, walk_back, walk_through }
@@ -54,19 +54,19 @@ view PartByPart(walk: Walk, labels: [Text], has_levels: Bool, children: view()) 
         <li>
           <span class="step">{labels[at]}</span>
           <span class="reached">
-            {if has_levels { fine_dbm(landing) } else { fine_db(landing) }}
+            {if has_levels { dbm(landing) } else { db(landing) }}
           </span>
         </li>
       }
     </ol>
-    <p class="total">"{as_sum(walk.moves)} = " <b>{fine_db(walk.moves.sum())}</b> "."</p>
+    <p class="total">"{as_sum(walk.moves)} = " <b>{db(walk.moves.sum())}</b> "."</p>
     children()
   </div>
 }
 
 view MarginSum(outside: Decibels, mark: Level, margin: Decibels) {
   <p class="total">
-    "Outside minus the mark is {fine_number(outside)} − ({number(mark.dbm)}) = "
-    <b>{fine_db(margin)}</b> "."
+    "Outside minus the mark is {number(outside)} − ({number(mark.dbm)}) = "
+    <b>{db(margin)}</b> "."
   </p>
 }

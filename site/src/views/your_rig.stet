@@ -2,7 +2,7 @@
 import icons { Icon }
 import ../kept_rig
 import ../rules/levels { Level }
-import ../rules/notation { fine_db, fine_dbm }
+import ../rules/notation { db, dbm }
 import ../rules/paths { max_parts, passes }
 import ../rules/rig { Measurement, Refusal, Rig, Row, read_level, read_path, work_back }
 import ../rules/typed { with_sign_flipped }
@@ -120,7 +120,7 @@ view DrillSwitch(is_rig_bad: Bool) {
         <b>"The parts of {which} cancel, so the drill deals its own paths."</b>
       } else if not path.is_whole() {
         <b>
-          "The parts of {which} come to {fine_db(path.change())}, and hops only reach whole decibels."
+          "The parts of {which} come to {db(path.change())}, and hops only reach whole decibels."
           " So Pass or fail uses it, but Along the path and Working back deal their own paths."
         </b>
       } else {
@@ -157,8 +157,8 @@ view Finding(measured: Measurement, pass_mark: Level) {
   </h3>
   <p class="finding">
     "It’s "
-    <b>{fine_dbm(measured.outside)}</b>
+    <b>{dbm(measured.outside)}</b>
     " outside, which is a margin of "
-    <b>{fine_db(margin)}</b> "."
+    <b>{db(margin)}</b> "."
   </p>
 }
