@@ -5,7 +5,8 @@ import ./notation { db, dbm, direction, factor, in_tenths, meaning, number, prod
 import ./questions { Attempt, Question }
 import ./ratios { taught_ratio }
 import ./slips { Slip }
-import ./wording { effect, part_name, stage_kinds }
+import ./stages { named_stages }
+import ./wording { effect, part_name }
 
 // `at_fault` is the place of the part or stage that the slip was made on, if it was made on one.
 pub fn explain(slip: Slip, question: Question, at_fault: Size? = none) -> Text {
@@ -25,9 +26,9 @@ pub fn explain(slip: Slip, question: Question, at_fault: Size? = none) -> Text {
     :ignored_path => "The level outside isn’t the reading, since the path lies between them."
     :left_out_part
         if question is :two_stages(first, second) | :after_two_stages(_, first, second) => {
-      (leading, following) = stage_kinds(first, second)
-      (name, gain) = if at_fault == 0 { (leading, first) } else { (following, second) }
-      leaves_out(name, Decibels(gain))
+      (leading, following) = named_stages(first, second)
+      stage = if at_fault == 0 { leading } else { following }
+      leaves_out(stage.kind.noun, Decibels(stage.gain))
     }
     :one_signal if question is :together(_, signals) => "That’s just one of the signals, but their powers add. Together they have {signals.name} times the power of one, which is {db(change)}."
     :left_out_part | :forgot_length | :one_signal =>

@@ -3,6 +3,7 @@ import ./decibels { Decibels }
 import ./notation { db, dbm, direction, in_tenths, meaning, number }
 import ./paths { Part, Path, passes }
 import ./questions { Question, Stage }
+import ./stages { NamedStage, named_stages }
 
 // What has happened, and what's asked about it.
 pub data Prompt { story: Text, ask: Text }
@@ -50,21 +51,13 @@ fn ask(question: Question) -> Text {
 }
 
 fn in_line(first: Stage, second: Stage) -> Text {
-  (leading, following) = stage_names(first, second)
-  "{capitalized(leading)} {effect(Decibels(first))}, and then {following} {effect(Decibels(second))}."
+  (leading, following) = named_stages(first, second)
+  "{capitalized(told(leading))}, and then {told(following)}."
 }
 
-fn stage_names(first: Stage, second: Stage) -> (Text, Text) {
-  (leading, following) = stage_kinds(first, second)
-  ("the {leading}", if following == "cable" { "the cable" } else { "an {following}" })
-}
+fn told(stage: NamedStage) -> Text { "{stage_name(stage)} {effect(Decibels(stage.gain))}" }
 
-pub fn stage_kinds(first: Stage, second: Stage) -> (Str, Str) {
-  leading = if first < 0 { "cable" } else { "roof antenna" }
-  following = if second > 0 { "amplifier" } else if first < 0 { "attenuator" } else { "cable" }
-
-  (leading, following)
-}
+fn stage_name(stage: NamedStage) -> Text { "{stage.kind.article} {stage.kind.noun}" }
 
 pub fn capitalized(words: Str) -> Text { words[..1].upper_ascii() + words[1..] }
 
@@ -156,12 +149,9 @@ pub fn pass_or_fail(margin: Decibels) -> Text {
 pub fn walk_labels(question: Question) -> List<Text> {
   match question {
     :two_stages(first, second) | :after_two_stages(_, first, second) => {
-      (leading, following) = stage_names(first, second)
-      [
-        "Start",
-        taken(leading, outcome(Decibels(first))),
-        taken(following, outcome(Decibels(second))),
-      ]
+      (leading, following) = named_stages(first, second)
+      ["Start"]
+        + [leading, following].map(stage => taken(stage_name(stage), outcome(Decibels(stage.gain))))
     }
     :along(passage) => {
       parts = passage.path.parts
