@@ -11,6 +11,9 @@ import ./questions { Attempt, Question }
 import ./skills { Skill }
 import ./slips { Slip, slip_in }
 
+// `update_old_detour` is in this part. It does nothing to a drive that today's page began.
+part old_saves/detours_before_waiting
+
 pub const stops_per_drive = 12
 const detour_length = 2
 const chosen_detour_length = 3
@@ -24,7 +27,7 @@ pub data Card { question: Question, skill: Skill, scene: u8 = 0, reason: Reason 
 pub data Stop { card: Card, attempt: Attempt? }
 
 // It ends once `left` more answers are right. It's owed if there's a miss behind it, and isn't if
-// it was only picked. One that was saved before detours could wait doesn't say which.
+// it was only picked.
 pub data Detour { skill: Skill, left: u8, is_owed: Bool? = none }
 
 // The page opens on the drop that it's there to explain.
@@ -89,16 +92,6 @@ pub fn Stop.remedy(self) -> Skill {
   }
 
   @slip()?.remedy(@card.question) else @card.skill
-}
-
-// What it called for on the page from before detours could wait, which took a stage or a signal
-// that was left out for a miscount.
-fn Stop.older_remedy(self) -> Skill {
-  if @attempt is some(attempt) and @slip() is some(:left_out_part | :one_signal) {
-    slips.slip_in_landing(@card.question, attempt).remedy(@card.question) else @card.skill
-  } else {
-    @remedy()
-  }
 }
 
 fn Stop.is_sign_error_in_a_ratio(self) -> Bool {
@@ -170,6 +163,10 @@ pub fn Drive.record(edit self, stop: Stop) {
   }
 
   if @phase != Phase.asking(stop.card) { return }
+  if not stop.is_right() { @update_old_detour() }
+
+  @stops.push(stop)
+  @phase = :reviewing(stop)
   if stop.is_right() {
     used_hops = @is_helped or stop.attempt is some(:hopped(_))
     @coverage.gain(stop.card.skill, used_hops)
@@ -181,30 +178,16 @@ pub fn Drive.record(edit self, stop: Stop) {
     if @missed is none { @missed = stop.card }
     if stop.is_sign_error_in_a_ratio() { @missed_ratio = stop.card.question }
   }
-
-  // This comes last, since `turn_off` may need the log as it was before this stop.
-  @stops.push(stop)
-  @phase = :reviewing(stop)
 }
 
 // Starts a detour, which takes over whatever was owed on its skill.
 fn Drive.turn_off(edit self, skill: Skill, length: u8, is_for_a_miss: Bool) {
-  if @detour is some(interrupted) and (interrupted.is_owed else @is_owed_by_the_log(interrupted)) {
+  if @detour is some(interrupted) and interrupted.is_owed == true {
     @waiting.insert(0, interrupted.skill)
   }
 
   @detour = Detour { skill, left: length, is_owed: is_for_a_miss or @waiting.has(skill) }
   @waiting.retain(other => other != skill)
-}
-
-// Whether the latest miss called for this detour's skill, and hasn't yet had its right answers.
-fn Drive.is_owed_by_the_log(self, detour: Detour) -> Bool {
-  if @missed is none { return false }
-  match @stops.find_last_where(stop => not stop.is_right()) {
-    some(at) => @stops[at].older_remedy() == detour.skill and @stops.size - at <= detour_length
-    // The miss was in an earlier drive, so only a picked detour's extra length gives it away.
-    none => @stops.size + detour.left <= detour_length
-  }
 }
 
 fn Drive.shorten_detour(edit self) {
@@ -248,6 +231,7 @@ pub fn Drive.practice(edit self, skill: Skill, seed: u32, rig: Path? = none) {
   }
 
   if @phase is :asking(card) and card.reason == :second_look { @missed = card }
+  @update_old_detour()
   @turn_off(skill, chosen_detour_length, is_for_a_miss: false)
   @advance(seed, rig)
 }

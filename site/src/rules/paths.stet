@@ -4,7 +4,7 @@ import ./decibels { Decibels }
 import ./hops { Change }
 import ./levels { Level, is_in_range }
 
-part whole_paths
+part old_saves/paths_before_tenths
 
 pub const min_parts = 2
 pub const max_parts = 5

@@ -310,7 +310,7 @@ fn left_out_stage(question: Question, attempt: Attempt) -> Size? {
 }
 
 // What a wrong answer is called by nothing but where it lands.
-pub fn slip_in_landing(question: Question, attempt: Attempt) -> Slip {
+fn slip_in_landing(question: Question, attempt: Attempt) -> Slip {
   change = landing(question, attempt) else return :astray
   error = change - question.change()
   if change == -question.change() { return :wrong_way }
