@@ -12,6 +12,6 @@ pub fn Decibels.whole(self) -> Int {
 }
 
 // Five places hold the product of five parts that each have a tenth.
-pub type Exact = Decimal(5)
+pub type FivePlaces = Decimal(5)
 
-pub fn Decibels.exact(self) -> Exact { Exact.units(10_000 * @units) }
+pub fn Decibels.widened(self) -> FivePlaces { FivePlaces.units(10_000 * @units) }

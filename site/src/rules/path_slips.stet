@@ -1,15 +1,12 @@
 // The slips that come of miscounting a path. Each gets the path's gain wrong by some amount.
 part of slips
 
-// How a typed number has to match the one that a slip gives. Hops always have to land on it.
-type Fit = exactly | nearly
-
 // On a path, two slips can be as little as a tenth apart. So if any gives exactly the typed number,
 // those that are only near it don't count.
 fn closest_fit(question: Question, attempt: Attempt) -> Fit {
-  if question.passage() is none or attempt is :hopped(_) { return :nearly }
+  if question.passage() is none or attempt is :hopped(_) { return :within_a_tenth }
   slip = sign_error_in(question, attempt, :exactly) else path_slip_in(question, attempt, :exactly)
-  if slip is none { :nearly } else { :exactly }
+  if slip is none { :within_a_tenth } else { :exactly }
 }
 
 // The place on the sign of the part or stage that this slip was made on, if it was made on just
@@ -18,7 +15,7 @@ pub fn part_at_fault(question: Question, attempt: Attempt) -> Size? {
   fit = closest_fit(question, attempt)
   match try slip_in(question, attempt) {
     :part_reversed => reversed_part(question, attempt, fit)
-      else reversed_part(question, try with_minus_restored(attempt), :nearly)
+      else reversed_part(question, try with_minus_restored(attempt), :within_a_tenth)
     :left_out_part => left_out_part(question, attempt, fit) else left_out_stage(question, attempt)
     :forgot_length => unmeasured_cable(question, attempt, fit)
     else => none
@@ -28,41 +25,59 @@ pub fn part_at_fault(question: Question, attempt: Attempt) -> Size? {
 fn is_not_undone(question: Question, attempt: Attempt, fit: Fit) -> Bool {
   question is not :along(_)
     and question.passage() is some(passage)
-    and miscounts_by(question, attempt, -2 * passage.path.change().exact(), fit)
+    and lands_on(question, attempt, miscounted(question, -2 * passage.path.change().widened()), fit)
 }
 
 fn reversed_part(question: Question, attempt: Attempt, fit: Fit) -> Size? {
   parts = (try question.passage()).path.parts
-  parts.find_where(part => miscounts_by(question, attempt, -2 * part.decibels().exact(), fit))
+  parts.find_where(
+    part => lands_on(question, attempt, miscounted(question, -2 * part.decibels().widened()), fit)
+  )
 }
 
 // Any slip in a path but a sign error.
 fn path_slip_in(question: Question, attempt: Attempt, fit: Fit) -> Slip? {
   passage = try question.passage()
   gain = passage.path.change()
-  if miscounts_by_tenths(question, attempt, -gain.units, fit) { return :ignored_path }
+  if lands_on(question, attempt, miscounted(question, -gain.widened()), for_uncounted(fit)) {
+    return :ignored_path
+  }
+
   if left_out_part(question, attempt, fit) is not none { return :left_out_part }
   if unmeasured_cable(question, attempt, fit) is not none { return :forgot_length }
 
   product = product_of_parts(passage.path)
-  if miscounts_by(question, attempt, product - gain.exact(), fit)
-      or miscounts_by(question, attempt, -product - gain.exact(), fit) {
+  if lands_on(question, attempt, miscounted(question, product - gain.widened()), fit)
+      or lands_on(question, attempt, miscounted(question, -product - gain.widened()), fit) {
     return :multiplied_decibels
   }
 
   :margin(_, mark) = question else return none
   reading = passage.reading()
-  if is_added(question, attempt, mark, reading, fit)
-      or is_added(question, attempt, mark, passage.outside.fine(), fit) {
+  if lands_either_way(question, attempt, (mark.fine() + reading).widened(), fit)
+      or lands_either_way(
+        question,
+        attempt,
+        (mark.fine() + passage.outside.fine()).widened(),
+        fit,
+      ) {
     return :added_levels
   }
 
-  if is_said_as(question, attempt, reading.exact(), fit) { :level_for_ratio } else { none }
+  is_copied = attempt is :said(_, _) and lands_on(question, attempt, reading.widened(), fit)
+  if is_copied { :level_for_ratio } else { none }
 }
 
 fn left_out_part(question: Question, attempt: Attempt, fit: Fit) -> Size? {
   parts = (try question.passage()).path.parts
-  parts.find_where(part => miscounts_by_tenths(question, attempt, -part.decibels().units, fit))
+  parts.find_where(
+    part => lands_on(
+      question,
+      attempt,
+      miscounted(question, -part.decibels().widened()),
+      for_uncounted(fit),
+    )
+  )
 }
 
 // The first cable that may have been counted as one meter.
@@ -70,49 +85,28 @@ fn unmeasured_cable(question: Question, attempt: Attempt, fit: Fit) -> Size? {
   parts = (try question.passage()).path.parts
   parts.find_where(
     part => part is :cable(cable)
-      and miscounts_by_tenths(question, attempt, -part.decibels().units - cable.tenths, fit)
+      and lands_on(
+        question,
+        attempt,
+        miscounted(question, Decibels.units(-part.decibels().units - cable.tenths).widened()),
+        for_uncounted(fit),
+      )
   )
 }
 
-// Whether a margin is the mark plus this level, with either sign.
-fn is_added(question: Question, attempt: Attempt, mark: Level, dbm: Decibels, fit: Fit) -> Bool {
-  sum = (mark.fine() + dbm).exact()
-  comes_to_exact(question, attempt, sum, fit) or comes_to_exact(question, attempt, -sum, fit)
+// The change that comes of taking the path to gain this much more than it does. A path's gain is
+// added on the way to the meter, and taken off on the way back.
+fn miscounted(question: Question, extra: FivePlaces) -> FivePlaces {
+  FivePlaces(question.change()) + if question is :along(_) { extra } else { -extra }
 }
 
-// Whether the answer fits a path that gained this much more. A path's gain is added on the way to
-// the meter, and taken off on the way back.
-fn miscounts_by(question: Question, attempt: Attempt, gain: Exact, fit: Fit) -> Bool {
-  error = if question is :along(_) { gain } else { -gain }
-  comes_to_exact(question, attempt, Exact(question.change()) + error, fit)
+// A meter of cable may lose as little as a tenth, so a near number only shows what wasn't counted
+// if it goes by its nearest tenth.
+fn for_uncounted(fit: Fit) -> Fit {
+  if fit == :within_a_tenth { :to_the_nearest_tenth } else { fit }
 }
 
-// This is `comes_to` for a change that may not be whole, which no hops can then make.
-fn comes_to_exact(question: Question, attempt: Attempt, change: Exact, fit: Fit) -> Bool {
-  if attempt is :hopped(chain) { return Exact(total(chain)) == change }
-  is_said_as(question, attempt, Exact(question.origin()) + change, fit)
-}
-
-// Whether this number was typed, in the unit that was asked for.
-fn is_said_as(question: Question, attempt: Attempt, number: Exact, fit: Fit) -> Bool {
-  :said(value, unit) = attempt else return false
-  unit == question.unit() and match fit {
-    :exactly => value.is_exactly(number)
-    :nearly => value.is_within_a_tenth_of_exact(number)
-  }
-}
-
-// Here a near number goes by its nearest tenth, since a meter of cable may lose as little as that.
-fn miscounts_by_tenths(question: Question, attempt: Attempt, tenths: Int, fit: Fit) -> Bool {
-  change = 10 * question.change() + if question is :along(_) { tenths } else { -tenths }
-  if fit == :nearly and attempt is :said(value, unit) {
-    return unit == question.unit() and value.rounds_to_tenths(10 * question.origin() + change)
-  }
-
-  comes_to_exact(question, attempt, Decibels.units(change).exact(), :exactly)
-}
-
-fn product_of_parts(path: Path) -> Exact {
+fn product_of_parts(path: Path) -> FivePlaces {
   claim result.units == parts_multiplied_out(path.parts) * 10.pow(5 - path.parts.size)
   claim result <= 3_200_000
 
@@ -124,5 +118,5 @@ fn product_of_parts(path: Path) -> Exact {
   }
 
   // Each part's tenths have taken up one of the places.
-  Exact.units(product * 10.pow(Exact.places - path.parts.size))
+  FivePlaces.units(product * 10.pow(FivePlaces.places - path.parts.size))
 }

@@ -1,6 +1,5 @@
 // The power ratio that a chain of hops stands for. Ratios are exact fractions, so that the prover
 // can say which answers are accepted.
-import ./decibels { Exact }
 import ./hops { Chain, Change, Hop, hops_for, max_hops }
 
 pub const max_part = 1_000_000_000_000_000
@@ -20,18 +19,6 @@ pub fn Fraction.is_about(self, target: Fraction) -> Bool {
 // A calculator says that double is 3.01 dB, and that should pass for 3.
 pub fn Fraction.is_within_a_tenth_of(self, whole: Int) -> Bool {
   10 * (i128(@top) - i128(whole) * @bottom).abs() <= @bottom
-}
-
-pub fn Fraction.is_within_a_tenth_of_exact(self, target: Exact) -> Bool {
-  (100_000 * i128(@top) - i128(target.units) * @bottom).abs() <= 10_000 * i128(@bottom)
-}
-
-pub fn Fraction.is_exactly(self, target: Exact) -> Bool {
-  100_000 * i128(@top) == i128(target.units) * @bottom
-}
-
-pub fn Fraction.rounds_to_tenths(self, tenths: Int) -> Bool {
-  2 * (10 * i128(@top) - i128(tenths) * @bottom).abs() < @bottom
 }
 
 pub fn Fraction.inverted(self) -> Fraction {

@@ -1,6 +1,7 @@
 // Works out which mistake would lead to a wrong answer. Where several would, the most telling one
 // is tried first.
-import ./decibels { Decibels, Exact }
+import ./decibels { Decibels, FivePlaces }
+import ./fits { Fit, lands_either_way, lands_on }
 import ./hops { Chain, Hop, total }
 import ./levels { Level }
 import ./paths { Gain, Part, Passage, Path }
@@ -124,30 +125,16 @@ fn change_for_ratio(value: Fraction, is_drop: Bool) -> Int? {
   none
 }
 
-// Whether hops or decibels would have been accepted, had the question's change been this one.
-fn comes_to(question: Question, attempt: Attempt, change: Int) -> Bool {
-  match attempt {
-    :hopped(chain) => total(chain) == change
-    :said(_, unit) if unit == :times or unit != question.unit() => false
-    :said(value, _) => value.is_within_a_tenth_of(question.origin() + change)
-  }
-}
-
-fn comes_to_either_way(question: Question, attempt: Attempt, change: Int) -> Bool {
-  comes_to(question, attempt, change) or comes_to(question, attempt, -change)
-}
-
 fn sign_error_in(question: Question, attempt: Attempt, fit: Fit) -> Slip? {
-  if attempt is :said(_, :dbm)
-      and is_said_as(question, attempt, Exact(-question.answer_in_decibels()), fit) {
+  to_unsigned = -question.answer_in_decibels() - question.origin()
+  if attempt is :said(_, :dbm) and lands_on(question, attempt, FivePlaces(to_unsigned), fit) {
     return :dropped_minus
   }
 
   if attempt is :said(value, :times) { return sign_error_in_ratio(question, value) }
 
   // On the way back along a path, the wrong way is forward, which has its own name.
-  if question is not :back(_)
-      and comes_to_exact(question, attempt, Exact(-question.change()), fit) {
+  if question is not :back(_) and lands_on(question, attempt, FivePlaces(-question.change()), fit) {
     return :wrong_way
   }
 
@@ -155,7 +142,7 @@ fn sign_error_in(question: Question, attempt: Attempt, fit: Fit) -> Slip? {
   if reversed_part(question, attempt, fit) is not none { return :part_reversed }
   if attempt is :hopped(chain) and has_a_hop_reversed(question, chain) { return :part_reversed }
   if question is :two_stages(first, second) | :after_two_stages(_, first, second)
-      and comes_to_either_way(question, attempt, first - second) {
+      and lands_either_way(question, attempt, FivePlaces(first - second), :within_a_tenth) {
     return :part_reversed
   }
 
@@ -164,7 +151,7 @@ fn sign_error_in(question: Question, attempt: Attempt, fit: Fit) -> Slip? {
 
 // A driver who thinks of -80 dBm as 80 can make a sign error and lose the minus too.
 fn unsigned_sign_error_in(question: Question, attempt: Attempt) -> Slip? {
-  sign_error_in(question, try with_minus_restored(attempt), :nearly)
+  sign_error_in(question, try with_minus_restored(attempt), :within_a_tenth)
 }
 
 fn with_minus_restored(attempt: Attempt) -> Attempt? {
@@ -217,7 +204,11 @@ fn product_in(question: Question, attempt: Attempt) -> Slip? {
     :along(_) | :back(_) | :margin(_, _) => return none
   }
 
-  if comes_to_either_way(question, attempt, product) { :multiplied_decibels } else { none }
+  if lands_either_way(question, attempt, FivePlaces(product), :within_a_tenth) {
+    :multiplied_decibels
+  } else {
+    none
+  }
 }
 
 fn slip_in_number(question: Question, attempt: Attempt) -> Slip? {
@@ -300,13 +291,19 @@ fn is_a_worked_ratio(times: F64) -> Bool {
 
 fn omission_in(question: Question, attempt: Attempt) -> Slip? {
   if left_out_stage(question, attempt) is not none { return :left_out_part }
-  if question is :together(_, _) and comes_to(question, attempt, 0) { :one_signal } else { none }
+  if question is :together(_, _) and lands_on(question, attempt, 0, :within_a_tenth) {
+    :one_signal
+  } else {
+    none
+  }
 }
 
 // The place of the stage that's missing, if the answer counts just one of two.
 fn left_out_stage(question: Question, attempt: Attempt) -> Size? {
   :two_stages(first, second) | :after_two_stages(_, first, second) = question else return none
-  [second, first].find_where(counted => comes_to(question, attempt, counted))
+  [second, first].find_where(
+    counted => lands_on(question, attempt, FivePlaces(counted), :within_a_tenth)
+  )
 }
 
 // What a wrong answer is called by nothing but where it lands.

@@ -53,13 +53,13 @@ pub proof fn a_wrong_sign_is_spotted(
 
   an_exact_fit_is_named(question, attempt)
   if question.passage() is not none {
-    prove sign_error_in(question, attempt, :nearly) is some(:dropped_minus | :wrong_way)
+    prove sign_error_in(question, attempt, :within_a_tenth) is some(:dropped_minus | :wrong_way)
     prove if is_exact {
       sign_error_in(question, attempt, :exactly) is some(:dropped_minus | :wrong_way)
     }
   }
 
-  prove if is_exact or closest_fit(question, attempt) == :nearly {
+  prove if is_exact or closest_fit(question, attempt) == :within_a_tenth {
     is_called_a_sign_error(question, attempt)
   }
 }
@@ -78,10 +78,10 @@ pub proof fn going_the_wrong_way_is_spotted(question: Question, attempt: Attempt
 
   an_exact_fit_is_named(question, attempt)
   prove not question.accepts(attempt)
-  prove sign_error_in(question, attempt, :nearly) is not none
+  prove sign_error_in(question, attempt, :within_a_tenth) is not none
   prove if is_exact { sign_error_in(question, attempt, :exactly) is not none }
   prove telling_slip_in(question, attempt) is not none
-  prove if is_exact or closest_fit(question, attempt) == :nearly {
+  prove if is_exact or closest_fit(question, attempt) == :within_a_tenth {
     is_called_a_sign_error(question, attempt)
   }
 }
@@ -104,7 +104,7 @@ pub proof fn a_lost_minus_hides_no_sign_error(
 ) {
   require given.top == -meant.top and given.bottom == meant.bottom and given.top > 0
   require is_called_a_sign_error(question, :said(meant, :dbm))
-    or sign_error_in(question, :said(meant, :dbm), :nearly) is not none
+    or sign_error_in(question, :said(meant, :dbm), :within_a_tenth) is not none
 
   spec attempt = Attempt.said(given, :dbm)
   claim is_called_a_sign_error(question, attempt)
@@ -116,20 +116,20 @@ pub proof fn a_lost_minus_hides_no_sign_error(
   an_exact_sign_error_is_near(question, :said(meant, :dbm))
   prove path_slip_in(question, attempt, closest_fit(question, attempt)) is none
     | some(:multiplied_decibels)
-  prove sign_error_in(question, :said(meant, :dbm), :nearly) is not none
+  prove sign_error_in(question, :said(meant, :dbm), :within_a_tenth) is not none
     or question.accepts(attempt)
   prove question.accepts(attempt) or telling_slip_in(question, attempt) is not none
 }
 
 proof fn an_exact_sign_error_is_near(question: Question, attempt: Attempt) {
   claim if sign_error_in(question, attempt, :exactly) is not none {
-    sign_error_in(question, attempt, :nearly) is not none
+    sign_error_in(question, attempt, :within_a_tenth) is not none
   }
 }
 
 proof fn a_level_on_the_wrong_side_is_told(question: Question, attempt: Attempt) {
   claim if attempt is :said(_, :dbm) and slip_in_landing(question, attempt) == :wrong_way {
-    sign_error_in(question, attempt, :nearly) is not none
+    sign_error_in(question, attempt, :within_a_tenth) is not none
   }
 }
 
@@ -184,13 +184,14 @@ proof fn nothing_comes_first(question: Question, attempt: Attempt, moved: Int) {
     and moved.abs() != (first + second).abs()
     and moved.abs() != (first - second).abs()
   claim not question.accepts(attempt)
-  claim sign_error_in(question, attempt, :nearly) is none and mix_up_in(question, attempt) is none
+  claim sign_error_in(question, attempt, :within_a_tenth) is none
+    and mix_up_in(question, attempt) is none
 
-  prove not comes_to(question, attempt, -question.change())
+  prove not lands_on(question, attempt, FivePlaces(-question.change()), :within_a_tenth)
 
   if question is :two_stages(first, second) | :after_two_stages(_, first, second) {
-    prove not comes_to(question, attempt, first - second)
-    prove not comes_to(question, attempt, second - first)
+    prove not lands_on(question, attempt, FivePlaces(first - second), :within_a_tenth)
+    prove not lands_on(question, attempt, FivePlaces(second - first), :within_a_tenth)
   }
 }
 

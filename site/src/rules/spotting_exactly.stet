@@ -144,15 +144,15 @@ proof fn whole_paths_fit_alike(question: Question, attempt: Attempt, passage: Pa
   spec product = product_of_parts(passage.path)
   claim is_not_undone(question, attempt, :exactly)
     == gives_exactly(question, attempt, :not_undone, none)
-  claim miscounts_by_tenths(question, attempt, -gain.units, :exactly)
+  claim lands_on(question, attempt, miscounted(question, -gain.widened()), :exactly)
     == gives_exactly(question, attempt, :ignored_path, none)
-  claim (miscounts_by(question, attempt, product - gain.exact(), :exactly)
-      or miscounts_by(question, attempt, -product - gain.exact(), :exactly))
+  claim (lands_on(question, attempt, miscounted(question, product - gain.widened()), :exactly)
+      or lands_on(question, attempt, miscounted(question, -product - gain.widened()), :exactly))
     == gives_exactly(question, attempt, :multiplied_decibels, none)
 
-  miscounts_as_a_driver_would(question, attempt, passage, -2 * gain.exact())
-  miscounts_as_a_driver_would(question, attempt, passage, product - gain.exact())
-  miscounts_as_a_driver_would(question, attempt, passage, -product - gain.exact())
+  miscounts_as_a_driver_would(question, attempt, passage, -2 * gain.widened())
+  miscounts_as_a_driver_would(question, attempt, passage, product - gain.widened())
+  miscounts_as_a_driver_would(question, attempt, passage, -product - gain.widened())
 }
 
 // They also agree on those that are made on one part.
@@ -160,15 +160,20 @@ proof fn parts_fit_alike(question: Question, attempt: Attempt, passage: Passage,
   require question.passage() == passage and attempt is :said(_, _) and at < passage.path.parts.size
 
   spec own = passage.path.parts[at].decibels()
-  claim miscounts_by(question, attempt, -2 * own.exact(), :exactly)
+  claim lands_on(question, attempt, miscounted(question, -2 * own.widened()), :exactly)
     == gives_exactly(question, attempt, :part_reversed, at)
-  claim miscounts_by_tenths(question, attempt, -own.units, :exactly)
+  claim lands_on(question, attempt, miscounted(question, -own.widened()), :exactly)
     == gives_exactly(question, attempt, :left_out_part, at)
   claim (passage.path.parts[at] is :cable(cable)
-      and miscounts_by_tenths(question, attempt, -own.units - cable.tenths, :exactly))
+      and lands_on(
+        question,
+        attempt,
+        miscounted(question, Decibels.units(-own.units - cable.tenths).widened()),
+        :exactly,
+      ))
     == gives_exactly(question, attempt, :forgot_length, at)
 
-  miscounts_as_a_driver_would(question, attempt, passage, -2 * own.exact())
+  miscounts_as_a_driver_would(question, attempt, passage, -2 * own.widened())
   miscounts_tenths_as_a_driver_would(question, attempt, passage, -own.units)
   if passage.path.parts[at] is :cable(one) {
     miscounts_tenths_as_a_driver_would(question, attempt, passage, -own.units - one.tenths)

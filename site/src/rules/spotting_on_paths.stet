@@ -29,14 +29,15 @@ proof fn miscounts_as_a_driver_would(
   question: Question,
   attempt: Attempt,
   passage: Passage,
-  error: Exact,
+  error: FivePlaces,
 ) {
   require question.passage() == passage and error.units.abs() <= 400_000_000_000
 
   spec gain = 10_000 * passage.path.change().units + error.units
-  claim miscounts_by(question, attempt, error, :nearly)
+  claim lands_on(question, attempt, miscounted(question, error), :within_a_tenth)
     == is_reached(question, attempt, gain, 10_000)
-  claim miscounts_by(question, attempt, error, :exactly) == is_reached(question, attempt, gain, 0)
+  claim lands_on(question, attempt, miscounted(question, error), :exactly)
+    == is_reached(question, attempt, gain, 0)
 }
 
 proof fn miscounts_tenths_as_a_driver_would(
@@ -48,11 +49,16 @@ proof fn miscounts_tenths_as_a_driver_would(
   require question.passage() == passage and error.abs() <= 1_000
 
   spec gain = 10_000 * (passage.path.change().units + error)
-  claim if miscounts_by_tenths(question, attempt, error, :nearly) {
+  claim if lands_on(
+    question,
+    attempt,
+    miscounted(question, Decibels.units(error).widened()),
+    :to_the_nearest_tenth,
+  ) {
     is_reached(question, attempt, gain, 5_000)
   }
 
-  claim miscounts_by_tenths(question, attempt, error, :exactly)
+  claim lands_on(question, attempt, miscounted(question, Decibels.units(error).widened()), :exactly)
     == is_reached(question, attempt, gain, 0)
 }
 
@@ -75,7 +81,8 @@ proof fn only_halfway_is_right(
   claim if question.accepts(attempt) { is_halfway(question, attempt, passage.path, turned) }
 
   miscounts_as_a_driver_would(question, attempt, passage, 0)
-  prove question.accepts(attempt) == miscounts_by(question, attempt, 0, :nearly)
+  prove question.accepts(attempt)
+    == lands_on(question, attempt, miscounted(question, 0), :within_a_tenth)
 }
 
 // It's named unless it's also the right margin with the wrong sign, and as close to that.
@@ -102,15 +109,15 @@ pub proof fn a_path_not_undone_is_spotted(question: Question, attempt: Attempt) 
     }
 
   if question.passage() is some(passage) {
-    miscounts_as_a_driver_would(question, attempt, passage, -2 * passage.path.change().exact())
+    miscounts_as_a_driver_would(question, attempt, passage, -2 * passage.path.change().widened())
   }
 
   prove not question.accepts(attempt)
-  prove is_not_undone(question, attempt, :nearly)
+  prove is_not_undone(question, attempt, :within_a_tenth)
   an_exact_fit_is_named(question, attempt)
   an_exact_slip_is_found(question, attempt, :not_undone, none)
   prove if is_exact { is_not_undone(question, attempt, :exactly) }
-  if is_exact or closest_fit(question, attempt) == :nearly {
+  if is_exact or closest_fit(question, attempt) == :within_a_tenth {
     prove sign_error_in(question, attempt, closest_fit(question, attempt))
       == if has_the_wrong_sign { Slip.wrong_way } else { Slip.not_undone }
   }
@@ -146,11 +153,11 @@ pub proof fn a_reversed_part_is_spotted(
 
   the_reversed_part_is_found(question, attempt, passage, at)
   only_halfway_is_right(question, attempt, passage, passage.path.parts[at].decibels())
-  miscounts_as_a_driver_would(question, attempt, passage, -2 * passage.path.change().exact())
+  miscounts_as_a_driver_would(question, attempt, passage, -2 * passage.path.change().widened())
   an_exact_fit_is_named(question, attempt)
   an_exact_slip_is_found(question, attempt, :part_reversed, at)
   prove not question.accepts(attempt)
-  if is_exact or closest_fit(question, attempt) == :nearly {
+  if is_exact or closest_fit(question, attempt) == :within_a_tenth {
     fit = closest_fit(question, attempt)
     if is_exact { parts_fit_alike(question, attempt, passage, at) }
     prove reversed_part(question, attempt, fit) is some(named) and named <= at
@@ -159,7 +166,7 @@ pub proof fn a_reversed_part_is_spotted(
         question,
         attempt,
         passage,
-        -2 * passage.path.parts[named].decibels().exact(),
+        -2 * passage.path.parts[named].decibels().widened(),
       )
       prove reverses(question, attempt, passage.path, passage.path.parts[named])
       prove (passage.path.parts[named].decibels() - passage.path.parts[at].decibels()).units.abs()
@@ -184,16 +191,20 @@ proof fn the_reversed_part_is_found(
 ) {
   require question.passage() == passage and at < passage.path.parts.size
   require reverses(question, attempt, passage.path, passage.path.parts[at])
-  claim reversed_part(question, attempt, :nearly) is some(named)
+  claim reversed_part(question, attempt, :within_a_tenth) is some(named)
     and named <= at
     and reverses(question, attempt, passage.path, passage.path.parts[named])
     and (passage.path.parts[named].decibels() - passage.path.parts[at].decibels()).units.abs() <= 1
 
   prove every part in passage.path.parts {
-    miscounts_by(question, attempt, -2 * part.decibels().exact(), :nearly)
-      == reverses(question, attempt, passage.path, part)
+    lands_on(
+      question,
+      attempt,
+      miscounted(question, -2 * part.decibels().widened()),
+      :within_a_tenth,
+    ) == reverses(question, attempt, passage.path, part)
   } by {
-    miscounts_as_a_driver_would(question, attempt, passage, -2 * part.decibels().exact())
+    miscounts_as_a_driver_would(question, attempt, passage, -2 * part.decibels().widened())
   }
 }
 
@@ -232,23 +243,38 @@ pub proof fn multiplied_parts_are_spotted(
 
   spec parts = passage.path.parts
   change = passage.path.change()
-  miscounts_as_a_driver_would(question, attempt, passage, -2 * change.exact())
+  miscounts_as_a_driver_would(question, attempt, passage, -2 * change.widened())
   miscounts_tenths_as_a_driver_would(question, attempt, passage, -change.units)
   prove every part in parts {
-    not miscounts_by(question, attempt, -2 * part.decibels().exact(), :nearly)
+    not lands_on(
+      question,
+      attempt,
+      miscounted(question, -2 * part.decibels().widened()),
+      :within_a_tenth,
+    )
   } by {
-    miscounts_as_a_driver_would(question, attempt, passage, -2 * part.decibels().exact())
+    miscounts_as_a_driver_would(question, attempt, passage, -2 * part.decibels().widened())
   }
 
   prove every part in parts {
-    not miscounts_by_tenths(question, attempt, -part.decibels().units, :nearly)
+    not lands_on(
+      question,
+      attempt,
+      miscounted(question, -part.decibels().widened()),
+      :to_the_nearest_tenth,
+    )
   } by {
     miscounts_tenths_as_a_driver_would(question, attempt, passage, -part.decibels().units)
   }
 
   prove every part in parts {
     if part is :cable(cable) {
-      not miscounts_by_tenths(question, attempt, -part.decibels().units - cable.tenths, :nearly)
+      not lands_on(
+        question,
+        attempt,
+        miscounted(question, Decibels.units(-part.decibels().units - cable.tenths).widened()),
+        :to_the_nearest_tenth,
+      )
     }
   } by {
     if part is :cable(cable) {
@@ -262,23 +288,23 @@ pub proof fn multiplied_parts_are_spotted(
   }
 
   product = product_of_parts(passage.path)
-  miscounts_as_a_driver_would(question, attempt, passage, product - change.exact())
-  miscounts_as_a_driver_would(question, attempt, passage, -product - change.exact())
+  miscounts_as_a_driver_would(question, attempt, passage, product - change.widened())
+  miscounts_as_a_driver_would(question, attempt, passage, -product - change.widened())
   prove not question.accepts(attempt)
-  prove sign_error_in(question, attempt, :nearly) is none
-  prove path_slip_in(question, attempt, :nearly) == :multiplied_decibels
+  prove sign_error_in(question, attempt, :within_a_tenth) is none
+  prove path_slip_in(question, attempt, :within_a_tenth) == :multiplied_decibels
   an_exact_fit_is_named(question, attempt)
   an_exact_sign_error_is_near(question, attempt)
   if is_exact {
     whole_paths_fit_alike(question, attempt, passage)
-    prove left_out_part(question, attempt, :nearly) is none
-      and unmeasured_cable(question, attempt, :nearly) is none
+    prove left_out_part(question, attempt, :within_a_tenth) is none
+      and unmeasured_cable(question, attempt, :within_a_tenth) is none
     prove left_out_part(question, attempt, :exactly) is none
     prove unmeasured_cable(question, attempt, :exactly) is none
     prove path_slip_in(question, attempt, :exactly) == :multiplied_decibels
   }
 
-  if is_exact or closest_fit(question, attempt) == :nearly {
+  if is_exact or closest_fit(question, attempt) == :within_a_tenth {
     prove telling_slip_in(question, attempt) == :multiplied_decibels
     prove slip_in(question, attempt) == :multiplied_decibels
   }
