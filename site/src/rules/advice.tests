@@ -18,6 +18,6 @@ test "any slip can be explained" (question: Question, error: i8) {
   for tenths in 0..10 {
     attempt = said("{question.answer_in_decibels() + error}.{tenths} {question.unit().symbol}")
     slip = slips.slip_in(question, attempt) else continue
-    expect explain(slip, question, at_fault: slips.part_at_fault(question, attempt)).ends_with(".")
+    expect explain(slip, question).ends_with(".")
   }
 }

@@ -62,8 +62,6 @@ pub fn Stop.is_right(self) -> Bool {
 
 pub fn Stop.slip(self) -> Slip? { slip_in(@card.question, try @attempt) }
 
-pub fn Stop.part_at_fault(self) -> Size? { slips.part_at_fault(@card.question, try @attempt) }
-
 // The driver's own hops if they got there, and otherwise the worked ones.
 pub fn Stop.right_hops(self) -> Chain {
   claim total(result) == @card.question.change()

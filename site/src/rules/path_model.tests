@@ -3,18 +3,18 @@
 import ./examples { cable, level, through }
 import ./hops { Change, hops_for }
 import ./levels { Level }
-import ./paths { Part, Passage, Path, WholePassage }
+import ./paths { Part, Passage, Path, PathPart, WholePassage }
 import ./questions { Attempt, Question }
 import ./ratios { Fraction }
 import ./skills { Skill }
-import ./slips { Slip, part_at_fault, slip_in }
+import ./slips { Slip, slip_in }
 
 type Ask = along | back | margin
 data Case { ask: Ask, passage: Passage, mark: Level }
 
 // An answer, and what's said of it. The right answer has no slip. A product may be finer than a
 // tenth, so it counts `per_tenth` to each.
-data Line { answer: Int, per_tenth: Int = 1, slip: Slip?, remedy: Skill?, part: Int? = none }
+data Line { answer: Int, per_tenth: Int = 1, slip: Slip?, remedy: Skill? }
 
 fn tenths_of(part: Part) -> Int {
   match part {
@@ -24,6 +24,7 @@ fn tenths_of(part: Part) -> Int {
 }
 
 fn Case.gain(self) -> Int { @passage.path.parts.sum(part => tenths_of(part)) }
+fn Case.part(self, at: Size) -> PathPart { PathPart { path: @passage.path, at } }
 fn Case.outside(self) -> Int { 10 * @passage.outside.dbm }
 fn Case.reading(self) -> Int { @outside() + @gain() }
 
@@ -52,20 +53,20 @@ fn Case.lines(self) -> List<Line> {
 
   for at, part in parts {
     answer = @answer_for(gain - 2 * tenths_of(part))
-    lines.push(Line { answer, slip: :part_reversed, remedy: :signs, part: at })
+    lines.push(Line { answer, slip: :part_reversed(@part(at)), remedy: :signs })
   }
 
   own_skill = [Skill.along_path, :working_back, :pass_or_fail][Int(@ask)]
   lines.push(Line { answer: @answer_for(0), slip: :ignored_path, remedy: own_skill })
   for at, part in parts {
     answer = @answer_for(gain - tenths_of(part))
-    lines.push(Line { answer, slip: :left_out_part, remedy: :along_path, part: at })
+    lines.push(Line { answer, slip: :left_out_part(@part(at)), remedy: :along_path })
   }
 
   for at, part in parts {
     :cable(one) = part else continue
     answer = @answer_for(gain - tenths_of(part) - one.tenths)
-    lines.push(Line { answer, slip: :forgot_length, remedy: :along_path, part: at })
+    lines.push(Line { answer, slip: :forgot_length(@part(at), one), remedy: :along_path })
   }
 
   var product = 1
@@ -96,7 +97,7 @@ fn line_for(lines: [Line], answer: Int, per_tenth: Int = 1) -> Line? {
 
 fn Line.is_near(self, answer: Int, per_tenth: Int) -> Bool {
   (gap, tenth) = ((@answer * per_tenth - answer * @per_tenth).abs(), @per_tenth * per_tenth)
-  if @slip is some(:ignored_path | :left_out_part | :forgot_length) {
+  if @slip is some(:ignored_path | :left_out_part(_) | :forgot_length(_, _)) {
     2 * gap < tenth
   } else {
     gap <= tenth
@@ -120,10 +121,10 @@ fn expect_judged(question: Question, attempt: Attempt, line: Line?) {
   slip = slip_in(question, attempt)
   if line is some(fitting) {
     expect (slip, slip?.remedy(question)) == (fitting.slip, fitting.remedy)
-    expect part_at_fault(question, attempt) == fitting.part
   } else {
-    expect slip is not none and slip != :level_for_ratio
-    expect slip is not some(:ignored_path | :left_out_part | :forgot_length | :multiplied_decibels)
+    expect slip is not none | some(:level_for_ratio | :left_out_stage(_))
+    expect slip
+      is not some(:ignored_path | :left_out_part(_) | :forgot_length(_, _) | :multiplied_decibels)
   }
 }
 
@@ -152,7 +153,7 @@ fn expect_the_lines_are_kept(case: Case) {
       hopped = lines.first_where(other => other.is_hopped_to(answer))
       is_early =
         hopped is some(early) and early.remedy is none | some(:signs) or hopped?.slip == :not_undone
-      reversed = Line { answer, slip: :part_reversed, remedy: :signs }
+      reversed = Line { answer, slip: :step_reversed, remedy: :signs }
       expect_judged(
         question,
         :hopped(chain),

@@ -1,66 +1,71 @@
 // The slips that come of miscounting a path. Each gets the path's gain wrong by some amount.
 part of slips
 
-// On a path, two slips can be as little as a tenth apart. So if any gives exactly the typed number,
-// those that are only near it don't count.
-fn closest_fit(question: Question, attempt: Attempt) -> Fit {
-  if question.passage() is none or attempt is :hopped(_) { return :within_a_tenth }
-  slip = sign_error_in(question, attempt, :exactly) else path_slip_in(question, attempt, :exactly)
-  if slip is none { :within_a_tenth } else { :exactly }
-}
-
-// The place on the sign of the part or stage that this slip was made on, if it was made on just
-// one.
-pub fn part_at_fault(question: Question, attempt: Attempt) -> Size? {
-  fit = closest_fit(question, attempt)
-  match try slip_in(question, attempt) {
-    :part_reversed => reversed_part(question, attempt, fit)
-      else reversed_part(question, try with_minus_restored(attempt), :within_a_tenth)
-    :left_out_part => left_out_part(question, attempt, fit) else left_out_stage(question, attempt)
-    :forgot_length => unmeasured_cable(question, attempt, fit)
-    else => none
-  }
-}
-
-fn is_not_undone(question: Question, attempt: Attempt, fit: Fit) -> Bool {
-  question is not :along(_)
-    and question.passage() is some(passage)
-    and lands_on(question, attempt, miscounted(question, -2 * passage.path.change().widened()), fit)
-}
-
-fn reversed_part(question: Question, attempt: Attempt, fit: Fit) -> Size? {
-  parts = (try question.passage()).path.parts
-  parts.find_where(
-    part => lands_on(question, attempt, miscounted(question, -2 * part.decibels().widened()), fit)
-  )
-}
-
-// Any slip in a path but a sign error.
+// Any slip on a path but a sign error. The first that fits wins.
 fn path_slip_in(question: Question, attempt: Attempt, fit: Fit) -> Slip? {
-  passage = try question.passage()
-  gain = passage.path.change()
-  if lands_on(question, attempt, miscounted(question, -gain.widened()), for_uncounted(fit)) {
-    return :ignored_path
+  path = (try question.passage()).path
+
+  // A meter of cable may lose as little as a tenth, so what wasn't counted takes a closer fit.
+  closely: Fit = if fit == :within_a_tenth { :to_the_nearest_tenth } else { fit }
+  ignored_path_in(question, attempt, path, closely)
+    else left_out_part_in(question, attempt, path, closely)
+    else unmeasured_cable_in(question, attempt, path, closely)
+    else multiplied_parts_in(question, attempt, path, fit)
+    else misused_level_in(question, attempt, fit)
+}
+
+fn path_not_undone_in(question: Question, attempt: Attempt, fit: Fit) -> Slip? {
+  if question is :along(_) { return none }
+  change = reversing(question, (try question.passage()).path.change())
+  if lands_on(question, attempt, change, fit) { :not_undone } else { none }
+}
+
+fn reversed_part_in(question: Question, attempt: Attempt, fit: Fit) -> Slip? {
+  path = (try question.passage()).path
+  at = try path.parts.find_where(
+    part => lands_on(question, attempt, reversing(question, part.decibels()), fit)
+  )
+  :part_reversed(PathPart { path, at })
+}
+
+fn ignored_path_in(question: Question, attempt: Attempt, path: Path, fit: Fit) -> Slip? {
+  change = leaving_out(question, path.change())
+  if lands_on(question, attempt, change, fit) { :ignored_path } else { none }
+}
+
+fn left_out_part_in(question: Question, attempt: Attempt, path: Path, fit: Fit) -> Slip? {
+  at = try path.parts.find_where(
+    part => lands_on(question, attempt, leaving_out(question, part.decibels()), fit)
+  )
+  :left_out_part(PathPart { path, at })
+}
+
+fn unmeasured_cable_in(question: Question, attempt: Attempt, path: Path, fit: Fit) -> Slip? {
+  for at, part in path.parts {
+    :cable(cable) = part else continue
+    past_one_meter = part.decibels() + Decibels.units(cable.tenths)
+    if lands_on(question, attempt, leaving_out(question, past_one_meter), fit) {
+      return :forgot_length(PathPart { path, at }, cable)
+    }
   }
 
-  if left_out_part(question, attempt, fit) is not none { return :left_out_part }
-  if unmeasured_cable(question, attempt, fit) is not none { return :forgot_length }
+  none
+}
 
-  product = product_of_parts(passage.path)
-  if lands_on(question, attempt, miscounted(question, product - gain.widened()), fit)
-      or lands_on(question, attempt, miscounted(question, -product - gain.widened()), fit) {
-    return :multiplied_decibels
-  }
+// The product may have been taken for a gain or for a loss.
+fn multiplied_parts_in(question: Question, attempt: Attempt, path: Path, fit: Fit) -> Slip? {
+  (product, gain) = (product_of_parts(path), path.change().widened())
+  is_multiplied = lands_on(question, attempt, miscounting(question, product - gain), fit)
+    or lands_on(question, attempt, miscounting(question, -product - gain), fit)
+  if is_multiplied { :multiplied_decibels } else { none }
+}
 
-  :margin(_, mark) = question else return none
-  reading = passage.reading()
+// A margin that's the mark plus either level, or just a copy of the reading.
+fn misused_level_in(question: Question, attempt: Attempt, fit: Fit) -> Slip? {
+  :margin(passage, mark) = question else return none
+  (reading, outside) = (passage.reading(), passage.outside.fine())
   if lands_either_way(question, attempt, (mark.fine() + reading).widened(), fit)
-      or lands_either_way(
-        question,
-        attempt,
-        (mark.fine() + passage.outside.fine()).widened(),
-        fit,
-      ) {
+      or lands_either_way(question, attempt, (mark.fine() + outside).widened(), fit) {
     return :added_levels
   }
 
@@ -68,42 +73,18 @@ fn path_slip_in(question: Question, attempt: Attempt, fit: Fit) -> Slip? {
   if is_copied { :level_for_ratio } else { none }
 }
 
-fn left_out_part(question: Question, attempt: Attempt, fit: Fit) -> Size? {
-  parts = (try question.passage()).path.parts
-  parts.find_where(
-    part => lands_on(
-      question,
-      attempt,
-      miscounted(question, -part.decibels().widened()),
-      for_uncounted(fit),
-    )
-  )
-}
-
-// The first cable that may have been counted as one meter.
-fn unmeasured_cable(question: Question, attempt: Attempt, fit: Fit) -> Size? {
-  parts = (try question.passage()).path.parts
-  parts.find_where(
-    part => part is :cable(cable)
-      and lands_on(
-        question,
-        attempt,
-        miscounted(question, Decibels.units(-part.decibels().units - cable.tenths).widened()),
-        for_uncounted(fit),
-      )
-  )
-}
-
 // The change that comes of taking the path to gain this much more than it does. A path's gain is
 // added on the way to the meter, and taken off on the way back.
-fn miscounted(question: Question, extra: FivePlaces) -> FivePlaces {
+fn miscounting(question: Question, extra: FivePlaces) -> FivePlaces {
   FivePlaces(question.change()) + if question is :along(_) { extra } else { -extra }
 }
 
-// A meter of cable may lose as little as a tenth, so a near number only shows what wasn't counted
-// if it goes by its nearest tenth.
-fn for_uncounted(fit: Fit) -> Fit {
-  if fit == :within_a_tenth { :to_the_nearest_tenth } else { fit }
+fn reversing(question: Question, gain: Decibels) -> FivePlaces {
+  miscounting(question, -2 * gain.widened())
+}
+
+fn leaving_out(question: Question, gain: Decibels) -> FivePlaces {
+  miscounting(question, -gain.widened())
 }
 
 fn product_of_parts(path: Path) -> FivePlaces {

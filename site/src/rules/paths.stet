@@ -83,6 +83,11 @@ pub fn Path.carries(self, outside: Level) -> Bool {
   @forward(outside.fine()).all(dbm => is_in_range(dbm))
 }
 
+// One part of a path. It's known by its place, since two parts may be alike.
+pub data PathPart { path: Path, at: Size } where at < path.parts.size
+
+pub fn PathPart.gain(self) -> Gain { @path.parts[@at].decibels() }
+
 // A signal on its way along a path, which keeps it in range all the way.
 pub data Passage { path: Path, outside: Level } where path.carries(outside)
 

@@ -1,13 +1,16 @@
-// Works out which mistake would lead to a wrong answer. Where several would, the most telling one
-// is tried first.
+// Works out which mistake would lead to a wrong answer. Start at `slip_in`, which has the order
+// that they're tried in.
 import ./decibels { Decibels, FivePlaces }
 import ./fits { Fit, lands_either_way, lands_on }
 import ./hops { Chain, Hop, total }
 import ./levels { Level }
-import ./paths { Gain, Part, Passage, Path }
-import ./questions { Attempt, Question, Stage, is_next_to, is_ratio_for, is_within_a_tenth }
+import ./paths { Cable, Gain, Part, Passage, Path, PathPart }
+import ./questions {
+  Attempt, Question, Signals, Stage, is_next_to, is_ratio_for, is_within_a_tenth,
+}
 import ./ratios { Fraction, taught_ratio }
 import ./skills { Skill, skill_for }
+import ./stages { NamedStage, named_stages }
 import ./typed { Unit }
 
 part path_slips
@@ -15,39 +18,67 @@ part spotting
 part spotting_exactly
 part spotting_on_paths
 
-pub table Slip        | title: Str {
-  wrong_way           | "Sign error: the wrong way"
-  dropped_minus       | "Sign error: a lost minus"
-  part_reversed       | "Sign error: one step reversed"
-  negative_ratio      | "Sign error: a negative ratio"
-  not_undone          | "Sign error: didn’t undo the path"
-  ignored_path        | "Ignored the path"
-  left_out_part       | "Left out a part"
-  forgot_length       | "Forgot the cable’s length"
-  one_signal          | "Counted only one signal"
-  multiplied_level    | "Multiplied a level"
-  multiplied_decibels | "Multiplied decibels"
-  added_factors       | "Added the factors"
-  decibels_as_times   | "Decibels taken for times"
-  tripled             | "3 dB taken for triple"
-  level_for_ratio     | "A level in place of a ratio"
-  ratio_for_level     | "A ratio in place of a level"
-  divided_levels      | "Divided two levels"
-  added_levels        | "Added levels together"
-  miscounted_tens     | "Miscounted the tens"
-  miscounted_threes   | "Miscounted the threes"
-  astray              | "Not quite"
+// A slip that's made on one thing holds that thing, so that the advice can name it.
+pub type Slip =
+  | wrong_way
+  | dropped_minus
+  | part_reversed(PathPart)
+  | step_reversed  // A hop, or one of two stages.
+  | negative_ratio
+  | not_undone
+  | ignored_path
+  | left_out_part(PathPart)
+  | left_out_stage(NamedStage)
+  | forgot_length(PathPart, Cable)
+  | one_signal(Signals)
+  | multiplied_level
+  | multiplied_decibels
+  | added_factors
+  | decibels_as_times
+  | tripled
+  | level_for_ratio
+  | ratio_for_level
+  | divided_levels
+  | added_levels
+  | miscounted_tens
+  | miscounted_threes
+  | astray
+
+pub fn Slip.title(self) -> Str {
+  match self {
+    :wrong_way => "Sign error: the wrong way"
+    :dropped_minus => "Sign error: a lost minus"
+    :part_reversed(_) | :step_reversed => "Sign error: one step reversed"
+    :negative_ratio => "Sign error: a negative ratio"
+    :not_undone => "Sign error: didn’t undo the path"
+    :ignored_path => "Ignored the path"
+    :left_out_part(_) | :left_out_stage(_) => "Left out a part"
+    :forgot_length(_, _) => "Forgot the cable’s length"
+    :one_signal(_) => "Counted only one signal"
+    :multiplied_level => "Multiplied a level"
+    :multiplied_decibels => "Multiplied decibels"
+    :added_factors => "Added the factors"
+    :decibels_as_times => "Decibels taken for times"
+    :tripled => "3 dB taken for triple"
+    :level_for_ratio => "A level in place of a ratio"
+    :ratio_for_level => "A ratio in place of a level"
+    :divided_levels => "Divided two levels"
+    :added_levels => "Added levels together"
+    :miscounted_tens => "Miscounted the tens"
+    :miscounted_threes => "Miscounted the threes"
+    :astray => "Not quite"
+  }
 }
 
 // What to practice after this slip, unless it points at nothing in particular.
 pub fn Slip.remedy(self, question: Question) -> Skill? {
   match self {
-    :wrong_way | :dropped_minus | :part_reversed | :negative_ratio => :signs
+    :wrong_way | :dropped_minus | :part_reversed(_) | :step_reversed | :negative_ratio => :signs
     :not_undone => :working_back
     :ignored_path if question is :back(_) => :working_back
     :ignored_path if question is :margin(_, _) => :pass_or_fail
-    :ignored_path | :left_out_part | :forgot_length => :along_path
-    :one_signal => :powers
+    :ignored_path | :left_out_part(_) | :left_out_stage(_) | :forgot_length(_, _) => :along_path
+    :one_signal(_) => :powers
     :multiplied_level | :multiplied_decibels | :added_factors => :adding
     :level_for_ratio | :ratio_for_level | :divided_levels => :levels
     :added_levels => if question is :together(_, _) { :powers } else { :levels }
@@ -58,95 +89,58 @@ pub fn Slip.remedy(self, question: Question) -> Skill? {
   }
 }
 
+// The first slip in this list that fits is the one that's named.
 pub fn slip_in(question: Question, attempt: Attempt) -> Slip? {
   claim (result is none) == question.accepts(attempt)
   claim never panics
-  claim if leaves_something_out(question, attempt) {
-    result is not some(:miscounted_tens | :miscounted_threes | :astray)
-  }
-
-  // This function is too long for a proof to look inside, so the claims on spotting go by these.
-  claim question.accepts(attempt) or telling_slip_in(question, attempt) returns _
-  claim if not question.accepts(attempt) and telling_slip_in(question, attempt) is some(slip) {
-    result == slip
-  }
-
-  claim if attempt is :said(_, :dbm)
-      and result
-        is some(:wrong_way | :dropped_minus | :part_reversed | :negative_ratio | :not_undone) {
-    result == telling_slip_in(question, attempt)
-  }
 
   if question.accepts(attempt) { return none }
-  known = telling_slip_in(question, attempt)
-    else slip_in_number(question, attempt)
-    else unsigned_readings_in(question, attempt)
-    else omission_in(question, attempt)
-
-  // A level that lands on the wrong side has already been called a sign error.
-  proof a_level_on_the_wrong_side_is_told(question, attempt)
-  some(known else slip_in_landing(question, attempt))
-}
-
-// The slips that README.md promises to spot.
-fn telling_slip_in(question: Question, attempt: Attempt) -> Slip? {
-  claim never panics
-  claim terminates
-
-  fit = closest_fit(question, attempt)
-  sign_error_in(question, attempt, fit)
-    else path_slip_in(question, attempt, fit)
+  exact_slip_on_a_path_in(question, attempt)
+    else sign_error_in(question, attempt, :within_a_tenth)
+    else path_slip_in(question, attempt, :within_a_tenth)
     else mix_up_in(question, attempt)
     else product_in(question, attempt)
     else unsigned_sign_error_in(question, attempt)
+    else slip_in_number(question, attempt)
+    else unsigned_readings_in(question, attempt)
+    else omission_in(question, attempt)
+    else some(slip_in_landing(question, attempt))
 }
 
-// The whole change in dB that an answer amounts to, if there is one.
-pub fn landing(question: Question, attempt: Attempt) -> Int? {
-  claim if result is some(change) { change.abs() <= 2 * ratios.max_part }
-
-  match attempt {
-    :hopped(chain) => total(chain)
-    :said(_, unit) if unit != question.unit() => none
-    :said(value, :times) => change_for_ratio(value, is_drop: question.change() < 0)
-    :said(value, _) => {
-      if value.top % value.bottom != 0 { return none }
-      value.top / value.bottom - question.answer_in_decibels() + question.change()
-    }
-  }
+// On a path, two slips can be as little as a tenth apart. So one that gives exactly the typed
+// number comes before any that's only near it.
+fn exact_slip_on_a_path_in(question: Question, attempt: Attempt) -> Slip? {
+  if question.passage() is none or attempt is :hopped(_) { return none }
+  sign_error_in(question, attempt, :exactly) else path_slip_in(question, attempt, :exactly)
 }
 
-fn change_for_ratio(value: Fraction, is_drop: Bool) -> Int? {
-  for change in -100..=100 {
-    if is_drop and is_ratio_for(value, change) { return change }
-    if value.is_about(taught_ratio(change)) { return change }
-  }
-
-  none
-}
-
+// The first that fits wins here too.
 fn sign_error_in(question: Question, attempt: Attempt, fit: Fit) -> Slip? {
-  to_unsigned = -question.answer_in_decibels() - question.origin()
-  if attempt is :said(_, :dbm) and lands_on(question, attempt, FivePlaces(to_unsigned), fit) {
-    return :dropped_minus
-  }
+  if attempt is :said(ratio, :times) { return sign_error_in_ratio(question, ratio) }
+  dropped_minus_in(question, attempt, fit)
+    else wrong_way_in(question, attempt, fit)
+    else path_not_undone_in(question, attempt, fit)
+    else reversed_part_in(question, attempt, fit)
+    else reversed_step_in(question, attempt, fit)
+}
 
-  if attempt is :said(value, :times) { return sign_error_in_ratio(question, value) }
+fn dropped_minus_in(question: Question, attempt: Attempt, fit: Fit) -> Slip? {
+  if attempt is not :said(_, :dbm) { return none }
+  change = FivePlaces(-question.answer_in_decibels() - question.origin())
+  if lands_on(question, attempt, change, fit) { :dropped_minus } else { none }
+}
 
+fn wrong_way_in(question: Question, attempt: Attempt, fit: Fit) -> Slip? {
   // On the way back along a path, the wrong way is forward, which has its own name.
-  if question is not :back(_) and lands_on(question, attempt, FivePlaces(-question.change()), fit) {
-    return :wrong_way
-  }
+  if question is :back(_) { return none }
+  if lands_on(question, attempt, FivePlaces(-question.change()), fit) { :wrong_way } else { none }
+}
 
-  if is_not_undone(question, attempt, fit) { return :not_undone }
-  if reversed_part(question, attempt, fit) is not none { return :part_reversed }
-  if attempt is :hopped(chain) and has_a_hop_reversed(question, chain) { return :part_reversed }
-  if question is :two_stages(first, second) | :after_two_stages(_, first, second)
-      and lands_either_way(question, attempt, FivePlaces(first - second), :within_a_tenth) {
-    return :part_reversed
-  }
-
-  none
+fn reversed_step_in(question: Question, attempt: Attempt, fit: Fit) -> Slip? {
+  if attempt is :hopped(chain) and has_a_hop_reversed(question, chain) { return :step_reversed }
+  :two_stages(first, second) | :after_two_stages(_, first, second) = question else return none
+  change = FivePlaces(first - second)
+  if lands_either_way(question, attempt, change, fit) { :step_reversed } else { none }
 }
 
 // A driver who thinks of -80 dBm as 80 can make a sign error and lose the minus too.
@@ -204,16 +198,15 @@ fn product_in(question: Question, attempt: Attempt) -> Slip? {
     :along(_) | :back(_) | :margin(_, _) => return none
   }
 
-  if lands_either_way(question, attempt, FivePlaces(product), :within_a_tenth) {
-    :multiplied_decibels
-  } else {
-    none
-  }
+  is_multiplied = lands_either_way(question, attempt, FivePlaces(product), :within_a_tenth)
+  if is_multiplied { :multiplied_decibels } else { none }
 }
 
 fn slip_in_number(question: Question, attempt: Attempt) -> Slip? {
-  claim result
-    is not some(:wrong_way | :dropped_minus | :part_reversed | :negative_ratio | :not_undone)
+  claim result is none | some(
+    :added_levels | :decibels_as_times | :multiplied_level | :divided_levels | :added_factors
+      | :tripled
+  )
 
   :said(value, unit) = attempt else return none
   match unit {
@@ -289,21 +282,21 @@ fn is_a_worked_ratio(times: F64) -> Bool {
   false
 }
 
+// An answer that counts just one of two stages, or just one of several signals.
 fn omission_in(question: Question, attempt: Attempt) -> Slip? {
-  if left_out_stage(question, attempt) is not none { return :left_out_part }
-  if question is :together(_, _) and lands_on(question, attempt, 0, :within_a_tenth) {
-    :one_signal
+  if question is :together(_, signals) and lands_on(question, attempt, 0, :within_a_tenth) {
+    return :one_signal(signals)
+  }
+
+  :two_stages(first, second) | :after_two_stages(_, first, second) = question else return none
+  (leading, following) = named_stages(first, second)
+  if lands_on(question, attempt, FivePlaces(second), :within_a_tenth) {
+    :left_out_stage(leading)
+  } else if lands_on(question, attempt, FivePlaces(first), :within_a_tenth) {
+    :left_out_stage(following)
   } else {
     none
   }
-}
-
-// The place of the stage that's missing, if the answer counts just one of two.
-fn left_out_stage(question: Question, attempt: Attempt) -> Size? {
-  :two_stages(first, second) | :after_two_stages(_, first, second) = question else return none
-  [second, first].find_where(
-    counted => lands_on(question, attempt, FivePlaces(counted), :within_a_tenth)
-  )
 }
 
 // What a wrong answer is called by nothing but where it lands.
@@ -316,6 +309,30 @@ fn slip_in_landing(question: Question, attempt: Attempt) -> Slip {
     3 | 6 | 9 => :miscounted_threes
     else => :astray
   }
+}
+
+// The whole change in dB that an answer amounts to, if there is one.
+pub fn landing(question: Question, attempt: Attempt) -> Int? {
+  claim if result is some(change) { change.abs() <= 2 * ratios.max_part }
+
+  match attempt {
+    :hopped(chain) => total(chain)
+    :said(_, unit) if unit != question.unit() => none
+    :said(value, :times) => change_for_ratio(value, is_drop: question.change() < 0)
+    :said(value, _) => {
+      if value.top % value.bottom != 0 { return none }
+      value.top / value.bottom - question.answer_in_decibels() + question.change()
+    }
+  }
+}
+
+fn change_for_ratio(value: Fraction, is_drop: Bool) -> Int? {
+  for change in -100..=100 {
+    if is_drop and is_ratio_for(value, change) { return change }
+    if value.is_about(taught_ratio(change)) { return change }
+  }
+
+  none
 }
 
 // Whether a number is about what comes of dividing one reading by the other.

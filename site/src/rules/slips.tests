@@ -44,8 +44,8 @@ test "mistakes in halving a level, and in doubling one" {
 
 test "mistakes in adding decibels" {
   expect spotted(:two_stages(-3, -10), each("30 dB", "-30 dB")) == :multiplied_decibels
-  expect spotted(:two_stages(10, -3), "13 dB") == :part_reversed
-  expect spotted(:after_two_stages(level(-90), 10, -3), "-77 dBm") == :part_reversed
+  expect spotted(:two_stages(10, -3), "13 dB") == :step_reversed
+  expect spotted(:after_two_stages(level(-90), 10, -3), "-77 dBm") == :step_reversed
   expect spotted(:to_decibels(13), "30 dB") == :multiplied_decibels
   expect spotted(:to_decibels(13), "20 dB") == :decibels_as_times
 }
@@ -120,20 +120,31 @@ fn ways_to(question: Question, change: Change) -> List<Attempt> {
 }
 
 test "of any two stages, the one that's missing is named, unless a likelier slip fits" {
-  likelier: List<Slip> = [:wrong_way, :part_reversed, :multiplied_decibels, :multiplied_level]
+  likelier: List<Slip> = [:wrong_way, :step_reversed, :multiplied_decibels, :multiplied_level]
   for first in -20..=20 {
     for second in -20..=20 {
+      (leading, following) = named_stages(first, second)
       for question in [
         Question.two_stages(first, second),
         :after_two_stages(level(-80), first, second),
       ] {
         for change in [first, second, first - 1, second + 1] {
-          missing: Size? = if change == second { 0 } else if change == first { 1 } else { none }
+          missing: NamedStage? = if change == second {
+            leading
+          } else if change == first {
+            following
+          } else {
+            none
+          }
+
           for attempt in ways_to(question, change) {
             slip = slip_in(question, attempt) else continue
             if likelier.has(slip) { continue }
-            expect (slip == :left_out_part) == (missing is not none)
-            expect part_at_fault(question, attempt) == missing
+            if missing is some(stage) {
+              expect slip == :left_out_stage(stage)
+            } else {
+              expect slip is not :left_out_stage(_) | :left_out_part(_)
+            }
           }
         }
       }
@@ -158,7 +169,7 @@ test "one signal's level, and no other, calls for Signals together at any level"
 test "mistakes in a chain of hops" {
   question = Question.to_ratio(-16)
   expect slip_in(question, :hopped([:up_ten, :up_three, :up_three])) == :wrong_way
-  expect slip_in(question, :hopped([:down_ten, :down_three, :up_three])) == :part_reversed
+  expect slip_in(question, :hopped([:down_ten, :down_three, :up_three])) == :step_reversed
   expect slip_in(question, :hopped([:down_ten, :down_three])) == :miscounted_threes
   expect slip_in(question, :hopped([:down_three, :down_three])) == :miscounted_tens
 }
@@ -189,7 +200,7 @@ test "a copied reading is a level in place of a ratio, even if it's near the rat
 
 test "mistakes that are made with the readings' minus left off" {
   expect spotted(:after_stage(level(-80), -6), "74 dBm") == :wrong_way
-  expect spotted(:after_two_stages(level(-90), 10, -3), "77 dBm") == :part_reversed
+  expect spotted(:after_two_stages(level(-90), 10, -3), "77 dBm") == :step_reversed
   expect spotted(:gap_as_ratio(level(-80), level(-96)), "96x") == :level_for_ratio
   expect spotted(:gap(level(-80), level(-96)), "96 dB") == :level_for_ratio
   expect spotted(:gap_as_ratio(level(-80), level(-96)), "176x") == :added_levels
@@ -227,41 +238,47 @@ test "a ratio that hops lead to is a miscount, even if it's also a reading" {
 }
 
 test "a reversed stage that happens to halve the level is still a sign error" {
-  expect spotted(:after_two_stages(level(-56), 15, -13), "-28 dBm") == :part_reversed
+  expect spotted(:after_two_stages(level(-56), 15, -13), "-28 dBm") == :step_reversed
 }
 
-test "the slips that lead to practice on signs are the sign errors, but for a path not undone" {
+test "the slips that lead to practice on signs are the sign errors, but for a path not undone" (
+  slip: Slip,
+) {
   expect Slip.not_undone.remedy(:to_ratio(3)) == :working_back
-  for slip in Slip.all.filter(other => other != :not_undone) {
-    expect slip.title.starts_with("Sign error") == (slip.remedy(:to_ratio(3)) == :signs)
+  if slip != :not_undone {
+    expect slip.title().starts_with("Sign error") == (slip.remedy(:to_ratio(3)) == :signs)
   }
 }
 
 test "a meter of cable that loses a tenth isn't taken for no cable" {
-  question = Question.along(through(Path { parts: [:device(:antenna, 5), cable(30, 1)] }, -80))
-  expect spotted(question, "-75 dBm") == :left_out_part
-  expect spotted(question, "-75.1 dBm") == :forgot_length
+  path = Path { parts: [:device(:antenna, 5), cable(30, 1)] }
+  (question, part) = (Question.along(through(path, -80)), PathPart { path, at: 1 })
+  expect spotted(question, "-75 dBm") == :left_out_part(part)
+  expect spotted(question, "-75.1 dBm") == :forgot_length(part, Cable { meters: 30, tenths: 1 })
 }
 
 test "on a path, a lost minus hides neither a sign error nor its part" {
   (along, back) = (Question.along(through(van(), -80)), Question.back(through(van(), -91)))
   expect spotted(along, "85 dBm") == :dropped_minus and spotted(along, "75 dBm") == :wrong_way
-  expect spotted(along, "79 dBm") == :part_reversed and part_at_fault(along, said("79 dBm")) == 2
+  expect spotted(along, "79 dBm") == :part_reversed(PathPart { path: van(), at: 2 })
   expect spotted(back, "101 dBm") == :not_undone
 }
 
 test "the first part on the sign is blamed, even on the way back" {
   path = Path { parts: [:device(:antenna, 9), :device(:filter, -2), :device(:connector, -2)] }
-  expect part_at_fault(:back(through(path, -80)), said(each("-82 dBm", "-84 dBm"))) == 1
+  (question, filter) = (Question.back(through(path, -80)), PathPart { path, at: 1 })
+  expect spotted(question, "-82 dBm") == :left_out_part(filter)
+  expect spotted(question, "-84 dBm") == :part_reversed(filter)
 }
 
 test "a reversed hop on a path blames no part, unless one fits" {
   question = Question.along(through(Path { parts: [:device(:antenna, 5), cable(30, 4)] }, -80))
   attempt = Attempt.hopped([:down_ten, :down_three])
-  expect slip_in(question, attempt) == :part_reversed and part_at_fault(question, attempt) is none
+  expect slip_in(question, attempt) == :step_reversed
   one_short =
     Attempt.hopped([:up_ten, :up_three, :down_three, :down_three, :down_three, :down_three])
-  expect part_at_fault(:along(through(van(), -80)), one_short) == 2
+  expect slip_in(:along(through(van(), -80)), one_short)
+    == :part_reversed(PathPart { path: van(), at: 2 })
 }
 
 test "a margin that copies the reading is a level in place of a ratio, unless a line fits first" {

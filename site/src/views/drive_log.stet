@@ -67,7 +67,7 @@ fn line_for(number: Int, stop: Stop) -> Line {
     question: wording.summary(stop.card.question),
     answer: wording.answer(stop.card.question),
     given: stop.attempt.map(attempt => advice.quote(attempt)) else "Nothing",
-    finding: if stop.is_right() { "Right" } else { stop.slip()?.title else "Shown" },
+    finding: if stop.is_right() { "Right" } else { stop.slip()?.title() else "Shown" },
     is_right: stop.is_right(),
   }
 }

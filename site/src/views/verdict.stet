@@ -15,7 +15,7 @@ pub view Verdict(stop: Stop, next_label: Str, on.next) {
           if stop.is_right() {
             <Icon name={icons.circle_check}/>"Right"
           } else if stop.slip() is some(slip) {
-            <Icon name={icons.triangle_alert}/>{slip.title}
+            <Icon name={icons.triangle_alert}/>{slip.title()}
           } else {
             <Icon name={icons.signpost}/>"Here’s the way"
           }
@@ -27,9 +27,8 @@ pub view Verdict(stop: Stop, next_label: Str, on.next) {
           }
         </p>
         if stop.slip() is some(slip) and stop.attempt is some(attempt) {
-          explanation = advice.explain(slip, stop.card.question, at_fault: stop.part_at_fault())
           <p class="advice">
-            "You gave {advice.quote(attempt)}. {explanation}"
+            "You gave {advice.quote(attempt)}. {advice.explain(slip, stop.card.question)}"
             if stop.wrong_landing() is not none { " The cone marks where you landed." }
           </p>
         }

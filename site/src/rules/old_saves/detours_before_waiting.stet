@@ -23,7 +23,10 @@ fn Drive.is_owed_by_the_log(self, detour: Detour) -> Bool {
 // What a miss called for on that page, which took anything that was left out for a miscount. These
 // are that page's figures, and stay as they are if today's change.
 fn Stop.old_remedy(self) -> Skill {
-  if @slip() is not some(:left_out_part | :one_signal) { return @remedy() }
+  if @slip() is not some(:left_out_part(_) | :left_out_stage(_) | :one_signal(_)) {
+    return @remedy()
+  }
+
   landed = @wrong_landing() else return @card.skill
   match (landed - @card.question.change()).abs() {
     10 | 20 => :tens
