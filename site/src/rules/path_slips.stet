@@ -3,6 +3,9 @@ part of slips
 
 // Any slip on a path but a sign error. The first that fits wins.
 fn path_slip_in(question: Question, attempt: Attempt, fit: Fit) -> Slip? {
+  claim never panics
+  claim terminates
+
   path = (try question.passage()).path
 
   // A meter of cable may lose as little as a tenth, so what wasn't counted takes a closer fit.
@@ -88,12 +91,12 @@ fn leaving_out(question: Question, gain: Decibels) -> FivePlaces {
 }
 
 fn product_of_parts(path: Path) -> FivePlaces {
-  claim result.units == parts_multiplied_out(path.parts) * 10.pow(5 - path.parts.size)
+  claim result == parts_multiplied(path)
   claim result <= 3_200_000
 
   var product = 1
   for at, part in path.parts {
-    invariant product == parts_multiplied_out(path.parts[..at]) and product <= 200.pow(at)
+    invariant product == tenths_multiplied(path.parts[..at]) and product <= 200.pow(at)
 
     product *= part.decibels().units.abs()
   }

@@ -220,12 +220,12 @@ pub proof fn other_decibels_are_refused(question: Question, value: Fraction) {
   }
 }
 
-pub spec fn is_within_a_tenth(value: Fraction, whole: Int) -> Bool {
+spec fn is_within_a_tenth(value: Fraction, whole: Int) -> Bool {
   (10 * whole - 1) * value.bottom <= 10 * value.top <= (10 * whole + 1) * value.bottom
 }
 
 // The same, for a number that's counted in tenths.
-pub spec fn is_next_to(value: Fraction, tenths: Int) -> Bool {
+spec fn is_next_to(value: Fraction, tenths: Int) -> Bool {
   (tenths - 1) * value.bottom <= 10 * value.top <= (tenths + 1) * value.bottom
 }
 

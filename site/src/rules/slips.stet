@@ -4,10 +4,8 @@ import ./decibels { Decibels, FivePlaces }
 import ./fits { Fit, lands_either_way, lands_on }
 import ./hops { Chain, Hop, total }
 import ./levels { Level }
-import ./paths { Cable, Gain, Part, Passage, Path, PathPart }
-import ./questions {
-  Attempt, Question, Signals, Stage, is_next_to, is_ratio_for, is_within_a_tenth,
-}
+import ./paths { Cable, Part, Passage, Path, PathPart }
+import ./questions { Attempt, Question, Signals, Stage, is_ratio_for }
 import ./ratios { Fraction, taught_ratio }
 import ./skills { Skill, skill_for }
 import ./stages { NamedStage, named_stages }
@@ -15,8 +13,8 @@ import ./typed { Unit }
 
 part path_slips
 part spotting
-part spotting_exactly
-part spotting_on_paths
+part spotting_proofs
+part spotting_words
 
 // A slip that's made on one thing holds that thing, so that the advice can name it.
 pub type Slip =
@@ -45,6 +43,8 @@ pub type Slip =
   | astray
 
 pub fn Slip.title(self) -> Str {
+  claim result.starts_with("Sign error") == (is_about_signs(self) or self == :not_undone)
+
   match self {
     :wrong_way => "Sign error: the wrong way"
     :dropped_minus => "Sign error: a lost minus"
@@ -94,22 +94,32 @@ pub fn slip_in(question: Question, attempt: Attempt) -> Slip? {
   claim (result is none) == question.accepts(attempt)
   claim never panics
 
+  // This function is too long for a proof to look inside, so the lemmas on spotting go by these.
+  claim keeps_its_order(question, attempt, result)
+  claim question.accepts(attempt) or exact_slip_on_a_path_in(question, attempt) returns _
+  claim ends_before_path_slips(question, attempt)
+    or path_slip_in(question, attempt, :within_a_tenth) returns _
+
   if question.accepts(attempt) { return none }
+  proof a_level_on_the_wrong_side_is_a_sign_error(question, attempt)
   exact_slip_on_a_path_in(question, attempt)
     else sign_error_in(question, attempt, :within_a_tenth)
     else path_slip_in(question, attempt, :within_a_tenth)
-    else mix_up_in(question, attempt)
-    else product_in(question, attempt)
-    else unsigned_sign_error_in(question, attempt)
-    else slip_in_number(question, attempt)
-    else unsigned_readings_in(question, attempt)
-    else omission_in(question, attempt)
-    else some(slip_in_landing(question, attempt))
+    else mix_up_in(question, attempt)  // A level for a ratio, and the like.
+    else product_in(question, attempt)  // Stages or hops multiplied.
+    else unsigned_sign_error_in(question, attempt)  // A sign error that has also lost its minus.
+    else slip_in_number(question, attempt)  // A multiplied level, 3 dB for triple, and the like.
+    else unsigned_readings_in(question, attempt)  // Readings copied or added, without their minus.
+    else omission_in(question, attempt)  // A stage or a signal left out.
+    else some(slip_in_landing(question, attempt))  // A miscount, or else "Not quite".
 }
 
 // On a path, two slips can be as little as a tenth apart. So one that gives exactly the typed
 // number comes before any that's only near it.
 fn exact_slip_on_a_path_in(question: Question, attempt: Attempt) -> Slip? {
+  claim never panics
+  claim terminates
+
   if question.passage() is none or attempt is :hopped(_) { return none }
   sign_error_in(question, attempt, :exactly) else path_slip_in(question, attempt, :exactly)
 }
@@ -344,22 +354,14 @@ fn is_quotient(number: F64, from: Level, to: Level) -> Bool {
 fn times_in(question: Question) -> F64 { taught_ratio(question.change().abs()).to_float() }
 
 fn product_of_hops(chain: Chain) -> Int {
-  claim result == multiplied_out(chain) and result <= 100_000_000_000_000
+  claim result == hops_multiplied(chain) and result <= 100_000_000_000_000
 
   var product = 1
   for at, hop in chain {
-    invariant product == multiplied_out(chain[..at]) and product <= 10.pow(at)
+    invariant product == hops_multiplied(chain[..at]) and product <= 10.pow(at)
 
     product *= hop.decibels.abs()
   }
 
   product
-}
-
-// What comes of multiplying the hops' decibels together, without their signs.
-spec fn multiplied_out(chain: [Hop]) -> Int {
-  claim result >= 1
-
-  last = chain.last() else return 1
-  multiplied_out(chain[..chain.size - 1]) * last.decibels.abs()
 }

@@ -1,39 +1,9 @@
-// Claims about which slips are spotted. Each describes a mistake as the driver would make it.
+// What's promised about spotting slips: rules 5 to 7 of README.md. Each promise holds for any
+// answer that meets its `require` lines, and its words are in spotting_words.stet. A `proof` line
+// only points into spotting_proofs.stet, so a reader can skip it.
 part of slips
 
-// Whether an answer, in hops or in the decibels that were asked for, makes this change.
-spec fn moves_by(question: Question, attempt: Attempt, change: Int) -> Bool {
-  match (question.unit(), attempt) {
-    (_, :hopped(chain)) => total(chain) == change
-    (:db, :said(value, :db)) => is_within_a_tenth(value, change)
-    (:dbm, :said(value, :dbm)) =>
-      question.start() is some(level) and is_within_a_tenth(value, level.dbm + change)
-    else => false
-  }
-}
-
-// The slip is one of the four sign errors, and leads to practice on signs. Or the answer took a
-// path forward when it should have undone it, and that leads to Working back.
-spec fn is_called_a_sign_error(question: Question, attempt: Attempt) -> Bool {
-  if goes_forward(question, attempt) and is_called(question, attempt, :not_undone, :working_back) {
-    return true
-  }
-
-  slip_in(question, attempt) is some(slip)
-    and slip is :wrong_way | :dropped_minus | :part_reversed(_) | :step_reversed | :negative_ratio
-    and slip.remedy(question) == :signs
-}
-
-// The answer applies a path that it should have undone, with or without a level's minus.
-spec fn goes_forward(question: Question, attempt: Attempt) -> Bool {
-  match question {
-    :back(passage) => takes_the_path_for(question, attempt, -passage.path.change().units)
-      or (attempt is :said(value, :dbm)
-        and is_next_to(value, -(passage.reading().units + passage.path.change().units)))
-    :margin(passage, _) => takes_the_path_for(question, attempt, -passage.path.change().units)
-    else => false
-  }
-}
+// ---- Rule 5: sign errors are spotted ----
 
 // Whatever the question, a number that's only wrong in its sign is called a sign error, unless it's
 // a number of times that was copied from the second reading, or it gives way to an exact slip.
@@ -45,32 +15,77 @@ pub proof fn a_wrong_sign_is_spotted(
 ) {
   require given.top == -right.top and given.bottom == right.bottom
   require question.accepts(:said(right, unit)) and not question.accepts(:said(given, unit))
-  require not (question is :gap_as_ratio(_, to) and is_within_a_tenth(given, to.dbm))
+  require not (question is :gap_as_ratio(_, to) and is_about(given, FivePlaces(to.dbm)))
 
   spec attempt = Attempt.said(given, unit)
-  spec is_exact = is_typed_as(question, attempt, -10 * question.answer_in_decibels())
+  spec is_exact =
+    is_typed_as(question, attempt, FivePlaces(-question.answer_in_decibels()), no_leeway)
   claim is_called_a_sign_error(question, attempt) or gives_way(question, attempt, is_exact)
+
+  proof a_wrong_sign_is_found(question, right, given, unit)
 }
 
 pub proof fn a_ratio_upside_down_is_spotted(question: Question, right: Fraction, given: Fraction) {
   require given.top == right.bottom and given.bottom == right.top
   require question.accepts(:said(right, :times)) and not question.accepts(:said(given, :times))
   claim is_called_a_sign_error(question, :said(given, :times))
+
+  proof slips_come_in_order(question, :said(given, :times))
 }
 
 pub proof fn going_the_wrong_way_is_spotted(question: Question, attempt: Attempt) {
-  require question.change() != 0 and moves_by(question, attempt, -question.change())
+  require question.change() != 0 and goes_the_wrong_way(question, attempt)
 
-  spec is_exact = is_typed_as(question, attempt, 10 * (question.origin() - question.change()))
+  spec is_exact =
+    is_typed_as(question, attempt, FivePlaces(question.origin() - question.change()), no_leeway)
   claim is_called_a_sign_error(question, attempt) or gives_way(question, attempt, is_exact)
+
+  proof the_wrong_way_is_found(question, attempt)
 }
 
 pub proof fn a_reversed_stage_is_spotted(question: Question, attempt: Attempt) {
   require question is :two_stages(first, second) | :after_two_stages(_, first, second)
     and first != 0
     and second != 0
-    and (moves_by(question, attempt, first - second) or moves_by(question, attempt, second - first))
+    and moves_either_way(question, attempt, FivePlaces(first - second))
   claim is_called_a_sign_error(question, attempt)
+
+  proof slips_come_in_order(question, attempt)
+}
+
+// If it's put down to one step, the part that's named is this one or an earlier one that fits too.
+// That's within a tenth of this one, and is just like it unless the answer is between the two.
+pub proof fn a_reversed_part_is_spotted(
+  question: Question,
+  attempt: Attempt,
+  passage: Passage,
+  at: Size,
+) {
+  spec path = passage.path
+
+  require question.passage() == passage and at < path.parts.size
+  require reverses(question, attempt, path, path.parts[at])
+  require not is_halfway(question, attempt, path, gain_at(path, at))
+
+  spec is_exact = gives_exactly(question, attempt, :part_reversed(PathPart { path, at }))
+  claim is_called_a_sign_error(question, attempt) or gives_way(question, attempt, is_exact)
+  claim slip_in(question, attempt) != :step_reversed
+  claim if slip_in(question, attempt) is some(:part_reversed(named))
+      and not gives_way(question, attempt, is_exact) {
+    named.path == path
+      and named.at <= at
+      and reverses(question, attempt, path, path.parts[named.at])
+      and -a_tenth <= gain_at(path, named.at) - gain_at(path, at) <= a_tenth
+  }
+
+  proof a_reversed_part_is_found(question, attempt, passage, at)
+}
+
+pub proof fn a_reversed_hop_is_spotted(question: Question, chain: Chain) {
+  require is_right_but_for_one_hop(question, chain)
+  claim is_called_a_sign_error(question, :hopped(chain))
+
+  proof sign_errors_come_first(question, :hopped(chain))
 }
 
 // Leaving the minus off a level never hides another sign error in it, though the number can happen
@@ -83,51 +98,55 @@ pub proof fn a_lost_minus_hides_no_sign_error(
 ) {
   require given.top == -meant.top and given.bottom == meant.bottom and given.top > 0
   require is_called_a_sign_error(question, :said(meant, :dbm))
-    or sign_error_in(question, :said(meant, :dbm), :within_a_tenth) is not none
+    or is_near_a_sign_error(question, :said(meant, :dbm))
 
   spec attempt = Attempt.said(given, :dbm)
   claim is_called_a_sign_error(question, attempt)
     or question.accepts(attempt)
-    or is_within_a_tenth(given, question.change())
+    or is_about(given, FivePlaces(question.change()))
     or is_called(question, attempt, :multiplied_decibels, :adding)
+
+  proof a_hidden_sign_error_is_found(question, meant, given)
 }
 
-pub proof fn a_reversed_hop_is_spotted(question: Question, chain: Chain) {
-  require is_right_but_for_one_hop(question, chain)
-  claim is_called_a_sign_error(question, :hopped(chain))
+// It's named unless it's also the right margin with the wrong sign, and as close to that.
+pub proof fn a_path_not_undone_is_spotted(question: Question, attempt: Attempt) {
+  require question is :back(_) | :margin(_, _)
+    and question.passage() is some(passage)
+    and not passage.path.cancels()
+    and takes_the_path_for(question, attempt, -gain_of(passage.path), a_tenth)
+    and not is_halfway(question, attempt, passage.path, gain_of(passage.path))
+
+  spec is_exact = gives_exactly(question, attempt, :not_undone)
+  spec has_the_wrong_sign = question is :margin(_, _)
+    and if is_exact {
+      gives_exactly(question, attempt, :wrong_way)
+    } else {
+      goes_the_wrong_way(question, attempt)
+    }
+
+  claim gives_way(question, attempt, is_exact)
+    or if has_the_wrong_sign {
+      is_called(question, attempt, :wrong_way, :signs)
+    } else {
+      is_called(question, attempt, :not_undone, :working_back)
+    }
+
+  proof a_path_not_undone_is_found(question, attempt)
 }
 
-// The chain is as short as the worked one, and would be right if one of its hops were turned round.
-spec fn is_right_but_for_one_hop(question: Question, chain: Chain) -> Bool {
-  chain.size == question.worked_hops().size
-    and any hop in chain { total(chain) - 2 * hop.decibels == question.change() }
-}
-
-// The answer is put down to this slip, and leads to practice on this skill.
-spec fn is_called(question: Question, attempt: Attempt, slip: Slip, remedy: Skill) -> Bool {
-  slip_in(question, attempt) == slip and slip.remedy(question) == remedy
-}
-
-// A product can happen to land on the right level without its minus, on the bare change, or where
-// one reversed hop would. Those slips are likelier.
-spec fn has_a_likelier_cause(question: Question, attempt: Attempt) -> Bool {
-  match attempt {
-    :said(value, :dbm) => is_within_a_tenth(value, -question.answer_in_decibels())
-      or is_within_a_tenth(value, question.change())
-    :said(_, _) => false
-    :hopped(chain) => is_right_but_for_one_hop(question, chain)
-  }
-}
+// ---- Rule 6: multiplied decibels are spotted ----
 
 // The product may have either sign. Stages of 2 and 2, or 0 and 0, are left out, since multiplying
 // those comes to the same size as adding them.
 pub proof fn multiplied_stages_are_spotted(question: Question, attempt: Attempt) {
   require question is :two_stages(first, second) | :after_two_stages(_, first, second)
     and (first.abs(), second.abs()) is not (2, 2) | (0, 0)
-    and (moves_by(question, attempt, first * second)
-      or moves_by(question, attempt, -(first * second)))
+    and moves_either_way(question, attempt, FivePlaces(first * second))
   require not has_a_likelier_cause(question, attempt)
   claim is_called(question, attempt, :multiplied_decibels, :adding)
+
+  proof multiplied_stages_are_found(question, attempt)
 }
 
 // Told that a signal gets 20 times stronger, the driver finds 10 and 3 dB, and makes them 30. With
@@ -136,32 +155,37 @@ pub proof fn multiplied_hops_are_spotted(question: Question, value: Fraction, un
   require question is :to_decibels(_) | :after_ratio(_, _) | :together(_, _)
 
   spec attempt = Attempt.said(value, unit)
-  spec product = multiplied_out(question.worked_hops())
+  spec product = hops_multiplied(question.worked_hops())
   claim if question.change() % 10 != 0
       and product != question.change().abs()
-      and (moves_by(question, attempt, product) or moves_by(question, attempt, -product))
+      and moves_either_way(question, attempt, FivePlaces(product))
       and not has_a_likelier_cause(question, attempt) {
     is_called(question, attempt, :multiplied_decibels, :adding)
   }
+
+  proof multiplied_hops_are_found(question, value, unit)
 }
 
-// The answer counts just one of two stages, or just one of several signals.
-spec fn leaves_something_out(question: Question, attempt: Attempt) -> Bool {
-  match question {
-    :two_stages(first, second) | :after_two_stages(_, first, second) =>
-      moves_by(question, attempt, first) or moves_by(question, attempt, second)
-    :together(_, _) => moves_by(question, attempt, 0)
-    else => false
-  }
+// The product of a path's parts may have either sign too.
+pub proof fn multiplied_parts_are_spotted(question: Question, attempt: Attempt, passage: Passage) {
+  spec product = parts_multiplied(passage.path)
+
+  require question.passage() == passage
+  require takes_the_path_for(question, attempt, product, a_tenth)
+    or takes_the_path_for(question, attempt, -product, a_tenth)
+  require not comes_of_an_earlier_line(question, attempt, passage.path)
+  require not has_a_likelier_cause(question, attempt) and not goes_the_wrong_way(question, attempt)
+
+  spec is_exact = gives_exactly(question, attempt, :multiplied_decibels)
+  claim is_called(question, attempt, :multiplied_decibels, :adding)
+    or gives_way(question, attempt, is_exact)
+
+  proof multiplied_parts_are_found(question, attempt, passage)
 }
 
-pub proof fn an_omission_is_no_miscount(question: Question, attempt: Attempt) {
-  claim if leaves_something_out(question, attempt) {
-    slip_in(question, attempt) is not some(:miscounted_tens | :miscounted_threes | :astray)
-  }
-}
+// ---- Rule 7: a level in a ratio's unit is spotted, and so is the reverse ----
 
-// Whatever the number, a level for a ratio or a ratio for a level is spotted by its unit.
+// That goes by the unit, whatever the number.
 pub proof fn mixed_up_units_are_spotted(question: Question, value: Fraction, unit: Unit) {
   claim if question.unit() == :dbm and unit != :dbm {
     is_called(question, :said(value, unit), :ratio_for_level, :levels)
@@ -170,4 +194,24 @@ pub proof fn mixed_up_units_are_spotted(question: Question, value: Fraction, uni
   claim if question.unit() != :dbm and unit == :dbm {
     is_called(question, :said(value, unit), :level_for_ratio, :levels)
   }
+
+  proof another_unit_is_a_mix_up(question, value, unit)
+}
+
+// ---- Beside those rules ----
+
+// A driver who types just what a slip gives on a path is never told of one that would give another
+// number.
+pub proof fn an_exact_slip_comes_first(question: Question, attempt: Attempt, made: Slip) {
+  require gives_exactly(question, attempt, made) and not question.accepts(attempt)
+  claim is_named_exactly(question, attempt)
+
+  proof an_exact_slip_is_found(question, attempt, made)
+}
+
+pub proof fn an_omission_is_no_miscount(question: Question, attempt: Attempt) {
+  require leaves_something_out(question, attempt)
+  claim slip_in(question, attempt) is not some(:miscounted_tens | :miscounted_threes | :astray)
+
+  proof omissions_come_before_miscounts(question, attempt)
 }
