@@ -2,25 +2,19 @@
 import json
 import random
 import test_tabs { BrowserTab, css, open_tab }
-import ./driving { drive_rightly, enter, hop, open_drive, verdict }
-import ./rules/coverage { Bars, Coverage }
+import ./driving { answer_by_hops, drive_rightly, enter, has_bars, hop, open_drive, verdict }
+import ./rules/coverage { Bars }
 import ./rules/drive { Card, Drive }
-import ./rules/examples { level }
+import ./rules/examples { bars_in, level }
 
 with test_tabs
 
 fn first_stop(bars: Bars, scene: u8 = 0) -> Drive {
-  var earned = Coverage {}
-  earned.earned[:mixing] = bars
   card = Card { question: :gap_as_ratio(level(-80), level(-96)), skill: :mixing, scene }
-  Drive { phase: :asking(card), coverage: earned }
+  Drive { phase: :asking(card), coverage: bars_in([:mixing], bars) }
 }
 
 fn open_with_bars(bars: Bars) -> BrowserTab { open_drive(first_stop(bars)) }
-
-fn has_bars(tab: BrowserTab, bars: Int) -> Bool {
-  tab.is_visible("Practice Tens and threes, {bars} of 5 bars")
-}
 
 test "after a reload, an answer only earns a fourth bar if no hop was laid" {
   (uses_hops, bars) = each((true, 3), (false, 4))
@@ -29,7 +23,7 @@ test "after a reload, an answer only earns a fourth bar if no hop was laid" {
   tab.reload()
   enter(tab, "40")
   expect verdict(tab) == ["Right"]
-  expect has_bars(tab, bars)
+  expect has_bars(tab, :mixing, bars)
 }
 
 test "hops in one tab count in another, whichever was opened first" {
@@ -38,7 +32,7 @@ test "hops in one tab count in another, whichever was opened first" {
   hop(tab, ["−10", "−3", "−3"])
   later = open_tab("/")
   enter(if each(true, false) { earlier } else { later }, "40")
-  expect verdict(tab) == ["Right"] and has_bars(tab, 3)
+  expect verdict(tab) == ["Right"] and has_bars(tab, :mixing, 3)
 }
 
 test "a hop in one tab leaves a half-made answer in another alone" {
@@ -54,17 +48,16 @@ test "hops still count when the browser has no room to save them" {
   hop(tab, ["−10", "−3", "−3"])
   tab.set_storage_full(each(true, false))
   enter(tab, "40")
-  expect verdict(tab) == ["Right"] and has_bars(tab, 3)
+  expect verdict(tab) == ["Right"] and has_bars(tab, :mixing, 3)
 }
 
 test "a question that was missed by hops comes back unhelped" {
   tab = open_with_bars(3)
-  hop(tab, ["+10", "+3", "+3"])
-  tab.click("Answer with these hops")
+  answer_by_hops(tab, ["+10", "+3", "+3"])
   tab.click("Take a detour: Up or down")
   drive_rightly(tab, 2)
   enter(tab, "40")
-  expect has_bars(tab, 4)
+  expect has_bars(tab, :mixing, 4)
 }
 
 type Step = lay_a_hop | undo | reload | change_tabs | look_away
@@ -90,6 +83,6 @@ test "whatever comes before an answer, it earns a top bar only if no hop was lai
     }
 
     enter(tabs[front], "40")
-    expect has_bars(tabs[front], if steps.has(:lay_a_hop) { bars } else { bars + 1 })
+    expect has_bars(tabs[front], :mixing, if steps.has(:lay_a_hop) { bars } else { bars + 1 })
   }
 }

@@ -2,7 +2,8 @@
 // left in that place.
 import json
 import test_tabs { BrowserTab, css, open_blank_tab, wait }
-import ./driving { come_back }
+import ./driving { skill_button }
+import ./rigging { come_back }
 import ./rules/drive { Card, Drive, Stop }
 import ./rules/examples { cable, said }
 import ./rules/paths { Part, Path }
@@ -84,7 +85,7 @@ test "a double press on any button of the last verdict stops at the log, and a s
   tab = open_window(each(1200, 390), pointer)
   stop = Stop { card: Card { question: :to_ratio(3), skill: :threes }, attempt: said("2x") }
   last_verdict = Drive { phase: :reviewing(stop), stops: List.filled(12, stop) }
-  picks = Skill.all.map(skill => css("aside button:nth-of-type({Int(skill) + 1})"))
+  picks = Skill.all.map(skill => skill_button(skill))
   buttons = [css(".verdict button")] + picks
   for button in buttons {
     tab.store(:local, "drive", json.encode(last_verdict))

@@ -1,7 +1,9 @@
-// Helpers for the page tests.
+// Helpers for the page tests of the drill.
 import json
 import test_tabs { BrowserTab, css, open_blank_tab }
+import ./rules/coverage { Coverage }
 import ./rules/drive { Card, Drive }
+import ./rules/examples { bars_in }
 import ./rules/questions { Question }
 import ./rules/skills { Skill }
 
@@ -12,8 +14,17 @@ pub fn open_drive(saved: Drive) -> BrowserTab {
   tab
 }
 
-pub fn open_question(question: Question, skill: Skill = :mixing) -> BrowserTab {
-  open_drive(Drive { phase: :asking(Card { question, skill }) })
+pub fn open_question(
+  question: Question,
+  skill: Skill = :mixing,
+  coverage: Coverage = Coverage {},
+) -> BrowserTab {
+  open_drive(Drive { phase: :asking(Card { question, skill }), coverage })
+}
+
+// With two bars in every skill, a miss shows which of them it costs.
+pub fn open_with_two_bars(question: Question) -> BrowserTab {
+  open_question(question, coverage: bars_in(Skill.all, 2))
 }
 
 pub fn enter(tab: BrowserTab, text: Str) {
@@ -25,6 +36,27 @@ pub fn verdict(tab: BrowserTab) -> List<Text> { tab.texts(css(".verdict h3")) }
 
 pub fn hop(tab: BrowserTab, hops: [Str]) {
   for decibels in hops { tab.click("Hop {decibels} dB") }
+}
+
+pub fn answer_by_hops(tab: BrowserTab, hops: [Str]) {
+  hop(tab, hops)
+  tab.click("Answer with these hops")
+}
+
+pub fn has_bars(tab: BrowserTab, skill: Skill, bars: Int) -> Bool {
+  tab.is_visible("Practice {skill.title}, {bars} of 5 bars")
+}
+
+// After `open_with_two_bars` and a miss, checks its verdict and some of its advice. The miss costs
+// a bar in just this skill, and leads to a detour on it.
+pub fn expect_slip(tab: BrowserTab, finding: Str, advice: Str, skill: Skill) {
+  expect verdict(tab) == [finding] and tab.has_text(css(".advice"), advice)
+  for other in Skill.all {
+    expect has_bars(tab, other, if other == skill { 1 } else { 2 })
+  }
+
+  tab.click("Take a detour: {skill.title}")
+  expect tab.texts(css(".notice b")) == ["Detour: {skill.title}."]
 }
 
 // Answers as a tester with a calculator would, from nothing but the words on the sign.
@@ -68,21 +100,9 @@ pub fn stops_ahead(tab: BrowserTab, stops: Int) -> List<Text> {
   notices
 }
 
-pub fn pick(tab: BrowserTab, skill: Skill) {
-  tab.click(css("aside button:nth-of-type({Int(skill) + 1})"))
-}
+pub fn skill_button(skill: Skill) -> Text { css("aside button:nth-of-type({Int(skill) + 1})") }
 
-// These three are for Your rig.
-pub fn finding(tab: BrowserTab) -> List<Text> { tab.texts(css(".findings h3, .finding")) }
-
-pub fn refusals(tab: BrowserTab) -> List<Text> {
-  tab.texts(css(".refusal")).filter(why => why != "")
-}
-
-pub fn come_back(tab: BrowserTab) {
-  tab.reload()
-  tab.click("Your rig")
-}
+pub fn pick(tab: BrowserTab, skill: Skill) { tab.click(skill_button(skill)) }
 
 pub fn parts_on_the_sign(tab: BrowserTab) -> Text { tab.texts(css(".part b")).join(", ") }
 

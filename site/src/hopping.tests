@@ -1,6 +1,6 @@
 // Page tests of the hop keys and the road.
-import test_tabs { BrowserTab, css, open_tab, wait }
-import ./driving { enter, hop, open_question, verdict }
+import test_tabs { css, open_tab }
+import ./driving { answer_by_hops, enter, hop, open_question, verdict }
 import ./rules/examples { level }
 
 with test_tabs
@@ -13,8 +13,7 @@ test "hops are drawn, tallied, undone and given as the answer" {
   tab.click("Undo a hop")
   expect tab.texts(css(".tally")) == ["So far −13 dB, power ÷20, at −93 dBm"]
   expect tab.texts(css(".tag.here")) == ["−93"]
-  hop(tab, ["−3"])
-  tab.click("Answer with these hops")
+  answer_by_hops(tab, ["−3"])
   expect verdict(tab) == ["Right"]
   expect tab.texts(css(".arc b")) == ["−3", "−10", "−3"]
   tab.click("Drive on")
@@ -26,8 +25,7 @@ test "hops are drawn, tallied, undone and given as the answer" {
 test "hops that go the wrong way leave a cone, and the worked ones take their place" {
   tab = open_question(:after_stage(level(-80), -7))
   expect tab.count(css(".finish-line")) == 0
-  hop(tab, ["+10", "−3"])
-  tab.click("Answer with these hops")
+  answer_by_hops(tab, ["+10", "−3"])
   expect verdict(tab) == ["Sign error: the wrong way"]
   expect tab.texts(css(".arc b")) == ["−10", "+3"]
   expect tab.texts(css(".arc.leftward b")) == ["−10"]

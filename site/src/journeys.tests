@@ -1,11 +1,11 @@
 // Page tests that go from stop to stop.
 import test_tabs { css, open_tab }
 import ./driving {
-  answer_from_the_sign, drive_rightly, enter, hop, open_drive, open_question, verdict,
+  answer_from_the_sign, drive_rightly, enter, has_bars, hop, open_drive, open_question, pick,
+  skill_button, verdict,
 }
-import ./rules/coverage { Coverage }
 import ./rules/drive { Drive }
-import ./rules/examples { level }
+import ./rules/examples { bars_in, level }
 
 with test_tabs
 
@@ -43,7 +43,7 @@ test "a missed question outlasts another miss, the end of a drive, a reload and 
   drive_rightly(tab, 1)
   expect tab.has_text(css(".notice b"), "Detour")
   interrupted = tab.texts(css(".notice b"))
-  tab.click(css("aside button", text: "Signals together"))
+  pick(tab, :powers)
   drive_rightly(tab, 3)
   expect tab.texts(css(".notice b")) == interrupted
   drive_rightly(tab, 2)
@@ -102,7 +102,7 @@ test "a skill that's picked on the last verdict waits until the log has been sho
   tab = open_tab("/")
   drive_rightly(tab, 11)
   tab.click("Show me")
-  tab.click(css("aside button", text: "Signals together"))
+  pick(tab, :powers)
   expect tab.texts(css(".sign h2")) == ["11 of 12 right"]
   expect tab.is_focused("Start another drive")
   tab.press("enter")
@@ -116,7 +116,7 @@ test "a double click on a skill, on the last verdict, shows the log and then tha
   drive_rightly(tab, 11)
   answer_from_the_sign(tab)
   expect tab.is_visible("See the log")
-  tab.double_click(css("aside button:first-of-type"))
+  tab.double_click(skill_button(:tens))
   for _ in 0..2 {
     expect tab.texts(css(".sign h2")) == ["12 of 12 right"] and tab.count(css(".badge")) == 12
     tab.reload()
@@ -128,7 +128,8 @@ test "a double click on a skill, on the last verdict, shows the log and then tha
 
 test "a chosen skill is practiced three times, and its bars outlast a reload" {
   tab = open_tab("/")
-  tab.click("Practice Signals together, 0 of 5 bars")
+  expect has_bars(tab, :powers, 0)
+  pick(tab, :powers)
   expect tab.is_focused("Answer directly")
   for _ in 0..3 {
     expect tab.has_text(css(".story"), "unrelated signals")
@@ -138,18 +139,16 @@ test "a chosen skill is practiced three times, and its bars outlast a reload" {
 
   tab.reload()
   expect tab.count(css(".notice")) == 0
-  expect tab.is_visible("Practice Signals together, 3 of 5 bars")
+  expect has_bars(tab, :powers, 3)
   expect tab.count(css(".lit")) == 3 and tab.texts(css(".percent")) == ["5%"]
 }
 
 test "an answer that's copied from the hops doesn't earn a fourth bar" {
   (uses_hops, bars) = each((true, 3), (false, 4))
-  var earned = Coverage {}
-  earned.earned[:mixing] = 3
-  tab = open_drive(Drive { coverage: earned })
+  tab = open_drive(Drive { coverage: bars_in([:mixing], 3) })
   if uses_hops { hop(tab, ["−10", "−3", "−3"]) }
   enter(tab, "40")
-  expect tab.is_visible("Practice Tens and threes, {bars} of 5 bars")
+  expect has_bars(tab, :mixing, bars)
 }
 
 test "someone who goes by the sign and a calculator is always right, and fills every bar" {

@@ -1,11 +1,10 @@
 // Page tests of the questions about a signal path.
-import test_tabs { BrowserTab, css, open_tab }
+import test_tabs { css, open_tab }
 import ./driving {
-  answer_from_the_sign, drive_rightly, enter, hop, open_drive, open_question, pick, verdict,
+  answer_by_hops, answer_from_the_sign, drive_rightly, enter, expect_slip, has_bars, hop,
+  open_question, open_with_two_bars, pick, verdict,
 }
-import ./rules/coverage { Coverage }
-import ./rules/drive { Card, Drive }
-import ./rules/examples { cable, level, through, van }
+import ./rules/examples { bars_in, cable, level, through, van }
 import ./rules/levels { Dbm }
 import ./rules/paths { Path }
 import ./rules/questions { Question }
@@ -18,11 +17,6 @@ fn along() -> Question { :along(through(van(), -80)) }
 // Both of these give a reading of -96 dBm.
 fn back() -> Question { :back(through(van(), -91)) }
 fn margin(mark: Dbm = -95) -> Question { :margin(through(van(), -91), level(mark)) }
-
-fn answer_by_hops(tab: BrowserTab, hops: [Str]) {
-  hop(tab, hops)
-  tab.click("Answer with these hops")
-}
 
 test "the sign draws the parts in order, and the road only shows where to start" {
   cases: List<(Question, Text)> = [(along(), "−80"), (back(), "−96"), (margin(), "−95")]
@@ -102,7 +96,7 @@ test "a save with eight full skills opens at 72%, and the main road goes on to p
   tab.store(:local, "drive", eight_skills_drive)
   tab.reload()
   for skill in Skill.all {
-    expect tab.is_visible("Practice {skill.title}, {if Int(skill) < 8 { 5 } else { 0 }} of 5 bars")
+    expect has_bars(tab, skill, if Int(skill) < 8 { 5 } else { 0 })
   }
 
   expect tab.texts(css(".position, .score, .percent")) == ["Stop 3 of 12", "2 right", "72%"]
@@ -118,42 +112,32 @@ test "a save with eight full skills opens at 72%, and the main road goes on to p
 
 test "with three bars in Working back, a right answer after a hop leaves three" {
   (uses_hops, bars) = each((true, 3), (false, 4))
-  var earned = Coverage {}
-  earned.earned[:working_back] = 3
-  card = Card { question: back(), skill: :working_back }
-  tab = open_drive(Drive { phase: :asking(card), coverage: earned })
+  tab = open_question(back(), skill: :working_back, coverage: bars_in([:working_back], 3))
   if uses_hops { hop(tab, ["+3"]) }
   answer_from_the_sign(tab)
-  expect verdict(tab) == ["Right"] and tab.is_visible("Practice Working back, {bars} of 5 bars")
-}
-
-// Each case has an answer, its verdict, some of the advice, and the detour that's offered.
-fn expect_verdict(question: Question, case: (Text, Text, Text, Text)) {
-  (answer, finding, advice, detour) = case
-  tab = open_question(question)
-  enter(tab, answer)
-  expect verdict(tab) == [finding] and tab.has_text(css(".advice"), advice)
-  tab.click("Take a detour: {detour}")
-  expect tab.texts(css(".notice b")) == ["Detour: {detour}."]
+  expect verdict(tab) == ["Right"] and has_bars(tab, :working_back, bars)
 }
 
 test "slips along a path are named, with the part that they were made on" {
-  cases: List<(Text, Text, Text, Text)> = [
-    ("−75 dBm", "Sign error: the wrong way", "gets weaker", "Up or down"),
+  cases: List<(Text, Text, Text, Skill)> = [
+    ("−75 dBm", "Sign error: the wrong way", "gets weaker", :signs),
     (
       "−93 dBm",
       "Sign error: one step reversed",
       "The antenna went the wrong way. It gains 4 dB, so it counts as +4 dB.",
-      "Up or down",
+      :signs,
     ),
-    ("−79 dBm", "Sign error: one step reversed", "The splitter went", "Up or down"),
-    ("−80 dBm", "Ignored the path", "lies between them", "Along the path"),
-    ("−82 dBm", "Left out a part", "leaves out the splitter, which loses 3 dB", "Along the path"),
-    ("−79.5 dBm", "Forgot the cable’s length", "12 × 0.5 = 6 dB", "Along the path"),
-    ("−152 dBm", "Multiplied decibels", "add up to −5 dB", "Add, don’t multiply"),
-    ("−85 dB", "A ratio in place of a level", "where it ends up", "Level or ratio"),
+    ("−79 dBm", "Sign error: one step reversed", "The splitter went", :signs),
+    ("−80 dBm", "Ignored the path", "lies between them", :along_path),
+    ("−82 dBm", "Left out a part", "leaves out the splitter, which loses 3 dB", :along_path),
+    ("−79.5 dBm", "Forgot the cable’s length", "12 × 0.5 = 6 dB", :along_path),
+    ("−152 dBm", "Multiplied decibels", "add up to −5 dB", :adding),
+    ("−85 dB", "A ratio in place of a level", "where it ends up", :levels),
   ]
-  expect_verdict(along(), cases[each(0..cases.size)])
+  (answer, finding, advice, skill) = cases[each(0..cases.size)]
+  tab = open_with_two_bars(along())
+  enter(tab, answer)
+  expect_slip(tab, finding, advice, skill)
 }
 
 test "hops that leave out a part name it too" {
@@ -174,69 +158,73 @@ test "a reversed hop that fits no part names none" {
 test "the advice tells two cables apart" {
   path = Path { parts: [:device(:antenna, 6), cable(10, 3), :device(:connector, -1), cable(8, 5)] }
   question = Question.along(through(path, -80))
-  cases: List<(Text, Text, Text, Text)> = [
+  cases: List<(Text, Text, Text, Skill)> = [
     (
       "−78.5 dBm",
       "Forgot the cable’s length",
       "That counts one meter of the second cable. All 8 m lose 8 × 0.5 = 4 dB.",
-      "Along the path",
+      :along_path,
     ),
     (
       "−76 dBm",
       "Sign error: one step reversed",
       "The first cable went the wrong way. It loses 3 dB, so it counts as −3 dB.",
-      "Up or down",
+      :signs,
     ),
   ]
-  expect_verdict(question, cases[each(0..cases.size)])
-  tab = open_question(question)
-  enter(tab, "−82 dBm")
-  expect verdict(tab) == ["Right"] and tab.texts(css(".answer")) == ["It’s −82 dBm."]
+  (answer, finding, advice, skill) = cases[each(0..cases.size)]
+  tab = open_with_two_bars(question)
+  enter(tab, answer)
+  expect_slip(tab, finding, advice, skill)
+  other = open_question(question)
+  enter(other, "−82 dBm")
+  expect verdict(other) == ["Right"] and other.texts(css(".answer")) == ["It’s −82 dBm."]
 }
 
 test "slips in working back are named" {
   asks_for_a_level = "This asks how strong it was outside, which is a level, in dBm."
-  cases: List<(Text, Text, Text, Text)> = [
-    ("−101 dBm", "Sign error: didn’t undo the path", "put back each loss", "Working back"),
-    ("−96 dBm", "Ignored the path", "lies between them", "Working back"),
+  cases: List<(Text, Text, Text, Skill)> = [
+    ("−101 dBm", "Sign error: didn’t undo the path", "put back each loss", :working_back),
+    ("−96 dBm", "Ignored the path", "lies between them", :working_back),
     (
       "−83 dBm",
       "Sign error: one step reversed",
       "The antenna went the wrong way. It gains 4 dB, so undoing it is −4 dB.",
-      "Up or down",
+      :signs,
     ),
     (
       "83 dBm",
       "Sign error: one step reversed",
       "The antenna went the wrong way. It gains 4 dB, so undoing it is −4 dB.",
-      "Up or down",
+      :signs,
     ),
-    ("5 dBm", "A ratio in place of a level", asks_for_a_level, "Level or ratio"),
-    ("−91 dB", "A ratio in place of a level", asks_for_a_level, "Level or ratio"),
+    ("5 dBm", "A ratio in place of a level", asks_for_a_level, :levels),
+    ("−91 dB", "A ratio in place of a level", asks_for_a_level, :levels),
   ]
-  expect_verdict(back(), cases[each(0..cases.size)])
+  (answer, finding, advice, skill) = cases[each(0..cases.size)]
+  tab = open_with_two_bars(back())
+  enter(tab, answer)
+  expect_slip(tab, finding, advice, skill)
 }
 
 test "slips in a margin are named" {
-  cases: List<(Text, Text, Text, Text)> = [
-    ("−4 dB", "Sign error: the wrong way", "from −95 dBm to −91 dBm", "Up or down"),
-    ("−6 dB", "Sign error: didn’t undo the path", "put back each loss", "Working back"),
-    ("−1 dB", "Ignored the path", "lies between them", "Pass or fail"),
-    (
-      "1 dB",
-      "Left out a part",
-      "That leaves out the splitter, which loses 3 dB.",
-      "Along the path",
-    ),
+  cases: List<(Text, Text, Text, Skill)> = [
+    ("−4 dB", "Sign error: the wrong way", "from −95 dBm to −91 dBm", :signs),
+    ("−6 dB", "Sign error: didn’t undo the path", "put back each loss", :working_back),
+    ("−1 dB", "Ignored the path", "lies between them", :pass_or_fail),
+    ("1 dB", "Left out a part", "That leaves out the splitter, which loses 3 dB.", :along_path),
     (
       "−2 dB",
       "Sign error: one step reversed",
       "The splitter went the wrong way. It loses 3 dB, so undoing it is +3 dB.",
-      "Up or down",
+      :signs,
     ),
-    ("−191 dB", "Added levels together", "outside minus the mark", "Level or ratio"),
-    ("−186 dB", "Added levels together", "outside minus the mark", "Level or ratio"),
-    ("−96 dB", "A level in place of a ratio", "how two powers compare", "Level or ratio"),
+    ("−191 dB", "Added levels together", "outside minus the mark", :levels),
+    ("−186 dB", "Added levels together", "outside minus the mark", :levels),
+    ("−96 dB", "A level in place of a ratio", "how two powers compare", :levels),
   ]
-  expect_verdict(margin(), cases[each(0..cases.size)])
+  (answer, finding, advice, skill) = cases[each(0..cases.size)]
+  tab = open_with_two_bars(margin())
+  enter(tab, answer)
+  expect_slip(tab, finding, advice, skill)
 }

@@ -1,6 +1,6 @@
 // Page tests of the detour that follows a sign error in a number of times.
 import test_tabs { BrowserTab, css, open_tab }
-import ./driving { drive_rightly, enter, hop, open_question, pick, stops_ahead }
+import ./driving { answer_by_hops, drive_rightly, enter, open_question, pick, stops_ahead }
 import ./rules/examples { level }
 
 with test_tabs
@@ -29,12 +29,7 @@ test "-40 times leads to another drop as a ratio, and then to a signed answer" {
 
 test "a gain's ratio upside down, or with a hop reversed, leads to another gain" {
   tab = open_question(:to_ratio(6))
-  if each(true, false) {
-    enter(tab, "1/4")
-  } else {
-    hop(tab, ["+3", "−3"])
-    tab.click("Answer with these hops")
-  }
+  if each(true, false) { enter(tab, "1/4") } else { answer_by_hops(tab, ["+3", "−3"]) }
 
   tab.click("Take a detour: Up or down")
   expect_a_ratio(tab, "stronger")

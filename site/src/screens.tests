@@ -1,7 +1,7 @@
 // Page tests of the screens beside the drill, and of the page as a whole.
 import json
 import test_tabs { BrowserTab, css, open_tab }
-import ./driving { enter, hop, open_drive }
+import ./driving { answer_by_hops, enter, hop, open_drive, pick }
 import ./rules/drive { Card, Detour, Drive, Stop }
 import ./rules/examples { cable, level, said, through }
 import ./rules/paths { Part, Path }
@@ -88,9 +88,8 @@ test "on a phone, a skill that's picked after hopping brings its question into s
   set_time_limit(120s)
   tab = open_tab("/")
   tab.resize(390, 664)
-  hop(tab, ["−10", "−3", "−3"])
-  tab.click("Answer with these hops")
-  tab.click(css("aside button", text: "Signals together"))
+  answer_by_hops(tab, ["−10", "−3", "−3"])
+  pick(tab, :powers)
   expect tab.bounding_box(css(".story")).y >= 0.0
 }
 
@@ -106,15 +105,10 @@ test "on a phone, each verdict, question and score is in sight, however it's rea
   tab = open_drive(Drive { stops: List.filled(9, earlier) })
   tab.resize(360, height)
   for _ in 0..3 {
-    if by_hops {
-      hop(tab, ["−10"])
-      tab.click("Answer with these hops")
-    } else {
-      enter(tab, "-90 dBm")
-    }
+    if by_hops { answer_by_hops(tab, ["−10"]) } else { enter(tab, "-90 dBm") }
 
     expect is_in_sight(tab, css("#finding"), height)
-    tab.click(css(if by_picking { "aside button:last-of-type" } else { ".verdict button" }))
+    if by_picking { pick(tab, :pass_or_fail) } else { tab.click(css(".verdict button")) }
     expect is_in_sight(tab, css(".story, .sign h2"), height)
   }
 
@@ -135,8 +129,7 @@ test "on a phone, the question is in sight with every other skill waiting" {
   tab.resize(width, height)
   tab.click("Start another drive")
   expect is_in_sight(tab, css(".story, .sign h2"), height)
-  hop(tab, ["+3", "−3"])
-  tab.click("Answer with these hops")
+  answer_by_hops(tab, ["+3", "−3"])
   tab.click(css(".verdict button"))
   expect is_in_sight(tab, css(".story, .sign h2"), height)
   tab.reload()

@@ -1,9 +1,9 @@
 // Page tests of a rig whose figures have tenths of a decibel.
-import test_tabs { BrowserTab, css, open_tab }
+import test_tabs { BrowserTab, css }
 import ./driving {
-  answer_from_the_sign, come_back, enter, finding, open_drive, open_question, parts_on_the_sign,
-  pick, refusals, verdict,
+  answer_from_the_sign, enter, open_drive, open_question, parts_on_the_sign, pick, verdict,
 }
+import ./rigging { add_part, come_back, finding, open_rig, refusals, typed_rig_q }
 import ./rules/drive { Card, Drive, Stop }
 import ./rules/examples { level, rig_q, said, through }
 import ./rules/paths { Gain, Path }
@@ -11,28 +11,6 @@ import ./rules/questions { Question }
 import ./rules/skills { Skill }
 
 with test_tabs
-
-fn add_part(tab: BrowserTab, number: Int, kind: Str, decibels: Str) {
-  tab.click("Add a part")
-  tab.type("Part {number}, kind", kind)
-  tab.type("Part {number}, dB", decibels)
-}
-
-// Builds an antenna that gains 2.5 dB, 7 m of cable at 0.5 dB per meter, a connector that loses 0.4
-// and a splitter that loses 3.6.
-fn open_rig_q(antenna: Str = "2.5") -> BrowserTab {
-  tab = open_tab("/")
-  tab.click("Your rig")
-  tab.type("Part 1, dB", antenna)
-  tab.type("Part 2, meters", "7")
-  tab.type("Part 2, dB per meter", "0.5")
-  add_part(tab, 3, "Connector", "0.4")
-  add_part(tab, 4, "Splitter", "3.6")
-  tab.type("Reading", "−96")
-  tab.type("Pass mark", "−95")
-  tab.press("enter")
-  tab
-}
 
 fn expect_rig_q_is_kept(tab: BrowserTab) {
   come_back(tab)
@@ -42,7 +20,7 @@ fn expect_rig_q_is_kept(tab: BrowserTab) {
 }
 
 test "a rig in tenths gives the level outside, the margin and the working, and is kept" {
-  tab = open_rig_q()
+  tab = open_rig(typed_rig_q())
   expect finding(tab) == ["Passes by 4 dB", "It’s −91 dBm outside, which is a margin of +4 dB."]
   expect tab.texts(css(".step, .reached, .total")) == [
     "At the meter",
@@ -73,7 +51,8 @@ test "an entry that's too fine or out of range gets its reason and no answer" {
     ("Pass mark", "−95.5", "The pass mark has to be a whole number of dBm"),
   ]
   (field, text, why) = cases[each(0..cases.size)]
-  tab = open_rig_q()
+  tab = open_rig(typed_rig_q())
+  tab.press("enter")
   tab.type(field, text)
   expect refusals(tab) is [only] and only.starts_with(why)
   expect finding(tab).is_empty() and tab.count(css(".worked-answer")) == 0
@@ -81,7 +60,7 @@ test "an entry that's too fine or out of range gets its reason and no answer" {
 }
 
 test "the strongest reading that stays in range all the way gets its answer" {
-  tab = open_rig_q()
+  tab = open_rig(typed_rig_q())
   tab.type("Reading", "−48")
   expect finding(tab) == ["Passes by 52 dB", "It’s −43 dBm outside, which is a margin of +52 dB."]
 }
@@ -92,7 +71,7 @@ test "a tenth either side of the mark decides it, and such a margin has no hops"
     ("6.6", "Fails by 0.1 dB", "−95.1", "−0.1"),
   ]
   (antenna, headline, outside, margin) = cases[each(0..cases.size)]
-  tab = open_rig_q(antenna)
+  tab = open_rig(typed_rig_q(antenna: antenna))
   expect finding(tab) == [headline, "It’s {outside} dBm outside, which is a margin of {margin} dB."]
   expect tab.count(css(".passing")) == if antenna == "6.4" { 1 } else { 0 }
   expect tab.texts(css(".reached")).last() == "{outside} dBm"
@@ -102,7 +81,7 @@ test "a tenth either side of the mark decides it, and such a margin has no hops"
 }
 
 test "tenths that cancel do so exactly" {
-  tab = open_rig_q(antenna: "0.3")
+  tab = open_rig(typed_rig_q(antenna: "0.3"))
   for part in [4, 2] { tab.click("Remove part {part}") }
 
   tab.type("Part 2, dB", "0.1")
@@ -116,7 +95,7 @@ test "tenths that cancel do so exactly" {
 }
 
 test "a double click on the cable's ✕ removes only the cable, and a later click the connector" {
-  tab = open_rig_q()
+  tab = open_rig(typed_rig_q())
   tab.double_click("Remove part 2")
   if each(true, false) {
     come_back(tab)
@@ -134,24 +113,20 @@ test "a double click on the cable's ✕ removes only the cable, and a later clic
   expect finding(tab)[0] == "Passes by 0.1 dB"
 }
 
-fn rig_q_with(antenna: Str) -> Text {
-  "gains {antenna} dB, 7 m at 0.5 dB/m, loses 0.4 dB, loses 3.6 dB"
-}
-
 test "every path skill drills a rig in tenths whose sum is whole" {
-  tab = open_rig_q()
+  tab = open_rig(typed_rig_q())
   tab.click("Drill my rig")
   expect tab.texts(css(".drilling")) == ["Every new path question uses this rig."]
   tab.click("Drill")
   pick(tab, each(Skill.along_path, Skill.working_back, Skill.pass_or_fail))
   tab.reload()
-  expect parts_on_the_sign(tab) == rig_q_with("2.5")
+  expect parts_on_the_sign(tab) == typed_rig_q().on_the_sign()
   answer_from_the_sign(tab)
   expect verdict(tab) == ["Right"]
 }
 
 test "if a rig's sum has a tenth, only Pass or fail drills it, and the screen says why" {
-  tab = open_rig_q(antenna: "2.1")
+  tab = open_rig(typed_rig_q(antenna: "2.1"))
   tab.click("Drill my rig")
   expect tab.texts(css(".drilling")) == [
     "The parts of this rig come to −5.4 dB, and hops only reach whole decibels. So Pass or fail uses it, but Along the path and Working back deal their own paths.",
@@ -160,7 +135,8 @@ test "if a rig's sum has a tenth, only Pass or fail drills it, and the screen sa
   for skill in [Skill.along_path, :working_back, :pass_or_fail] {
     pick(tab, skill)
     expect tab.count(css(".part")) >= 2
-    expect (parts_on_the_sign(tab) == rig_q_with("2.1")) == (skill == :pass_or_fail)
+    expect (parts_on_the_sign(tab) == typed_rig_q(antenna: "2.1").on_the_sign())
+      == (skill == :pass_or_fail)
     answer_from_the_sign(tab)
     expect verdict(tab) == ["Right"]
     expect tab.texts(css(".landing")).last() == tab.texts(css(".reached")).last()

@@ -1,11 +1,8 @@
 // Page tests of what's shown after an answer.
-import test_tabs { BrowserTab, css, open_tab }
-import ./driving { enter, hop, open_drive, open_question, verdict }
-import ./rules/coverage { Coverage }
-import ./rules/drive { Card, Drive }
+import test_tabs { css, open_tab }
+import ./driving { answer_by_hops, enter, expect_slip, open_question, open_with_two_bars, verdict }
 import ./rules/examples { level }
 import ./rules/questions { Question, Signals }
-import ./rules/skills { Skill }
 
 with test_tabs
 
@@ -112,22 +109,6 @@ test "two stages with no level are worked as changes, and one stage only has its
   expect other.count(css(".walk")) == 0 and other.count(css(".working")) == 1
 }
 
-fn open_with_two_bars(question: Question) -> BrowserTab {
-  open_drive(Drive {
-    phase: :asking(Card { question, skill: :signs }),
-    coverage: Coverage { earned: Map.of(Skill.all, skill => (skill, 2)) },
-  })
-}
-
-fn expect_a_detour_on(tab: BrowserTab, skill: Skill) {
-  for other in Skill.all {
-    expect tab.is_visible("Practice {other.title}, {if other == skill { 1 } else { 2 }} of 5 bars")
-  }
-
-  tab.click("Take a detour: {skill.title}")
-  expect tab.texts(css(".notice b")) == ["Detour: {skill.title}."]
-}
-
 test "a stage that's left out is named, and leads to Along the path" {
   roof = Question.after_two_stages(level(-80), 10, -3)
   cases: List<(Question, Text, Text)> = [
@@ -141,34 +122,32 @@ test "a stage that's left out is named, and leads to Along the path" {
   (question, answer, missing) = cases[each(0..cases.size)]
   tab = open_with_two_bars(question)
   enter(tab, answer)
-  expect verdict(tab) == ["Left out a part"]
-  expect tab.has_text(css(".advice"), "That leaves out {missing}.")
-  expect_a_detour_on(tab, :along_path)
+  expect_slip(tab, "Left out a part", "That leaves out {missing}.", :along_path)
 }
 
 test "hops that leave out a stage name it too" {
   tab = open_with_two_bars(:after_two_stages(level(-80), 10, -3))
-  hop(tab, ["+10"])
-  tab.click("Answer with these hops")
-  expect verdict(tab) == ["Left out a part"] and tab.has_text(css(".advice"), "the cable")
-  expect_a_detour_on(tab, :along_path)
+  answer_by_hops(tab, ["+10"])
+  expect_slip(tab, "Left out a part", "the cable", :along_path)
 }
 
 test "one signal's level, given as the total, leads to Signals together" {
   signals = each(Signals.all)
   tab = open_with_two_bars(:together(level(-80), signals))
   enter(tab, "−80 dBm")
-  expect verdict(tab) == ["Counted only one signal"]
-  expect tab.has_text(css(".advice"), "their powers add. Together they have {signals.name} times")
-  expect_a_detour_on(tab, :powers)
+  expect_slip(
+    tab,
+    "Counted only one signal",
+    "their powers add. Together they have {signals.name} times",
+    :powers,
+  )
 }
 
 test "hops that cancel count only one signal, unless they're a shortest chain with one reversed" {
   (signals, finding) =
     each((Signals.two, "Counted only one signal"), (Signals.four, "Sign error: one step reversed"))
   tab = open_question(:together(level(-80), signals))
-  hop(tab, ["+3", "−3"])
-  tab.click("Answer with these hops")
+  answer_by_hops(tab, ["+3", "−3"])
   expect verdict(tab) == [finding]
 }
 

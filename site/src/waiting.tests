@@ -1,6 +1,6 @@
 // Page tests of detours that wait their turn.
 import test_tabs { BrowserTab, css, open_tab }
-import ./driving { answer_from_the_sign, enter, open_drive, pick, stops_ahead, verdict }
+import ./driving { answer_from_the_sign, enter, has_bars, open_drive, pick, stops_ahead, verdict }
 import ./rules/drive { Card, Detour, Drive }
 import ./rules/examples { level }
 import ./rules/skills { Skill }
@@ -73,7 +73,7 @@ test "an older save opens with its bars, log, detour and missed question" {
   tab = open_tab("/")
   tab.store(:local, "drive", older_drive)
   tab.reload()
-  expect tab.is_visible("Practice Up or down, 1 of 5 bars")
+  expect has_bars(tab, :signs, 1)
   expect tab.texts(css(".position, .score")) == ["Stop 3 of 12", "1 right"]
   if each(true, false) {
     pick(tab, :tens)
@@ -101,7 +101,7 @@ test "a saved verdict that has a new name keeps its bars and its detour, which t
   tab.reload()
   expect verdict(tab) == [finding]
   for other in [Skill.threes, :levels, :along_path, :pass_or_fail] {
-    expect tab.is_visible("Practice {other.title}, {if other == skill { 1 } else { 2 }} of 5 bars")
+    expect has_bars(tab, other, if other == skill { 1 } else { 2 })
   }
 
   expect tab.texts(css(".verdict button")) == ["Take a detour: {skill.title}"]

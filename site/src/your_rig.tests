@@ -1,27 +1,9 @@
 // Page tests of the screen where the driver builds his own path.
 import test_tabs { BrowserTab, css, open_tab }
-import ./driving {
-  answer_from_the_sign, come_back, drive_rightly, enter, finding, parts_on_the_sign, pick, refusals,
-  verdict,
-}
+import ./driving { answer_from_the_sign, drive_rightly, enter, parts_on_the_sign, pick, verdict }
+import ./rigging { come_back, finding, open_rig, refusals, typed_van }
 
 with test_tabs
-
-// Builds an antenna that gains 4 dB, 12 m of cable at 0.5 dB per meter, and a splitter that
-// loses 3.
-fn open_van() -> BrowserTab {
-  tab = open_tab("/")
-  tab.click("Your rig")
-  tab.type("Part 1, dB", "4")
-  tab.type("Part 2, meters", "12")
-  tab.type("Part 2, dB per meter", "0.5")
-  tab.click("Add a part")
-  tab.type("Part 3, kind", "Splitter")
-  tab.type("Part 3, dB", "3")
-  tab.type("Reading", "−96")
-  tab.type("Pass mark", "−91")
-  tab
-}
 
 fn expect_the_van(tab: BrowserTab) {
   tab.type("Reading", "-96")
@@ -61,7 +43,7 @@ test "the weakest reading against the strongest mark takes the longest chain of 
 }
 
 test "a rig gives the level outside and the margin, and it and the mark outlast a reload" {
-  tab = open_van()
+  tab = open_rig(typed_van())
   expect_the_van(tab)
   tab.type("Reading", "97")
   tab.click("Reading, change the sign")
@@ -80,7 +62,7 @@ test "an entry that breaks the limits gets its reason and no answer, and isn't k
     ("Pass mark", "91", "The pass mark has to be from −140 to −40 dBm."),
   ]
   (field, text, why) = cases[each(0..cases.size)]
-  tab = open_van()
+  tab = open_rig(typed_van())
   tab.press("enter")
   tab.type(field, text)
   expect refusals(tab) is [only] and only.contains(why)
@@ -91,7 +73,7 @@ test "an entry that breaks the limits gets its reason and no answer, and isn't k
 
 test "a good entry is kept as it's typed, but not on the way to a bad one" {
   (keys, kept) = each(("2", "2"), ("21", "4"))
-  tab = open_van()
+  tab = open_rig(typed_van())
   for typed_so_far in 1..=keys.size { tab.type("Part 1, dB", keys[..typed_so_far]) }
 
   come_back(tab)
@@ -99,7 +81,7 @@ test "a good entry is kept as it's typed, but not on the way to a bad one" {
 }
 
 test "a rig can't be given a sixth part, and gives no answer with just one" {
-  tab = open_van()
+  tab = open_rig(typed_van())
   for _ in 0..2 { tab.click("Add a part") }
 
   expect tab.is_disabled("Add a part") and tab.is_visible("A rig has 5 parts at most.")
@@ -114,7 +96,7 @@ test "a rig can't be given a sixth part, and gives no answer with just one" {
 }
 
 test "a part's kind and direction can be changed" {
-  tab = open_van()
+  tab = open_rig(typed_van())
   tab.type("Part 1, gains or loses", "loses")
   tab.type("Part 3, kind", "Amplifier")
   tab.type("Part 2, kind", "Filter")
@@ -131,7 +113,7 @@ test "a part's kind and direction can be changed" {
 test "two tabs share the rig, and neither undoes the other's change" {
   other = open_tab("/")
   other.click("Your rig")
-  tab = open_van()
+  tab = open_rig(typed_van())
   expect_the_van(other)
   other.type("Part 3, dB", "6")
   tab.type("Pass mark", "-90")
@@ -148,8 +130,6 @@ test "a damaged rig starts afresh, and leaves the drive alone" {
   expect tab.texts(css(".answer")) == ["It’s 40 times weaker."]
 }
 
-fn van_with(antenna: Int) -> Text { "gains {antenna} dB, 12 m at 0.5 dB/m, loses 3 dB" }
-
 fn change_the_antenna(tab: BrowserTab, decibels: Str) {
   tab.click("Your rig")
   tab.type("Part 1, dB", decibels)
@@ -157,7 +137,7 @@ fn change_the_antenna(tab: BrowserTab, decibels: Str) {
 }
 
 fn drill_the_van() -> BrowserTab {
-  tab = open_van()
+  tab = open_rig(typed_van())
   tab.click("Drill my rig")
   tab.click("Drill")
   tab
@@ -171,15 +151,16 @@ test "a change to the rig reaches new questions, but not the sign, the missed on
   (story, answer) = (tab.texts(css(".story")), tab.texts(css(".answer b")))
   change_the_antenna(tab, "6")
   if each(true, false) { tab.reload() }
-  expect parts_on_the_sign(tab) == van_with(4) and tab.texts(css(".answer b")) == answer
+  expect parts_on_the_sign(tab) == typed_van().on_the_sign()
+    and tab.texts(css(".answer b")) == answer
   expect tab.texts(css(".step")).last() == "Undo the antenna: 4 dB gained"
   tab.click("Take a detour: Working back")
   for _ in 0..2 {
-    expect parts_on_the_sign(tab) == van_with(6)
+    expect parts_on_the_sign(tab) == typed_van(antenna: "6").on_the_sign()
     drive_rightly(tab, 1)
   }
 
-  expect parts_on_the_sign(tab) == van_with(4) and tab.texts(css(".story")) == story
+  expect parts_on_the_sign(tab) == typed_van().on_the_sign() and tab.texts(css(".story")) == story
   answer_from_the_sign(tab)
   expect verdict(tab) == ["Right"] and tab.texts(css(".answer b")) == answer
   tab.click("Drive on")
@@ -202,7 +183,8 @@ test "a question that's still being asked keeps its rig, and its half-made answe
   pick(tab, :along_path)
   tab.type("Answer directly", "-8")
   change_the_antenna(tab, "6")
-  expect parts_on_the_sign(tab) == van_with(4) and tab.value("Answer directly") == "-8"
+  expect parts_on_the_sign(tab) == typed_van().on_the_sign()
+    and tab.value("Answer directly") == "-8"
 }
 
 test "the rig is drilled whatever the bars, and while an entry is bad, until it's unticked" {
@@ -210,7 +192,7 @@ test "the rig is drilled whatever the bars, and while an entry is bad, until it'
   change_the_antenna(tab, "21")
   pick(tab, :pass_or_fail)
   for _ in 0..3 {
-    expect parts_on_the_sign(tab) == van_with(4)
+    expect parts_on_the_sign(tab) == typed_van().on_the_sign()
     drive_rightly(tab, 1)
   }
 
@@ -225,7 +207,7 @@ test "the rig is drilled whatever the bars, and while an entry is bad, until it'
 }
 
 test "if the rig's parts cancel, the screen says so, and the drill deals its own paths" {
-  tab = open_van()
+  tab = open_rig(typed_van())
   tab.click("Drill my rig")
   expect tab.texts(css(".drilling")) == ["Every new path question uses this rig."]
   tab.type("Part 1, dB", "9")
@@ -235,7 +217,8 @@ test "if the rig's parts cancel, the screen says so, and the drill deals its own
   tab.click("Drill")
   pick(tab, :working_back)
   for _ in 0..3 {
-    expect tab.count(css(".part")) >= 2 and parts_on_the_sign(tab) != van_with(9)
+    expect tab.count(css(".part")) >= 2
+      and parts_on_the_sign(tab) != typed_van(antenna: "9").on_the_sign()
     drive_rightly(tab, 1)
   }
 }
@@ -259,12 +242,12 @@ test "a rig and a drive that were saved in whole decibels open with the same fig
   tab.click("Drill")
   expect tab.texts(css(".position, .score, .story"))
     == ["Stop 3 of 12", "1 right", "The meter reads −96 dBm."]
-  expect parts_on_the_sign(tab) == van_with(4)
+  expect parts_on_the_sign(tab) == typed_van().on_the_sign()
   enter(tab, "−91 dBm")
   expect verdict(tab) == ["Right"]
   tab.click("Drive on")
   drive_rightly(tab, 4)
   expect tab.texts(css(".notice b, .story"))
     == ["Back on the main road.", "The level outside is −80 dBm."]
-  expect parts_on_the_sign(tab) == van_with(4)
+  expect parts_on_the_sign(tab) == typed_van().on_the_sign()
 }

@@ -1,4 +1,4 @@
-import ./examples { level, right_number, said }
+import ./examples { bars_in, level, right_number, said }
 
 fn Drive.asked(self) -> Card {
   :asking(card) = @phase else panic("nothing is being asked")
@@ -92,7 +92,7 @@ test "choosing a skill doesn't lose the question that had come back" {
 }
 
 test "a slip costs a bar of the skill that failed, and not of the one that was asked" {
-  var drive = Drive { coverage: Coverage { earned: Map.of(Skill.all, skill => (skill, 2)) } }
+  var drive = Drive { coverage: bars_in(Skill.all, 2) }
   drive.answer(said("1.2x"))
   expect Skill.all.filter(skill => drive.coverage.bars(skill) < 2) == [:levels]
 }

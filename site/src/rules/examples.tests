@@ -1,8 +1,10 @@
 // Shorthand for the tests of the rules.
+import ./coverage { Bars, Coverage }
 import ./levels { Dbm, Level }
 import ./paths { Cable, Gain, Measure, Part, Passage, Path }
 import ./questions { Attempt, Question }
 import ./ratios { Fraction, taught_ratio }
+import ./skills { Skill }
 import ./typed
 
 pub fn level(dbm: Dbm) -> Level { Level { dbm } }
@@ -37,3 +39,8 @@ pub fn rig_q(antenna: Gain = 2.5) -> Path {
 }
 
 pub fn through(path: Path, outside: Dbm) -> Passage { Passage { path, outside: level(outside) } }
+
+// This many bars in each of these skills, and none in the others.
+pub fn bars_in(skills: [Skill], bars: Bars) -> Coverage {
+  Coverage { earned: Map.of(skills, skill => (skill, bars)) }
+}
