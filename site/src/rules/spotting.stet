@@ -29,8 +29,6 @@ pub proof fn a_ratio_upside_down_is_spotted(question: Question, right: Fraction,
   require given.top == right.bottom and given.bottom == right.top
   require question.accepts(:said(right, :times)) and not question.accepts(:said(given, :times))
   claim is_called_a_sign_error(question, :said(given, :times))
-
-  proof slips_come_in_order(question, :said(given, :times))
 }
 
 pub proof fn going_the_wrong_way_is_spotted(question: Question, attempt: Attempt) {
@@ -84,8 +82,6 @@ pub proof fn a_reversed_part_is_spotted(
 pub proof fn a_reversed_hop_is_spotted(question: Question, chain: Chain) {
   require is_right_but_for_one_hop(question, chain)
   claim is_called_a_sign_error(question, :hopped(chain))
-
-  proof sign_errors_come_first(question, :hopped(chain))
 }
 
 // Leaving the minus off a level never hides another sign error in it, though the number can happen

@@ -112,7 +112,6 @@ proof fn whole_paths_fit_alike(question: Question, attempt: Attempt, passage: Pa
       or gives_exactly(question, attempt, :level_for_ratio))
 
   miscounts_as_a_driver_would(question, attempt, passage, -2 * gain, :exactly)
-  miscounts_as_a_driver_would(question, attempt, passage, -gain, :exactly)
   miscounts_as_a_driver_would(question, attempt, passage, product_of_parts(path) - gain, :exactly)
   miscounts_as_a_driver_would(question, attempt, passage, -product_of_parts(path) - gain, :exactly)
 }
@@ -150,7 +149,6 @@ proof fn an_exact_fit_is_named(question: Question, attempt: Attempt) {
     is_named_exactly(question, attempt)
   }
 
-  slips_come_in_order(question, attempt)
   if question.passage() is some(passage) and attempt is :said(_, _) {
     exact_sign_errors_are_exact(question, attempt, passage)
     exact_path_slips_are_exact(question, attempt, passage)
@@ -194,9 +192,6 @@ proof fn an_exact_slip_is_found(question: Question, attempt: Attempt, made: Slip
   an_exact_fit_is_named(question, attempt)
   if question.passage() is some(passage) {
     whole_paths_fit_alike(question, attempt, passage)
-    prove if made is :multiplied_decibels | :level_for_ratio | :added_levels {
-      path_slip_in(question, attempt, :exactly) is not none
-    }
 
     if made is :part_reversed(part) | :left_out_part(part) | :forgot_length(part, _) {
       parts_fit_alike(question, attempt, passage, part)
@@ -230,10 +225,8 @@ proof fn sign_errors_come_first(question: Question, attempt: Attempt) {
         and gives_way(question, attempt, sign_error_in(question, attempt, :exactly) is not none))
   }
 
-  slips_come_in_order(question, attempt)
   an_exact_fit_is_named(question, attempt)
   sign_errors_are_about_signs(question, attempt, :exactly)
-  sign_errors_are_about_signs(question, attempt, :within_a_tenth)
 }
 
 proof fn a_wrong_sign_is_found(question: Question, right: Fraction, given: Fraction, unit: Unit) {
@@ -247,9 +240,6 @@ proof fn a_wrong_sign_is_found(question: Question, right: Fraction, given: Fract
   claim is_called_a_sign_error(question, attempt) or gives_way(question, attempt, is_exact)
 
   prove is_near_a_sign_error(question, attempt)
-  prove if is_exact and question.passage() is not none {
-    sign_error_in(question, attempt, :exactly) is not none
-  }
 
   sign_errors_come_first(question, attempt)
 }
@@ -262,9 +252,7 @@ proof fn the_wrong_way_is_found(question: Question, attempt: Attempt) {
   claim is_called_a_sign_error(question, attempt) or gives_way(question, attempt, is_exact)
 
   moves_as_a_driver_would(question, attempt, FivePlaces(-question.change()))
-  prove not question.accepts(attempt)
   prove is_near_a_sign_error(question, attempt)
-  prove if is_exact { sign_error_in(question, attempt, :exactly) is not none }
   sign_errors_come_first(question, attempt)
 }
 
@@ -306,13 +294,6 @@ proof fn only_a_product_is_above_zero(question: Question, value: Fraction, fit: 
     if left_out_part_in(question, attempt, path, closely) is some(:left_out_part(part)) {
       a_level_stays_below_zero(question, value, part.gain(), closely)
     }
-
-    if unmeasured_cable_in(question, attempt, path, closely) is some(:forgot_length(part, cable)) {
-      a_level_stays_below_zero(question, value, part.gain() + Decibels.units(cable.tenths), closely)
-    }
-
-    prove left_out_part_in(question, attempt, path, closely) is none
-    prove unmeasured_cable_in(question, attempt, path, closely) is none
   }
 }
 
@@ -359,18 +340,15 @@ proof fn a_path_not_undone_is_found(question: Question, attempt: Attempt) {
       == if has_the_wrong_sign { Slip.wrong_way } else { Slip.not_undone }
 
   if question.passage() is some(passage) {
-    miscounts_as_a_driver_would(question, attempt, passage, -2 * gain_of(passage.path), fit)
     only_halfway_is_right(question, attempt, passage, passage.path.change())
     if is_exact { whole_paths_fit_alike(question, attempt, passage) }
   }
 
   moves_as_a_driver_would(question, attempt, FivePlaces(-question.change()))
-  prove not question.accepts(attempt)
   prove dropped_minus_in(question, attempt, fit) is none
   prove sign_error_in(question, attempt, fit)
     == if has_the_wrong_sign { Slip.wrong_way } else { Slip.not_undone }
   an_exact_fit_is_named(question, attempt)
-  slips_come_in_order(question, attempt)
 }
 
 // The part that's blamed is this one, or an earlier one that fits too.
@@ -411,7 +389,6 @@ proof fn the_first_reversed_part_is_blamed(
   if reversed_part_in(question, attempt, fit) is some(:part_reversed(named)) {
     miscounts_as_a_driver_would(question, attempt, passage, -2 * gain_at(path, named.at), fit)
     prove reverses(question, attempt, path, path.parts[named.at])
-    prove reverses(question, attempt, path, path.parts[at])
     two_fits_are_close(
       question,
       attempt,
@@ -483,9 +460,6 @@ proof fn multiplied_stages_are_found(question: Question, attempt: Attempt) {
     nothing_comes_first(question, attempt, moved)
     moves_as_a_driver_would(question, attempt, FivePlaces(moved))
   }
-
-  prove product_in(question, attempt) == :multiplied_decibels
-  slips_come_in_order(question, attempt)
 }
 
 proof fn nothing_comes_first(question: Question, attempt: Attempt, moved: Int) {
@@ -498,15 +472,12 @@ proof fn nothing_comes_first(question: Question, attempt: Attempt, moved: Int) {
   claim not question.accepts(attempt) and not is_near_a_sign_error(question, attempt)
   claim if question is not :gap(_, _) { mix_up_in(question, attempt) is none }
 
-  prove dropped_minus_in(question, attempt, :within_a_tenth) is none
   prove wrong_way_in(question, attempt, :within_a_tenth) is none
 
   if question is :two_stages(first, second) | :after_two_stages(_, first, second) {
     prove not lands_on(question, attempt, FivePlaces(first - second), :within_a_tenth)
     prove not lands_on(question, attempt, FivePlaces(second - first), :within_a_tenth)
   }
-
-  prove reversed_step_in(question, attempt, :within_a_tenth) is none
 }
 
 proof fn a_product_is_no_sum(first: Stage, second: Stage) {
@@ -537,8 +508,6 @@ proof fn multiplied_hops_are_found(question: Question, value: Fraction, unit: Un
     moved = if moves_by(question, attempt, FivePlaces(product)) { product } else { -product }
     nothing_comes_first(question, attempt, moved)
     moves_as_a_driver_would(question, attempt, FivePlaces(moved))
-    prove product_in(question, attempt) == :multiplied_decibels
-    slips_come_in_order(question, attempt)
   }
 
   a_stage_takes_few_hops(question)
@@ -571,12 +540,6 @@ proof fn no_earlier_line_is_found(
 
   if left_out_part_in(question, attempt, path, closely) is some(:left_out_part(part)) {
     miscounts_as_a_driver_would(question, attempt, passage, -gain_at(path, part.at), closely)
-    prove takes_the_path_for(
-      question,
-      attempt,
-      gain_of(path) - gain_at(path, part.at),
-      half_a_tenth,
-    )
   }
 
   if unmeasured_cable_in(question, attempt, path, closely) is some(:forgot_length(part, cable)) {
@@ -587,7 +550,6 @@ proof fn no_earlier_line_is_found(
       with_one_meter_of(path, cable) - gain_of(path),
       closely,
     )
-    prove path.parts[part.at] == :cable(cable)
     prove takes_the_path_for(question, attempt, with_one_meter_of(path, cable), half_a_tenth)
   }
 }
@@ -607,32 +569,19 @@ proof fn multiplied_parts_are_found(question: Question, attempt: Attempt, passag
   miscounts_as_a_driver_would(question, attempt, passage, 0, :within_a_tenth)
   prove question.accepts(attempt)
     == lands_on(question, attempt, miscounting(question, 0), :within_a_tenth)
-  prove not question.accepts(attempt)
   no_earlier_line_is_found(question, attempt, passage, :within_a_tenth)
   moves_as_a_driver_would(question, attempt, FivePlaces(-question.change()))
   prove dropped_minus_in(question, attempt, :within_a_tenth) is none
-  prove reversed_step_in(question, attempt, :within_a_tenth) is none
-  prove not is_near_a_sign_error(question, attempt)
   miscounts_as_a_driver_would(question, attempt, passage, product - gain_of(path), :within_a_tenth)
   miscounts_as_a_driver_would(question, attempt, passage, -product - gain_of(path), :within_a_tenth)
-  prove path_slip_in(question, attempt, :within_a_tenth) == :multiplied_decibels
   an_exact_sign_error_is_near(question, attempt)
   if is_exact {
     whole_paths_fit_alike(question, attempt, passage)
     no_earlier_line_is_found(question, attempt, passage, :exactly)
-    prove path_slip_in(question, attempt, :exactly) == :multiplied_decibels
-    prove exact_slip_on_a_path_in(question, attempt) == :multiplied_decibels
   }
 
   an_exact_fit_is_named(question, attempt)
   slips_come_in_order(question, attempt)
-  prove if exact_slip_on_a_path_in(question, attempt) is none {
-    promised_slip_in(question, attempt) == :multiplied_decibels
-  }
-
-  prove if exact_slip_on_a_path_in(question, attempt) is none {
-    slip_in(question, attempt) == :multiplied_decibels
-  }
 }
 
 // ---- Units ----
@@ -642,8 +591,6 @@ proof fn another_unit_is_a_mix_up(question: Question, value: Fraction, unit: Uni
   claim if unit != question.unit() { slip_in(question, attempt) == mix_up_in(question, attempt) }
 
   if unit != question.unit() {
-    prove every fit: Fit { path_slip_in(question, attempt, fit) is none }
     prove every fit: Fit { sign_error_in(question, attempt, fit) is none }
-    slips_come_in_order(question, attempt)
   }
 }
