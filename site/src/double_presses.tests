@@ -1,9 +1,9 @@
 // Page tests of double clicks and double taps, whose second half lands on whatever the first has
 // left in that place.
 import json
-import test_tabs { BrowserTab, css, open_blank_tab, wait }
-import ./driving { skill_button }
-import ./rigging { come_back }
+import test_tabs { BrowserTab, css, open_blank_tab, open_tab, wait }
+import ./driving { answer_from_the_sign, drive_rightly, skill_button, verdict }
+import ./rigging { come_back, finding, open_rig, typed_rig_q }
 import ./rules/drive { Card, Drive, Stop }
 import ./rules/examples { cable, said }
 import ./rules/paths { Part, Path }
@@ -53,6 +53,38 @@ fn parts_shown(tab: BrowserTab) -> List<Text> {
   )
 }
 
+test "a double click answers once, and stays on the verdict" {
+  tab = open_tab("/")
+  tab.type("Answer directly", "40")
+  tab.double_click(each("dBm, a level", "times, a factor"))
+  expect verdict(tab).size == 1 and tab.is_visible("Stop 1 of 12")
+}
+
+test "a double click on a hop lays two" {
+  tab = open_tab("/")
+  tab.double_click("Hop +3 dB")
+  expect tab.texts(css(".arc b")) == ["+3", "+3"]
+}
+
+test "a double click on the cable's ✕ removes only the cable, and a later click the connector" {
+  tab = open_rig(typed_rig_q())
+  tab.double_click("Remove part 2")
+  if each(true, false) {
+    come_back(tab)
+    tab.type("Reading", "−96")
+  }
+
+  expect tab.texts(css(".step"))[1..] == [
+    "Undo the splitter: 3.6 dB lost",
+    "Undo the connector: 0.4 dB lost",
+    "Undo the antenna: 2.5 dB gained",
+  ]
+  expect finding(tab)
+    == ["Passes by 0.5 dB", "It’s −94.5 dBm outside, which is a margin of +0.5 dB."]
+  tab.click("Remove part 2")
+  expect finding(tab)[0] == "Passes by 0.1 dB"
+}
+
 test "a double press on any part's ✕ removes just that part, and a separate press removes another" {
   set_time_limit(120s)
   pointer = each(Pointer.all)
@@ -77,6 +109,23 @@ test "a double press on any part's ✕ removes just that part, and a separate pr
       expect parts_shown(tab) == left
     }
   }
+}
+
+test "a double click on a skill, on the last verdict, shows the log and then that skill" {
+  set_time_limit(120s)
+  tab = open_tab("/")
+  tab.resize(1200, 800)
+  drive_rightly(tab, 11)
+  answer_from_the_sign(tab)
+  expect tab.is_visible("See the log")
+  tab.double_click(skill_button(:tens))
+  for _ in 0..2 {
+    expect tab.texts(css(".sign h2")) == ["12 of 12 right"] and tab.count(css(".badge")) == 12
+    tab.reload()
+  }
+
+  tab.click("Start another drive")
+  expect tab.texts(css(".position, .notice b")) == ["Stop 1 of 12", "Detour: Tens."]
 }
 
 test "a double press on any button of the last verdict stops at the log, and a separate pick goes on" {

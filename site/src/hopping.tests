@@ -33,12 +33,6 @@ test "hops that go the wrong way leave a cone, and the worked ones take their pl
   expect tab.count(css(".finish-line")) == 1
 }
 
-test "a double click on a hop lays two" {
-  tab = open_tab("/")
-  tab.double_click("Hop +3 dB")
-  expect tab.texts(css(".arc b")) == ["+3", "+3"]
-}
-
 test "a chain stops growing at its limit" {
   tab = open_question(:to_ratio(13))
   for _ in 0..14 { hop(tab, ["+10"]) }

@@ -1,9 +1,6 @@
 // Page tests that go from stop to stop.
 import test_tabs { css, open_tab }
-import ./driving {
-  answer_from_the_sign, drive_rightly, enter, has_bars, hop, open_drive, open_question, pick,
-  skill_button, verdict,
-}
+import ./driving { answer_from_the_sign, drive_rightly, enter, has_bars, hop, open_drive, open_question, pick, verdict }
 import ./rules/drive { Drive }
 import ./rules/examples { bars_in, level }
 
@@ -62,13 +59,6 @@ test "the right number in the wrong unit leads to levels and ratios" {
   expect tab.is_visible("Take a detour: Level or ratio")
 }
 
-test "a double click answers once, and stays on the verdict" {
-  tab = open_tab("/")
-  tab.type("Answer directly", "40")
-  tab.double_click(each("dBm, a level", "times, a factor"))
-  expect verdict(tab).size == 1 and tab.is_visible("Stop 1 of 12")
-}
-
 test "a whole drive ends in its log" {
   tab = open_tab("/")
   enter(tab, "400")
@@ -107,23 +97,6 @@ test "a skill that's picked on the last verdict waits until the log has been sho
   expect tab.is_focused("Start another drive")
   tab.press("enter")
   expect tab.texts(css(".position, .notice b")) == ["Stop 1 of 12", "Detour: Signals together."]
-}
-
-test "a double click on a skill, on the last verdict, shows the log and then that skill" {
-  set_time_limit(120s)
-  tab = open_tab("/")
-  tab.resize(1200, 800)
-  drive_rightly(tab, 11)
-  answer_from_the_sign(tab)
-  expect tab.is_visible("See the log")
-  tab.double_click(skill_button(:tens))
-  for _ in 0..2 {
-    expect tab.texts(css(".sign h2")) == ["12 of 12 right"] and tab.count(css(".badge")) == 12
-    tab.reload()
-  }
-
-  tab.click("Start another drive")
-  expect tab.texts(css(".position, .notice b")) == ["Stop 1 of 12", "Detour: Tens."]
 }
 
 test "a chosen skill is practiced three times, and its bars outlast a reload" {

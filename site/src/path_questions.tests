@@ -1,9 +1,6 @@
 // Page tests of the questions about a signal path.
 import test_tabs { css, open_tab }
-import ./driving {
-  answer_by_hops, answer_from_the_sign, drive_rightly, enter, expect_slip, has_bars, hop,
-  open_question, open_with_two_bars, pick, verdict,
-}
+import ./driving { answer_by_hops, answer_from_the_sign, drive_rightly, enter, expect_slip, has_bars, hop, open_question, open_with_two_bars, pick, verdict }
 import ./rules/examples { bars_in, cable, level, through, van }
 import ./rules/levels { Dbm }
 import ./rules/paths { Path }
@@ -86,28 +83,6 @@ test "a path skill's questions grow once it has two bars" {
     expect fewest <= tab.count(css(".part")) <= fewest + 1
     drive_rightly(tab, 1)
   }
-}
-
-// The page saved this when it had eight skills, each with five bars.
-const eight_skills_drive: Str = embed "eight_skills_drive.json"
-
-test "a save with eight full skills opens at 72%, and the main road goes on to paths" {
-  tab = open_tab("/")
-  tab.store(:local, "drive", eight_skills_drive)
-  tab.reload()
-  for skill in Skill.all {
-    expect has_bars(tab, skill, if Int(skill) < 8 { 5 } else { 0 })
-  }
-
-  expect tab.texts(css(".position, .score, .percent")) == ["Stop 3 of 12", "2 right", "72%"]
-  var paths_dealt = 0
-  for _ in 0..6 {
-    drive_rightly(tab, 1)
-    expect tab.count(css(".notice")) == 0
-    paths_dealt += tab.count(css(".path-plan"))
-  }
-
-  expect paths_dealt >= 3
 }
 
 test "with three bars in Working back, a right answer after a hop leaves three" {

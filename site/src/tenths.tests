@@ -1,8 +1,6 @@
 // Page tests of a rig whose figures have tenths of a decibel.
 import test_tabs { BrowserTab, css }
-import ./driving {
-  answer_from_the_sign, enter, open_drive, open_question, parts_on_the_sign, pick, verdict,
-}
+import ./driving { answer_from_the_sign, enter, open_drive, open_question, parts_on_the_sign, pick, verdict }
 import ./rigging { add_part, come_back, finding, open_rig, refusals, typed_rig_q }
 import ./rules/drive { Card, Drive, Stop }
 import ./rules/examples { level, rig_q, said, through }
@@ -92,25 +90,6 @@ test "tenths that cancel do so exactly" {
   tab.click("Drill my rig")
   expect tab.texts(css(".drilling"))
     == ["The parts of this rig cancel, so the drill deals its own paths."]
-}
-
-test "a double click on the cable's ✕ removes only the cable, and a later click the connector" {
-  tab = open_rig(typed_rig_q())
-  tab.double_click("Remove part 2")
-  if each(true, false) {
-    come_back(tab)
-    tab.type("Reading", "−96")
-  }
-
-  expect tab.texts(css(".step"))[1..] == [
-    "Undo the splitter: 3.6 dB lost",
-    "Undo the connector: 0.4 dB lost",
-    "Undo the antenna: 2.5 dB gained",
-  ]
-  expect finding(tab)
-    == ["Passes by 0.5 dB", "It’s −94.5 dBm outside, which is a margin of +0.5 dB."]
-  tab.click("Remove part 2")
-  expect finding(tab)[0] == "Passes by 0.1 dB"
 }
 
 test "every path skill drills a rig in tenths whose sum is whole" {

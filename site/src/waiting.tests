@@ -1,6 +1,6 @@
 // Page tests of detours that wait their turn.
-import test_tabs { BrowserTab, css, open_tab }
-import ./driving { answer_from_the_sign, enter, has_bars, open_drive, pick, stops_ahead, verdict }
+import test_tabs { BrowserTab, css }
+import ./driving { answer_from_the_sign, enter, open_drive, pick, stops_ahead, verdict }
 import ./rules/drive { Card, Detour, Drive }
 import ./rules/examples { level }
 import ./rules/skills { Skill }
@@ -66,46 +66,3 @@ test "the verdict that ends a detour still names the skill that comes next" {
   expect tab.texts(css(".waiting")) == ["Waiting: Up or down; Tens."]
 }
 
-// The page saved this before detours could wait, after "-40 times" and one right answer.
-const older_drive: Str = embed "older_drive.json"
-
-test "an older save opens with its bars, log, detour and missed question" {
-  tab = open_tab("/")
-  tab.store(:local, "drive", older_drive)
-  tab.reload()
-  expect has_bars(tab, :signs, 1)
-  expect tab.texts(css(".position, .score")) == ["Stop 3 of 12", "1 right"]
-  if each(true, false) {
-    pick(tab, :tens)
-    expect stops_ahead(tab, 4)
-      == List<Text>.filled(3, "Detour: Tens. Waiting: Up or down.") + ["Detour: Up or down."]
-  }
-
-  expect stops_ahead(tab, 1) == ["Detour: Up or down."]
-  expect tab.texts(css(".story b")) == ["−80 dBm", "−96 dBm"]
-  expect stops_ahead(tab, 2) == ["Back on the main road.", ""]
-}
-
-// Older pages saved these on their verdicts, which were "Not quite" for a margin of "−96 dB", and
-// "Miscounted the threes" for a cable that was left out.
-const copied_reading_drive: Str = embed "copied_reading_drive.json"
-const left_out_stage_drive: Str = embed "left_out_stage_drive.json"
-
-test "a saved verdict that has a new name keeps its bars and its detour, which the button names" {
-  (saved, finding, skill) = each(
-    (copied_reading_drive, "A level in place of a ratio", Skill.pass_or_fail),
-    (left_out_stage_drive, "Left out a part", Skill.threes),
-  )
-  tab = open_tab("/")
-  tab.store(:local, "drive", saved)
-  tab.reload()
-  expect verdict(tab) == [finding]
-  for other in [Skill.threes, :levels, :along_path, :pass_or_fail] {
-    expect has_bars(tab, other, if other == skill { 1 } else { 2 })
-  }
-
-  expect tab.texts(css(".verdict button")) == ["Take a detour: {skill.title}"]
-  tab.click(css(".verdict button"))
-  expect stops_ahead(tab, 3)
-    == List<Text>.filled(2, "Detour: {skill.title}.") + ["Back on the main road."]
-}

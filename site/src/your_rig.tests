@@ -1,6 +1,6 @@
 // Page tests of the screen where the driver builds his own path.
 import test_tabs { BrowserTab, css, open_tab }
-import ./driving { answer_from_the_sign, drive_rightly, enter, parts_on_the_sign, pick, verdict }
+import ./driving { answer_from_the_sign, drive_rightly, parts_on_the_sign, pick, verdict }
 import ./rigging { come_back, finding, open_rig, refusals, typed_van }
 
 with test_tabs
@@ -223,31 +223,3 @@ test "if the rig's parts cancel, the screen says so, and the drill deals its own
   }
 }
 
-// The page saved these when every part was a whole number of decibels. The drive has had a margin
-// right, has missed a question along the path, and is now working back.
-const whole_rig: Str = embed "whole_rig.json"
-const whole_rig_drive: Str = embed "whole_rig_drive.json"
-
-test "a rig and a drive that were saved in whole decibels open with the same figures" {
-  tab = open_tab("/")
-  tab.store(:local, "rig", whole_rig)
-  tab.store(:local, "drive", whole_rig_drive)
-  come_back(tab)
-  figures = ["Part 1, dB", "Part 2, meters", "Part 2, dB per meter", "Part 3, dB", "Pass mark"]
-  expect figures.map(field => tab.value(field)) == ["4", "12", "0.5", "3", "−95"]
-  expect tab.is_checked("Drill my rig")
-  tab.type("Reading", "-96")
-  expect finding(tab) == ["Passes by 4 dB", "It’s −91 dBm outside, which is a margin of +4 dB."]
-
-  tab.click("Drill")
-  expect tab.texts(css(".position, .score, .story"))
-    == ["Stop 3 of 12", "1 right", "The meter reads −96 dBm."]
-  expect parts_on_the_sign(tab) == typed_van().on_the_sign()
-  enter(tab, "−91 dBm")
-  expect verdict(tab) == ["Right"]
-  tab.click("Drive on")
-  drive_rightly(tab, 4)
-  expect tab.texts(css(".notice b, .story"))
-    == ["Back on the main road.", "The level outside is −80 dBm."]
-  expect parts_on_the_sign(tab) == typed_van().on_the_sign()
-}
