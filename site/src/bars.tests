@@ -2,10 +2,13 @@
 import json
 import random
 import test_tabs { BrowserTab, css, open_tab }
-import ./driving { answer_by_hops, drive_rightly, enter, has_bars, hop, open_drive, verdict }
+import ./driving {
+  answer_by_hops, answer_from_the_sign, drive_rightly, enter, has_bars, hop, open_drive,
+  open_question, verdict,
+}
 import ./rules/coverage { Bars }
 import ./rules/drive { Card, Drive }
-import ./rules/examples { bars_in, level }
+import ./rules/examples { back_through_the_van, bars_in, level }
 
 with test_tabs
 
@@ -15,6 +18,26 @@ fn first_stop(bars: Bars, scene: u8 = 0) -> Drive {
 }
 
 fn open_with_bars(bars: Bars) -> BrowserTab { open_drive(first_stop(bars)) }
+
+test "an answer that's copied from the hops doesn't earn a fourth bar" {
+  (uses_hops, bars) = each((true, 3), (false, 4))
+  tab = open_drive(Drive { coverage: bars_in([:mixing], 3) })
+  if uses_hops { hop(tab, ["−10", "−3", "−3"]) }
+  enter(tab, "40")
+  expect has_bars(tab, :mixing, bars)
+}
+
+test "with three bars in Working back, a right answer after a hop leaves three" {
+  (uses_hops, bars) = each((true, 3), (false, 4))
+  tab = open_question(
+    back_through_the_van(),
+    skill: :working_back,
+    coverage: bars_in([:working_back], 3),
+  )
+  if uses_hops { hop(tab, ["+3"]) }
+  answer_from_the_sign(tab)
+  expect verdict(tab) == ["Right"] and has_bars(tab, :working_back, bars)
+}
 
 test "after a reload, an answer only earns a fourth bar if no hop was laid" {
   (uses_hops, bars) = each((true, 3), (false, 4))

@@ -1,8 +1,9 @@
 // Page tests that go from stop to stop.
 import test_tabs { css, open_tab }
-import ./driving { answer_from_the_sign, drive_rightly, enter, has_bars, hop, open_drive, open_question, pick, verdict }
-import ./rules/drive { Drive }
-import ./rules/examples { bars_in, level }
+import ./driving {
+  answer_from_the_sign, drive_rightly, enter, has_bars, open_question, pick, verdict,
+}
+import ./rules/examples { level }
 
 with test_tabs
 
@@ -114,14 +115,6 @@ test "a chosen skill is practiced three times, and its bars outlast a reload" {
   expect tab.count(css(".notice")) == 0
   expect has_bars(tab, :powers, 3)
   expect tab.count(css(".lit")) == 3 and tab.texts(css(".percent")) == ["5%"]
-}
-
-test "an answer that's copied from the hops doesn't earn a fourth bar" {
-  (uses_hops, bars) = each((true, 3), (false, 4))
-  tab = open_drive(Drive { coverage: bars_in([:mixing], 3) })
-  if uses_hops { hop(tab, ["−10", "−3", "−3"]) }
-  enter(tab, "40")
-  expect has_bars(tab, :mixing, bars)
 }
 
 test "someone who goes by the sign and a calculator is always right, and fills every bar" {

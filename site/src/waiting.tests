@@ -65,4 +65,3 @@ test "the verdict that ends a detour still names the skill that comes next" {
   answer_from_the_sign(tab)
   expect tab.texts(css(".waiting")) == ["Waiting: Up or down; Tens."]
 }
-

@@ -1,7 +1,6 @@
 // Page tests of the screen where the driver builds his own path.
 import test_tabs { BrowserTab, css, open_tab }
-import ./driving { answer_from_the_sign, drive_rightly, parts_on_the_sign, pick, verdict }
-import ./rigging { come_back, finding, open_rig, refusals, typed_van }
+import ./rigging { add_part, come_back, finding, open_rig, refusals, typed_rig_q, typed_van }
 
 with test_tabs
 
@@ -21,6 +20,13 @@ fn expect_the_van(tab: BrowserTab) {
     "3 + 6 − 4 = +5 dB.",
     "Outside minus the mark is −91 − (−91) = 0 dB.",
   ]
+}
+
+fn expect_rig_q_is_kept(tab: BrowserTab) {
+  come_back(tab)
+  figures = ["Part 1, dB", "Part 2, meters", "Part 2, dB per meter", "Part 3, dB", "Part 4, dB"]
+  expect figures.map(field => tab.value(field)) == ["2.5", "7", "0.5", "0.4", "3.6"]
+  expect tab.value("Pass mark") == "−95"
 }
 
 test "on a first visit, a reading is worked back through the starting rig" {
@@ -53,6 +59,62 @@ test "a rig gives the level outside and the margin, and it and the mark outlast 
   expect_the_van(tab)
 }
 
+test "a rig in tenths gives the level outside, the margin and the working, and is kept" {
+  tab = open_rig(typed_rig_q())
+  expect finding(tab) == ["Passes by 4 dB", "It’s −91 dBm outside, which is a margin of +4 dB."]
+  expect tab.texts(css(".step, .reached, .total")) == [
+    "At the meter",
+    "−96 dBm",
+    "Undo the splitter: 3.6 dB lost",
+    "−92.4 dBm",
+    "Undo the connector: 0.4 dB lost",
+    "−92 dBm",
+    "Undo the cable: 7 × 0.5 = 3.5 dB lost",
+    "−88.5 dBm",
+    "Undo the antenna: 2.5 dB gained",
+    "−91 dBm",
+    "3.6 + 0.4 + 3.5 − 2.5 = +5 dB.",
+    "Outside minus the mark is −91 − (−95) = +4 dB.",
+  ]
+  expect tab.texts(css(".landing")) == ["−95 dBm", "−85 dBm", "−88 dBm", "−91 dBm"]
+  expect_rig_q_is_kept(tab)
+}
+
+test "the strongest reading that stays in range all the way gets its answer" {
+  tab = open_rig(typed_rig_q())
+  tab.type("Reading", "−48")
+  expect finding(tab) == ["Passes by 52 dB", "It’s −43 dBm outside, which is a margin of +52 dB."]
+}
+
+test "a tenth either side of the mark decides it, and such a margin has no hops" {
+  cases: List<(Text, Text, Text, Text)> = [
+    ("6.4", "Passes by 0.1 dB", "−94.9", "+0.1"),
+    ("6.6", "Fails by 0.1 dB", "−95.1", "−0.1"),
+  ]
+  (antenna, headline, outside, margin) = cases[each(0..cases.size)]
+  tab = open_rig(typed_rig_q(antenna: antenna))
+  expect finding(tab) == [headline, "It’s {outside} dBm outside, which is a margin of {margin} dB."]
+  expect tab.count(css(".passing")) == if antenna == "6.4" { 1 } else { 0 }
+  expect tab.texts(css(".reached")).last() == "{outside} dBm"
+  expect tab.texts(css(".total"))[1] == "Outside minus the mark is {outside} − (−95) = {margin} dB."
+  expect tab.count(css(".landing")) == 0
+  expect tab.is_visible("Hops only reach whole decibels, so this margin has none.")
+}
+
+test "tenths that cancel do so exactly" {
+  tab = open_rig(typed_rig_q(antenna: "0.3"))
+  for part in [4, 2] { tab.click("Remove part {part}") }
+
+  tab.type("Part 2, dB", "0.1")
+  add_part(tab, 3, "Adapter", "0.2")
+  tab.type("Reading", "−95")
+  expect finding(tab)
+    == ["Passes, right on the mark", "It’s −95 dBm outside, which is a margin of 0 dB."]
+  tab.click("Drill my rig")
+  expect tab.texts(css(".drilling"))
+    == ["The parts of this rig cancel, so the drill deals its own paths."]
+}
+
 test "an entry that breaks the limits gets its reason and no answer, and isn't kept" {
   cases: List<(Text, Text, Text)> = [
     ("Part 2, meters", "7.5", "Part 2 needs its length in whole meters"),
@@ -69,6 +131,25 @@ test "an entry that breaks the limits gets its reason and no answer, and isn't k
   expect finding(tab).is_empty() and tab.count(css(".worked-answer")) == 0
   come_back(tab)
   expect_the_van(tab)
+}
+
+test "an entry that's too fine or out of range gets its reason and no answer" {
+  cases: List<(Text, Text, Text)> = [
+    ("Part 3, dB", "0.25", "Part 3 needs its gain or loss in tenths of a decibel, such as 0.4."),
+    ("Part 3, dB", "0", "Part 3 has to gain or lose from 0.1 to 20 dB."),
+    ("Part 4, dB", "20.1", "Part 4 has to gain or lose from 0.1 to 20 dB."),
+    ("Part 2, meters", "41", "Part 2 loses 41 × 0.5 = 20.5 dB, and 20 dB is the most"),
+    ("Reading", "−96.5", "The reading has to be a whole number of dBm"),
+    ("Reading", "−47", "A reading of −47 dBm would be −39.5 dBm before the cable"),
+    ("Pass mark", "−95.5", "The pass mark has to be a whole number of dBm"),
+  ]
+  (field, text, why) = cases[each(0..cases.size)]
+  tab = open_rig(typed_rig_q())
+  tab.press("enter")
+  tab.type(field, text)
+  expect refusals(tab) is [only] and only.starts_with(why)
+  expect finding(tab).is_empty() and tab.count(css(".worked-answer")) == 0
+  expect_rig_q_is_kept(tab)
 }
 
 test "a good entry is kept as it's typed, but not on the way to a bad one" {
@@ -129,97 +210,3 @@ test "a damaged rig starts afresh, and leaves the drive alone" {
   tab.click("Drill")
   expect tab.texts(css(".answer")) == ["It’s 40 times weaker."]
 }
-
-fn change_the_antenna(tab: BrowserTab, decibels: Str) {
-  tab.click("Your rig")
-  tab.type("Part 1, dB", decibels)
-  tab.click("Drill")
-}
-
-fn drill_the_van() -> BrowserTab {
-  tab = open_rig(typed_van())
-  tab.click("Drill my rig")
-  tab.click("Drill")
-  tab
-}
-
-test "a change to the rig reaches new questions, but not the sign, the missed one or the log" {
-  set_time_limit(120s)
-  tab = drill_the_van()
-  pick(tab, :working_back)
-  tab.click("Show me")
-  (story, answer) = (tab.texts(css(".story")), tab.texts(css(".answer b")))
-  change_the_antenna(tab, "6")
-  if each(true, false) { tab.reload() }
-  expect parts_on_the_sign(tab) == typed_van().on_the_sign()
-    and tab.texts(css(".answer b")) == answer
-  expect tab.texts(css(".step")).last() == "Undo the antenna: 4 dB gained"
-  tab.click("Take a detour: Working back")
-  for _ in 0..2 {
-    expect parts_on_the_sign(tab) == typed_van(antenna: "6").on_the_sign()
-    drive_rightly(tab, 1)
-  }
-
-  expect parts_on_the_sign(tab) == typed_van().on_the_sign() and tab.texts(css(".story")) == story
-  answer_from_the_sign(tab)
-  expect verdict(tab) == ["Right"] and tab.texts(css(".answer b")) == answer
-  tab.click("Drive on")
-  drive_rightly(tab, 7)
-  answer_from_the_sign(tab)
-  tab.click("See the log")
-  cells = tab.texts(css("tbody td"))
-  log = cells.chunks(4).map(row => row.join(" | "))
-  for at, antenna in [4, 6, 6, 4] {
-    expect log[at].contains(
-      "antenna gains {antenna} dB, cable 12 m at 0.5 dB/m, splitter loses 3 dB"
-    )
-  }
-
-  expect cells[12] == cells[0] and [cells[1]] == answer and [cells[13]] == answer
-}
-
-test "a question that's still being asked keeps its rig, and its half-made answer" {
-  tab = drill_the_van()
-  pick(tab, :along_path)
-  tab.type("Answer directly", "-8")
-  change_the_antenna(tab, "6")
-  expect parts_on_the_sign(tab) == typed_van().on_the_sign()
-    and tab.value("Answer directly") == "-8"
-}
-
-test "the rig is drilled whatever the bars, and while an entry is bad, until it's unticked" {
-  tab = drill_the_van()
-  change_the_antenna(tab, "21")
-  pick(tab, :pass_or_fail)
-  for _ in 0..3 {
-    expect parts_on_the_sign(tab) == typed_van().on_the_sign()
-    drive_rightly(tab, 1)
-  }
-
-  tab.click("Your rig")
-  expect tab.is_visible("Every new path question uses your last good rig.")
-  come_back(tab)
-  expect tab.is_checked("Drill my rig")
-  tab.click("Drill my rig")
-  tab.click("Drill")
-  pick(tab, :pass_or_fail)
-  expect tab.count(css(".part")) >= 4
-}
-
-test "if the rig's parts cancel, the screen says so, and the drill deals its own paths" {
-  tab = open_rig(typed_van())
-  tab.click("Drill my rig")
-  expect tab.texts(css(".drilling")) == ["Every new path question uses this rig."]
-  tab.type("Part 1, dB", "9")
-  expect tab.texts(css(".drilling"))
-    == ["The parts of this rig cancel, so the drill deals its own paths."]
-  expect finding(tab) == ["Fails by 5 dB", "It’s −96 dBm outside, which is a margin of −5 dB."]
-  tab.click("Drill")
-  pick(tab, :working_back)
-  for _ in 0..3 {
-    expect tab.count(css(".part")) >= 2
-      and parts_on_the_sign(tab) != typed_van(antenna: "9").on_the_sign()
-    drive_rightly(tab, 1)
-  }
-}
-

@@ -44,3 +44,12 @@ pub fn through(path: Path, outside: Dbm) -> Passage { Passage { path, outside: l
 pub fn bars_in(skills: [Skill], bars: Bars) -> Coverage {
   Coverage { earned: Map.of(skills, skill => (skill, bars)) }
 }
+
+pub fn along_the_van() -> Question { :along(through(van(), -80)) }
+
+// Both of these give a reading of -96 dBm.
+pub fn back_through_the_van() -> Question { :back(through(van(), -91)) }
+
+pub fn margin_through_the_van(mark: Dbm = -95) -> Question {
+  :margin(through(van(), -91), level(mark))
+}
