@@ -1,5 +1,5 @@
 import test_tabs { css, open_tab }
-import ./driving { enter, open_question, verdict }
+import ./driving { answer_by_hops, drive_rightly, enter, open_question, verdict }
 import ./rules/examples { level }
 
 with test_tabs
@@ -12,6 +12,18 @@ test "the first question is answered from the keyboard" {
   expect verdict(tab) == ["Right"]
   tab.press("enter")
   expect tab.is_focused("Answer directly") and tab.value("Answer directly") == ""
+}
+
+test "README.md's example of the drill runs as shown" {
+  tab = open_tab("/")
+  expect tab.texts(css(".sign h2")) == ["How many times weaker is the power?"]
+  enter(tab, "16")
+  expect verdict(tab) == ["Decibels taken for times"]
+  tab.click("Take a detour: Tens and threes")
+  drive_rightly(tab, 2)
+  if each(true, false) { enter(tab, "40") } else { answer_by_hops(tab, ["−10", "−3", "−3"]) }
+  expect tab.texts(css(".verdict h3, .answer, .sums"))
+    == ["Right", "It’s 40 times weaker.", "−10 − 3 − 3 = −16 dB, and ÷10 ÷2 ÷2 = ÷40."]
 }
 
 test "a level is entered with the sign key and a unit key" {
