@@ -11,7 +11,8 @@ import ./questions { Attempt, Question }
 import ./skills { Skill }
 import ./slips { Slip, slip_in }
 
-// `update_old_detour` is in this part. It does nothing to a drive that today's page began.
+// To follow today's drive, skip this part and the calls of its `update_old_detour`. That only fills
+// in an `is_owed` that an older page left out.
 part old_saves/detours_before_waiting
 
 pub const stops_per_drive = 12

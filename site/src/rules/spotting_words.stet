@@ -130,11 +130,10 @@ spec fn is_right_but_for_one_hop(question: Question, chain: Chain) -> Bool {
 // He counted just one of two stages, or just one of several signals.
 spec fn leaves_something_out(question: Question, attempt: Attempt) -> Bool {
   match question {
-    :two_stages(first, second) | :after_two_stages(_, first, second) => moves_by(
-      question,
-      attempt,
-      FivePlaces(first),
-    ) or moves_by(question, attempt, FivePlaces(second))
+    :two_stages(first, second) | :after_two_stages(_, first, second) => {
+      (leading, following) = (FivePlaces(first), FivePlaces(second))
+      moves_by(question, attempt, leading) or moves_by(question, attempt, following)
+    }
     :together(_, _) => moves_by(question, attempt, 0)
     else => false
   }
@@ -158,12 +157,11 @@ spec fn gives_exactly(question: Question, attempt: Attempt, slip: Slip) -> Bool 
     (:forgot_length(part, cable), _) => part.path == path
       and path.parts[part.at] == :cable(cable)
       and takes_the_path_for(question, attempt, with_one_meter_of(path, cable), no_leeway)
-    (:multiplied_decibels, _) => takes_the_path_for(
-      question,
-      attempt,
-      parts_multiplied(path),
-      no_leeway,
-    ) or takes_the_path_for(question, attempt, -parts_multiplied(path), no_leeway)
+    (:multiplied_decibels, _) => {
+      product = parts_multiplied(path)
+      takes_the_path_for(question, attempt, product, no_leeway)
+        or takes_the_path_for(question, attempt, -product, no_leeway)
+    }
     (:added_levels, :margin(_, mark)) => {
       with_reading = FivePlaces(mark.dbm) + in_db(passage.reading())
       with_outside = FivePlaces(mark.dbm + passage.outside.dbm)
